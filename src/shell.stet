@@ -1,0 +1,14 @@
+// How the user's commands are started. Nothing else turns text into a command.
+import exec
+
+// How long a run that's being stopped has to clean up, as sort does with its temporary files.
+pub const grace = 500ms
+
+// `timeout` is for one run of the pipeline.
+pub data Shell { program: Text, timeout: Duration }
+
+pub fn Shell.command(self, script: Str) -> Command { exec.any_program(@program, ["-c", script]) }
+
+// A run isn't over until every process that it started has ended, since one in the background may
+// have more to write. Stopping it kills them all, even those that left its process group.
+pub fn Shell.group(self) -> exec.ProcessGroup { :tree(@timeout) }

@@ -1,0 +1,52 @@
+#!/bin/sh
+# Checks timeouts, parallel trials and signals, with real processes.
+set -eu
+
+fail() { echo "$1: $(cat out err)"; exit 1; }
+
+# Each pipeline notes in the file pids the processes that mustn't outlive the program.
+expect_none_left() {
+  for pid in $(cat pids); do
+    for _ in $(seq 50); do
+      kill -0 "$pid" 2> /dev/null || continue 2
+      sleep 0.1
+    done
+    fail "process $pid is still running"
+  done
+  rm pids
+}
+
+printf '%s\n' guard x > in
+linger='sh -c '\''trap "" TERM; echo $$ >> pids; exec sleep 100'\'
+
+# Without "guard" this prints x and then hangs, in a session of its own and deaf to SIGTERM.
+code=0
+"$PROGRAM" --timeout 2s --line x "{ tee /dev/fd/3 | grep -c guard || setsid $linger; } 3>&1" in \
+  > out 2> err || code=$?
+[ "$code" = 3 ] || fail "a timeout was taken as evidence (exit code $code)"
+grep -q guard out || fail "a line was removed by a trial that timed out"
+expect_none_left
+
+# A run isn't over while a process is still running in the background.
+code=0
+"$PROGRAM" --timeout 1s --line x "{ cat; $linger > /dev/null & }" in > out 2> err || code=$?
+[ "$code" = 1 ] && grep -q 'timed out' err || fail "an unfinished run was taken as evidence"
+expect_none_left
+
+# Each trial on part of the input waits for a second one, so this needs them to run at once.
+seq 4 > four
+meet='{ n=$(wc -l); echo $n; [ $n = 3 ] || exit; echo >> met
+  until [ $(wc -l < met) -ge 2 ]; do sleep 0.05; done; }'
+"$PROGRAM" --jobs 2 --line 4 "$meet" four > out 2> err || fail "trials didn't run at the same time"
+
+for signal_and_code in TERM:143 HUP:129 INT:130 KILL:137; do
+  # A shell would have its background job ignore SIGINT.
+  env --default-signal=INT "$PROGRAM" --timeout 1m --line x "cat | $linger" in > out 2> err &
+  until [ -s pids ]; do sleep 0.05; done
+  kill -s "${signal_and_code%:*}" $!
+  code=0
+  wait $! 2> /dev/null || code=$?
+  [ "$code" = "${signal_and_code#*:}" ] || fail "$signal_and_code gave exit code $code"
+  [ ! -s out ] || fail "an interrupted search printed an example"
+  expect_none_left
+done
