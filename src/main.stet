@@ -4,6 +4,7 @@ import io
 import sockets
 import system
 import ./lab { CannotRun, Jobs, Lab, Trials }
+import ./pipeline { Pipeline, Problem }
 import ./runner { Runner }
 import ./sample { Sample }
 import ./search { NoExample }
@@ -42,10 +43,11 @@ table Ending  | code: u8 {
 }
 
 fn explain(options: Options, sample: Sample) -> Ending {
+  pipeline = Pipeline.parse(options.pipeline)
   shell = Shell { program: options.shell, timeout: options.timeout }
   target = Target(system.raw_name_bytes(options.line.text()), ignores_padding: options.trim)
   var lab = Lab(options.trials, options.jobs)
-  with Trials = Runner { shell, pipeline: options.pipeline, sample, target } {
+  with Trials = Runner { shell, pipeline: pipeline.text, sample, target } {
     example = search.explain_line(edit lab, sample.line_count())
     io.write_stdout(sample.input_of(example.lines))
     if example.minimality is :minimal { :minimal } else { :not_minimal }
@@ -69,6 +71,7 @@ fn complain(ending: Ending, message: Str) -> Ending {
 fn explain_or_complain(options: Options, sample: Sample) -> Ending {
   explain(options, sample) catch e {
     match e {
+      Problem(problem) => complain(:trouble, "can't read the pipeline: {problem.message}")
       NoExample(cause) => complain(:no_example, why_no_example(cause))
       CannotRun(cause) => complain(:trouble, "can't run the pipeline: {cause.reason}")
       NoAnswer(_) => complain(:trouble, "interrupted")

@@ -34,6 +34,8 @@ test "a wrong command line or a missing file runs nothing" with scenarios {
   with_tool(() => {
     expect run_command("--line x cat nowhere")
       == complaint(2, "\"nowhere\": no such file or folder")
+    expect run_command("--line x 'cat |' in")
+      == complaint(2, "can't read the pipeline: one of its stages is empty")
     for options in ["", "-l x --trials 0", "-l x --jobs 0", "-l x --timeout 0s"] {
       expect run_command("{options} cat in").exit_code == 2
     }

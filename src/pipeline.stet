@@ -1,0 +1,187 @@
+// Splits a shell pipeline into its stages. This reads only as much of the shell's grammar as it
+// takes to tell the pipes between stages from the other uses of `|`.
+
+pub table Problem | message: Str {
+  empty_stage     | "one of its stages is empty"
+  unbalanced      | "a quote, a bracket or a compound command in it isn't closed"
+  several_commands
+    | "it has to be one pipeline, so put commands that are joined by ; & && || or a newline in \{ …; }"
+  negated         | "it can't begin with !"
+}
+
+// `stages` are the commands between the pipes of `text`, without the space around them.
+pub type Pipeline { pub readonly text: Text, pub readonly stages: List<Text> }
+
+pub fn Pipeline.parse(text: Str) -> Pipeline {
+  var scanner = Scanner { bytes: text.bytes }, stages = List<Text>(), start = 0
+  loop {
+    scanner.skip_stage()
+    stages.push(trim_stage(text[start..scanner.at]))
+    if scanner.at == text.size { return Pipeline { text: trim_stage(text), stages } }
+    scanner.at += 1
+    start = scanner.at
+  }
+}
+
+// A space after a backslash is part of a word, as in `cut -d\ `.
+fn trim_stage(stage: Str) -> Str {
+  trimmed = stage.trim()
+  if trimmed.ends_with("\\") { stage.trim_start() } else { trimmed }
+}
+
+// The parts of a command in which a `|` doesn't end the stage.
+table Nesting   | opener: Str | closer: Str {
+  subshell      | "("         | ")"
+  substitution  | "$("        | ")"
+  parameter     | "$\{"       | "}"
+  double_quotes | "\""        | "\""
+  group         | "\{"        | "}"
+  if_command    | "if"        | "fi"
+  case_command  | "case"      | "esac"
+  for_loop      | "for"       | "done"
+  while_loop    | "while"     | "done"
+  until_loop    | "until"     | "done"
+}
+
+// The shell only treats a word such as `done` specially at the start of a command.
+type Place = command_start | between_words | in_word
+
+const word_ends = ascii_set(" \t\n;&|()<>")
+
+type Scanner { bytes: [u8], at: Size = 0, open: List<Nesting> = [], place: Place = :command_start }
+
+// Moves to the pipe that ends this stage, or to the end of the text.
+fn Scanner.skip_stage(edit self) {
+  @place = :command_start
+  @skip_blank_lines()
+  start = @at
+  if @is_at("! ") { fail Problem.negated }
+
+  while @at < @bytes.size {
+    if @open.is_empty() {
+      if @is_at("||") or @is_at(";") or @is_at("&") { fail Problem.several_commands }
+      if @is_at("|") { break }
+      if @is_at("\n") {
+        @skip_blank_lines()
+        if @at < @bytes.size { fail Problem.several_commands }
+        break
+      }
+    }
+
+    if @open.last() is some(:double_quotes | :parameter) { @step_in_word() } else { @step() }
+  }
+
+  if not @open.is_empty() { fail Problem.unbalanced }
+  if @at == start { fail Problem.empty_stage }
+}
+
+fn Scanner.skip_blank_lines(edit self) {
+  loop {
+    if @is_at("#") { @skip_comment() }
+    if not (@skip(" ") or @skip("\t") or @skip("\n") or @skip("\\\n")) { return }
+  }
+}
+
+fn Scanner.skip_comment(edit self) { @at += @bytes[@at..].find_or_end('\n') }
+
+// Moves past one piece of a command.
+fn Scanner.step(edit self) {
+  if @skip("\\\n") { return }
+  if @skip(" ") or @skip("\t") {
+    if @place is :in_word { @place = :between_words }
+  } else if @is_at("#") and @place is not :in_word {
+    @skip_comment()
+  } else if [">|", ">&", "<&", "<", ">"].any(redirection => @skip(redirection)) {
+    @place = :between_words
+  } else if [";", "&", "|", "\n"].any(separator => @skip(separator)) {
+    @place = :command_start
+  } else if @skip("(") {
+    @open.push(:subshell)
+    @place = :command_start
+  } else if @skip(")") {
+    @close_parenthesis()
+  } else if not (@place is :command_start and @skip_reserved_word()) {
+    @place = :in_word
+    @step_in_word()
+  }
+}
+
+fn Scanner.close_parenthesis(edit self) {
+  innermost = @open.last() else fail Problem.unbalanced
+  @place = if innermost is :substitution { :in_word } else { :command_start }
+  if innermost is :case_command { return }  // It ends a pattern.
+  if innermost.closer != ")" { fail Problem.unbalanced }
+  _ = @open.pop()
+}
+
+fn Scanner.skip_reserved_word(edit self) -> Bool {
+  rest = @bytes[@at..]
+  word = rest[..rest.find_in(word_ends) else rest.size]
+  if @open.last()?.closer.bytes == word {
+    _ = @open.pop()
+  } else if compound_opened_by(word) is some(compound) and not is_pattern(rest[word.size..]) {
+    @open.push(compound)
+    if compound is :for_loop | :case_command { @place = :between_words }
+  } else if not ["then", "else", "elif", "do", "!"].any(other => other.bytes == word) {
+    return false
+  }
+
+  @at += word.size
+  true
+}
+
+fn compound_opened_by(word: [u8]) -> Nesting? {
+  compounds: [Nesting] = [:group, :if_command, :case_command, :for_loop, :while_loop, :until_loop]
+  compounds.first_where(compound => compound.opener.bytes == word)
+}
+
+// Whether the word before `rest` is a pattern of a case command, as `if` is in `if|for) echo word`.
+fn is_pattern(rest: [u8]) -> Bool { rest.starts_with(")") or rest.starts_with("|") }
+
+// Moves past one character of a word, one quotation, or the start or end of a nested part.
+fn Scanner.step_in_word(edit self) {
+  is_in_quotes = @is_in_double_quotes()
+  if @open.last() is some(innermost)
+      and innermost is :double_quotes | :parameter
+      and @skip(innermost.closer) {
+    _ = @open.pop()
+    @place = :in_word
+  } else if @skip("$(") {
+    @open.push(:substitution)
+    @place = :command_start
+  } else if @skip("$\{") {
+    @open.push(:parameter)
+  } else if @skip("\"") {
+    @open.push(:double_quotes)
+  } else if @skip("`") {
+    @skip_past("`", has_escapes: true)
+  } else if not is_in_quotes and @skip("$'") {
+    @skip_past("'", has_escapes: true)
+  } else if not is_in_quotes and @skip("'") {
+    @skip_past("'", has_escapes: false)
+  } else {
+    @skip_character(has_escapes: true)
+  }
+}
+
+fn Scanner.is_in_double_quotes(self) -> Bool {
+  @open.last_where(nesting => nesting is not :parameter) is some(:double_quotes)
+}
+
+fn Scanner.skip_past(edit self, closer: Str, has_escapes: Bool) {
+  while not @skip(closer) { @skip_character(has_escapes) }
+}
+
+fn Scanner.skip_character(edit self, has_escapes: Bool) {
+  if has_escapes { _ = @skip("\\") }
+  if @at == @bytes.size { fail Problem.unbalanced }
+  @at += 1
+}
+
+fn Scanner.is_at(self, text: Str) -> Bool { @bytes[@at..].starts_with(text) }
+
+fn Scanner.skip(edit self, text: Str) -> Bool {
+  if not @is_at(text) { return false }
+  @at += text.size
+  true
+}

@@ -1,0 +1,81 @@
+// Each of these is a single stage.
+const stages: List<Text> = [
+  "sort",
+  "grep -E 'a|b' \"c|d\" e\\|f é",
+  "awk -F'|' '\{ print \"it\" | \"cat\"; }'",
+  "echo \"it's\" 'a \"' \"\\\"|\" '\\'",
+  "echo $(a | b; c) `a | b` $((1 | 2)) \"$(a \")\" | b)\"",
+  "echo $\{a:-|} \"$\{a:-it's}\" $\{#a} $\{a:-'}|'} $# a#b $(a)#b",
+  "grep $'\\'|'",
+  "cat 2>&1 >| out <&0",
+  "(a | b; c)",
+  "\{ a | b && c; }",
+  "\{ \{ a; } }",
+  "diff - <(a | b)",
+  "while read x; do echo $x done | rev; done",
+  "until a; do for done in if; do b | c; done; done",
+  "if a | b; then \{ c; }; elif d; then e; else if f; then g; fi; fi",
+  "case $x in a|b) c | d;; (e) f;; if|for) \{ g; };; esac",
+  "echo $(case a in a) b | c;; esac)",
+  "xargs -I \{} echo \{} if \{ while",
+  "\{ a # it's | not\n b; }",
+  "# it's | not\nsort",
+]
+
+test "any two stages are split at the pipe between them" {
+  first = stages[each(0..stages.size)]
+  for second in stages {
+    for pipe in ["|", " | ", " |\n  "] {
+      expect Pipeline.parse("{first}{pipe}{second}").stages == [first, second]
+    }
+  }
+}
+
+test "comments and continued lines stay with their stages" {
+  expect Pipeline.parse("a # b | c\n\n# d\n").stages == ["a # b | c\n\n# d"]
+  expect Pipeline.parse("a \\\n| b | \\\n c").stages == ["a \\\n", "b", "\\\n c"]
+  expect Pipeline.parse("cut -d\\ | b").stages == ["cut -d\\ ", "b"]
+}
+
+test "anything but one whole pipeline is refused" {
+  for text in ["a; b | c", "a && b", "a || b", "a &", "a\nb", "a |& b"] {
+    expect Pipeline.parse(text) fails :several_commands
+  }
+
+  for text in ["", " # a", "a |", "| a", "a | | b"] {
+    expect Pipeline.parse(text) fails :empty_stage
+  }
+
+  for text in ["a '", "a \"", "a `", "a $(b", "a )", "\{ a }", "if a; then b; done", "a \\"] {
+    expect Pipeline.parse(text) fails :unbalanced
+  }
+
+  expect Pipeline.parse("! a | b") fails :negated
+}
+
+const pieces: List<Text> = [
+  "|",
+  " ",
+  "a",
+  "é",
+  "'",
+  "\"",
+  "\\",
+  "$",
+  "(",
+  ")",
+  "\{",
+  "}",
+  "#",
+  "\n",
+  ";",
+  "if",
+  "fi",
+  "`",
+]
+
+test "any text is refused, or split with nothing lost" (choices: List<u8>) {
+  text = choices.map(choice => pieces[Int(choice) % pieces.size]).join("")
+  pipeline = Pipeline.parse(text) catch _ { return }
+  expect pipeline.stages.join("|").words().list().join("") == text.words().list().join("")
+}
