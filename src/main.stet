@@ -3,8 +3,11 @@ import cli
 import io
 import sockets
 import system
+import tasks
+import ./confirm { NotConfirmed, Rig }
 import ./lab { CannotRun, Jobs, Lab, Trials }
 import ./pipeline { Pipeline, Problem }
+import ./recording { Recording }
 import ./runner { Runner }
 import ./sample { Sample }
 import ./search { NoExample }
@@ -18,13 +21,14 @@ data Options {
   file: cli.FileOrDash?,
   line: cli.AnyText,         // the output line to explain
   trim: Bool,                // ignore spaces, tabs and CRs at the ends of that line
-  trials: Budget = 2000,     // the most trials that the search may run
+  trials: Count = 2000,      // the most trials that the search may run
   timeout: TimeLimit = 10s,  // the time limit for each trial
   jobs: Jobs = 4,            // how many trials to run at once
+  show: Count = 40,          // the most lines to show from each pipe
   shell: Text = "sh",        // the shell that runs the pipeline
 }
 
-type Budget = Size where it >= 1, "has to be at least 1"
+type Count = Size where it >= 1, "has to be at least 1"
 type TimeLimit = Duration where it > 0s, "has to be more than 0s"
 
 Options is cli.Cli {
@@ -49,6 +53,8 @@ fn explain(options: Options, sample: Sample) -> Ending {
   var lab = Lab(options.trials, options.jobs)
   with Trials = Runner { shell, pipeline: pipeline.text, sample, target } {
     example = search.explain_line(edit lab, sample.line_count())
+    rig = Rig { shell, pipeline, sample, blank: Recording(target, options.show) }
+    _ = rig.demonstrate(example.lines, :present)
     io.write_stdout(sample.input_of(example.lines))
     if example.minimality is :minimal { :minimal } else { :not_minimal }
   }
@@ -70,11 +76,15 @@ fn complain(ending: Ending, message: Str) -> Ending {
 
 fn explain_or_complain(options: Options, sample: Sample) -> Ending {
   explain(options, sample) catch e {
+    // After a signal, any failure is only a sign of that.
+    if tasks.is_canceled() { return complain(:trouble, "interrupted") }
     match e {
       Problem(problem) => complain(:trouble, "can't read the pipeline: {problem.message}")
       NoExample(cause) => complain(:no_example, why_no_example(cause))
+      NotConfirmed(cause) =>
+        complain(:no_example, "when the example was run again, {cause.message}")
       CannotRun(cause) => complain(:trouble, "can't run the pipeline: {cause.reason}")
-      NoAnswer(_) => complain(:trouble, "interrupted")
+      NoAnswer(_) => complain(:trouble, "the trials were cut short")
       io.Error(cause) => complain(:trouble, "the output is incomplete: {cause}")
     }
   }

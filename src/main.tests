@@ -30,6 +30,22 @@ test "a line that's printed before a timeout isn't evidence" with scenarios {
   })
 }
 
+type LastRun = as_written | with_taps
+
+test "an example isn't printed unless both of its last runs confirm it" with scenarios {
+  with_tool(() => {
+    // On empty input, the search is a single trial.
+    good_runs = if each(LastRun.all) is :as_written { 1 } else { 2 }
+    for _ in 0..good_runs { Exec.register_once("sh", Script { steps: [:stdout("x\n")] }) }
+
+    hangs = each(true, false)
+    Exec.register("sh", Script { steps: if hangs { [:stdout("x\n"), :sleep(1h)] } else { [] } })
+    cause: NotConfirmed = if hangs { :no_answer } else { :different }
+    expect run_command("--line x cat")
+      == complaint(1, "when the example was run again, {cause.message}")
+  })
+}
+
 test "a wrong command line or a missing file runs nothing" with scenarios {
   with_tool(() => {
     expect run_command("--line x cat nowhere")

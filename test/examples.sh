@@ -31,6 +31,10 @@ expect_example 'fig\nfig\n'
 seq 100000 | expect_exit 0 --line 100000 'sort -rn | head -n 1'
 expect_example '100000\n'
 
+# A stage that only SIGPIPE stops.
+expect_exit 0 --line 'plum!' 'grep plum | xargs -r yes | head -n 1 | sed s/$/!/' fruit
+expect_example 'plum\n'
+
 expect_exit 3 --trials 3 --line 7 'wc -l' fruit
 
 expect_exit 1 --line kiwi sort fruit
