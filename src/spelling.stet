@@ -1,0 +1,80 @@
+// Writes bytes as text that survives being posted. A forum drops or changes tabs, carriage returns
+// and invisible characters, and those are often what the puzzle is about.
+
+// Whether every byte can be seen as it is in a block of code.
+pub fn is_plain(bytes: [u8]) -> Bool {
+  bytes.split('\n').all(line => is_printable(line) and not line.ends_with(" "))
+}
+
+// For people to read: one line, with escapes such as \t and \xff. A space at its end is \x20.
+pub fn escaped(line: [u8]) -> Text {
+  body = line.strip_suffix(" ") else return escape(line, :hex)
+  escape(body, :hex) + `\x20`
+}
+
+// A shell command that prints exactly these bytes, with one argument for each line.
+pub fn printf_command(bytes: [u8]) -> Text {
+  if bytes.is_empty() { return "printf ''" }
+  lines = lines_of(bytes)
+  if bytes.ends_with("\n") and lines.all(line => is_printable(line)) {
+    return printf(`%s\n`, lines.map(line => line.utf8_lossy()))
+  }
+
+  var arguments = lines.map(line => escape(line, :octal) + `\n`)
+  if not bytes.ends_with("\n") {
+    arguments[lines.size - 1] = escape(lines[lines.size - 1], :octal)
+  }
+
+  printf("%b", arguments)
+}
+
+// shlex.quote would put each backslash outside the quotes, which makes escapes hard to read.
+fn printf(format: Str, arguments: [Text]) -> Text {
+  var command = "printf '{format}'"
+  for argument in arguments { command.add(" \\\n  '{argument.replace("'", `'\''`)}'") }
+  command
+}
+
+// The lines without their newlines. Carriage returns stay.
+pub fn lines_of(bytes: [u8]) -> List<[u8]> {
+  if bytes.is_empty() { return [] }
+  (bytes.strip_suffix("\n") else bytes).split('\n').list()
+}
+
+fn is_printable(line: [u8]) -> Bool {
+  text = line.utf8() else return false
+  text.chars.all(char => is_visible(char))
+}
+
+// Leaves out control characters, spaces other than ASCII's, and characters of no width.
+fn is_visible(char: Char) -> Bool {
+  not char.is_unsafe_to_print()
+    and Int(char) is not 0xa0 | 0xad | 0x2000..=0x200f | 0x202f | 0x205f..=0x2064 | 0x3000 | 0xfeff
+}
+
+// Hex is easier to read, but POSIX's printf only knows octal.
+type Radix = hex | octal
+
+fn escape(line: [u8], radix: Radix) -> Text {
+  var text = "", at = 0
+  while at < line.size {
+    if line.decode_char(at) is some((char, size)) and char != '\\' and is_visible(char) {
+      text.push_char(char)
+      at += size
+    } else {
+      text.add(escape_byte(line[at], radix))
+      at += 1
+    }
+  }
+
+  text
+}
+
+fn escape_byte(byte: u8, radix: Radix) -> Text {
+  match byte {
+    '\\' => `\\`
+    '\t' => `\t`
+    '\r' => `\r`
+    else => if radix is :hex { "\\x{Int(byte).hex(2)}" } else { "\\0{Int(byte).to_radix(8, 3)}" }
+  }
+}
