@@ -13,6 +13,7 @@ import ./sample { Sample }
 import ./search { NoExample }
 import ./shell { Shell }
 import ./target { Target }
+import ./walkthrough { Subject }
 
 // Explains one output line of a shell pipeline, by rerunning the pipeline on fewer and fewer lines
 // of FILE, or of standard input. It runs many times, so give it only commands that you trust.
@@ -54,10 +55,27 @@ fn explain(options: Options, sample: Sample) -> Ending {
   with Trials = Runner { shell, pipeline: pipeline.text, sample, target } {
     example = search.explain_line(edit lab, sample.line_count())
     rig = Rig { shell, pipeline, sample, blank: Recording(target, options.show) }
-    _ = rig.demonstrate(example.lines, :present)
-    io.write_stdout(sample.input_of(example.lines))
+    stages = rig.demonstrate(example.lines, :present)
+    subject = Subject { pipeline, sample, target, shell: options.shell, locale: locale() }
+
+    // The pipeline is posted as it was typed, even if that isn't UTF-8.
+    io.write_stdout(system.raw_name_bytes(walkthrough.render(subject, example, stages)))
     if example.minimality is :minimal { :minimal } else { :not_minimal }
   }
+}
+
+// A reader in another locale may see sort and ranges such as [a-z] act differently.
+fn locale() -> Text? {
+  settings = [
+    ("LC_ALL", Env.get("LC_ALL")),
+    ("LC_COLLATE", Env.get("LC_COLLATE")),
+    ("LANG", Env.get("LANG")),
+  ]
+  for (name, value) in settings {
+    if value is some(text) and text != "" { return "{name}={text}" }
+  }
+
+  none
 }
 
 fn why_no_example(cause: NoExample) -> Text {

@@ -15,27 +15,46 @@ expect_exit() {
 }
 
 expect_text() {
-  grep -qF -- "$2" "$1" || { echo "expected '$2' in $1, but got: $(cat "$1")"; exit 1; }
+  grep -qF -- "$2" "$1" || { echo "expected '$2' in $1, but got:"; cat "$1"; exit 1; }
 }
 
-# Checks the example's input, which is given as a format for printf.
+# Prints the last command in the walkthrough that begins with printf.
+posted_command() {
+  awk '/^```/ { keep = 0 } /^printf/ { keep = 1; text = "" } keep { text = text $0 "\n" }
+    END { printf "%s", text }' out
+}
+
+# Checks that the posted command gives the pipeline the input $1, and prints $2. Both are formats
+# for printf.
 expect_example() {
-  printf "$1" | cmp - out
+  posted_command | sed '/ |$/ { s/ |$//; q; }' | sh > posted_input
+  printf "$1" | cmp - posted_input
+  posted_command | sh > posted_output || true
+  printf "$2" | cmp - posted_output
 }
 
 printf '%s\n' pear apple fig apple plum apple fig > fruit
 expect_exit 0 --trim --line '2 fig' 'sort | uniq -c' fruit
-expect_example 'fig\nfig\n'
+expect_example 'fig\nfig\n' '      2 fig\n'
+expect_text out '(lines 3, 7 of the input)'
 
 # Standard input, and a stage that stops reading early.
 seq 100000 | expect_exit 0 --line 100000 'sort -rn | head -n 1'
-expect_example '100000\n'
+expect_example '100000\n' '100000\n'
 
 # A stage that only SIGPIPE stops.
 expect_exit 0 --line 'plum!' 'grep plum | xargs -r yes | head -n 1 | sed s/$/!/' fruit
-expect_example 'plum\n'
+expect_example 'plum\n' 'plum!\n'
+expect_text out 'The next stage stops reading early.'
+
+# Bytes that a forum would mangle, in a last line with no newline.
+printf 'a\nb\t\\\047%%\000\3771\r' > odd
+expect_exit 0 --line 9 'tail -n 1 | wc -c' odd
+expect_example 'b\t\\\047%%\000\3771\r' '9\n'
+expect_text out "b\\t\\\\'%\\x00\\xff1\\r"
 
 expect_exit 3 --trials 3 --line 7 'wc -l' fruit
+expect_text out 'The trial budget ran out'
 
 expect_exit 1 --line kiwi sort fruit
 expect_text err "isn't in the pipeline's output"

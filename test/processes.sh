@@ -24,7 +24,7 @@ code=0
 "$PROGRAM" --timeout 2s --line x "{ tee /dev/fd/3 | grep -c guard || setsid $linger; } 3>&1" in \
   > out 2> err || code=$?
 [ "$code" = 3 ] || fail "a timeout was taken as evidence (exit code $code)"
-grep -q guard out || fail "a line was removed by a trial that timed out"
+grep -q "^  'guard'" out || fail "a line was removed by a trial that timed out"
 expect_none_left
 
 # A run isn't over while a process is still running in the background.

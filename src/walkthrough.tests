@@ -1,0 +1,91 @@
+import ./taps { Status }
+
+fn recorded(text: Str) -> Recording {
+  var recording = Recording(Target("x"), max_lines: 2)
+  recording.add(text)
+  recording
+}
+
+fn stage(command: Str, output: Str, errors: Str = "", status: Status = :exited(0)) -> StageRun {
+  StageRun { command, output: recorded(output), errors: recorded(errors), status }
+}
+
+fn page(example: Example, stages: [StageRun]) -> Text {
+  pipeline = Pipeline.parse(stages.map(run => run.command).join(" | "))
+  sample = Sample("a\nb\nc\n".bytes)
+  target = Target("x")
+  render(Subject { pipeline, sample, target, shell: "sh", locale: "LANG=C" }, example, stages)
+}
+
+fn appears(lines: [Size], minimality: Minimality = :minimal) -> Example {
+  Example { effect: :appears, lines, minimality }
+}
+
+test "a whole walkthrough" {
+  stages = [stage("sort", "a\nc\n"), stage("join", "x", errors: "oops\n", status: :exited(2))]
+  expect page(appears([0, 2]), stages) == """
+    ## Why this line came out
+
+    ```text
+    x
+    ```
+
+    This is enough to produce it (lines 1, 3 of the input):
+
+    ```sh
+    printf '%s\\n' \\
+      'a' \\
+      'c' |
+      sort | join
+    ```
+
+    **Stage 1:** `sort`
+
+    It writes 2 lines.
+
+    ```text
+    a
+    c
+    ```
+
+    **Stage 2:** `join`
+
+    It writes 1 line, with no newline at the end. **The line appears here.** It exits with status 2.
+
+    ```text
+    x
+    ```
+
+    On standard error, it writes 1 line.
+
+    ```text
+    oops
+    ```
+
+    ---
+
+    This example was run in `sh` with `LANG=C` to confirm the effect. Removing any one input line loses it.
+
+    """
+}
+
+test "only a minimal example is called minimal" {
+  stages = [stage("cat", "x\n")]
+  out_of_trials = page(appears([0], :out_of_trials), stages)
+  undecided = page(appears([0, 1], :undecided([1])), stages)
+  expect out_of_trials.contains("budget ran out") and undecided.contains("may not need line 2 of")
+  expect not (out_of_trials + undecided).contains("any one")
+}
+
+test "if one block needs escapes, they all get them" {
+  text = page(appears([0]), [stage("one", "a\\b\n"), stage("two", "x\na\tb\n")])
+  expect text.contains(`a\\b`) and text.contains(`a\tb`) and text.contains("shown as an escape")
+}
+
+test "a stage that's cut off, and too long to show" {
+  endless = StageRun { ..stage("yes", "y\ny\ny\n", status: :killed(13)), was_cut_off: true }
+  expect page(appears([0]), [endless, stage("head", "x\n")])
+    .contains("3 lines, of which only the start is shown. The next stage stops reading early.")
+}
+
+expect line_numbers([4]) == "line 5" and line_numbers([0, 1, 2, 6, 8, 9]) == "lines 1-3, 7, 9-10"
