@@ -1,0 +1,124 @@
+// Guesses at which input lines would produce a line that's missing. There are too many subsets to
+// try them all, so this goes by the words that a line shares with the missing one. A bad guess only
+// wastes a trial.
+import ./sample { Sample, Subset, all_lines }
+import ./target { Target }
+
+const max_close_lines = 8
+const max_word_pools = 3
+const max_neighbors = 2  // on each side of a close line
+
+// Every subset of a pool of this size is tried.
+const max_small_pool = 8
+
+// A guess picks lines from a pool by their places in it. It's kept in this form because a subset
+// can be as large as the sample.
+type Pick = only(Size, Size) | all_but(Size, Size) | by_bits(Int)
+type Guess { pool: Size, pick: Pick }
+
+// The first pool is the whole sample, and each of the others is the lines that have a certain word.
+// `likely_source` is the closest line that has every word of the missing one.
+pub type Guesses { pools: List<Subset>, guesses: List<Guess>, pub readonly likely_source: Size? }
+
+// Makes at most `limit` guesses, with the best first.
+pub fn Guesses.new(sample: Sample, target: Target, limit: Size) -> Guesses {
+  words = Set.of(words_of(target.line)).keys()
+  (matches, word_pools) = find_matches(sample, target, words)
+  close = matches.first_items(max_close_lines).map(found => found.line)
+  pools = [all_lines(sample.line_count())] + word_pools
+  counts = words.filter_map(word => Size.of(try word.to_int()))
+
+  var guesses = Set<Guess>()
+  for pick in picks_around(close, sample.line_count()) { guesses.add(Guess { pool: 0, pick }) }
+  for pool, lines in reverse pools {
+    // Each pool that's left gets an equal share.
+    share = max(limit - guesses.size, 0) / (pool + 1)
+    for pick in picks_from(lines.size, counts, share) { guesses.add(Guess { pool, pick }) }
+  }
+
+  likely_source = matches.first_where(found => found.shared_words == words.size)?.line
+  Guesses { pools, guesses: guesses.keys().first_items(limit), likely_source }
+}
+
+pub fn Guesses.count(self) -> Size { @guesses.size }
+
+pub fn Guesses.subset(self, nth: Size) -> Subset {
+  pool = @pools[@guesses[nth].pool]
+  match @guesses[nth].pick {
+    :only(from, to) => pool[from..to]
+    :all_but(from, to) => pool[..from] + pool[to..]
+    :by_bits(bits) => all_lines(pool.size).filter(at => (bits >> at) % 2 == 1).map(at => pool[at])
+  }
+}
+
+type Match { line: Size, is_exact: Bool, shared_words: Size }
+
+// Returns the lines that resemble the target, closest first, and the pools of its rarest words,
+// rarest last.
+fn find_matches(sample: Sample, target: Target, words: [List<u8>]) -> (List<Match>, List<Subset>) {
+  var matches = List<Match>(), pools = List.filled(words.size, Subset())
+  for line in 0..sample.line_count() {
+    own_words = words_of(sample.line(line))
+    var shared_words = 0
+    for at, word in words {
+      if own_words.has(word) {
+        pools[at].push(line)
+        shared_words += 1
+      }
+    }
+
+    is_exact = shared_words == words.size and target.is_in(sample.line(line))
+    if is_exact or shared_words > 0 { matches.push(Match { line, is_exact, shared_words }) }
+  }
+
+  matches.sort_by(found => (not found.is_exact, -found.shared_words))
+  pools.retain(pool => 0 < pool.size < sample.line_count())
+  pools.sort_by(pool => -pool.size)
+  (matches, pools.last_items(max_word_pools))
+}
+
+fn words_of(line: [u8]) -> List<List<u8>> {
+  line
+    .split_where(byte => byte < 0x80 and not byte.is_letter() and not byte.is_digit())
+    .filter(word => not word.is_empty())
+    .map(word => word.lower_ascii())
+}
+
+// No lines at all, each close line alone, and then each with its neighbors, for a stage that joins
+// lines or prints context.
+fn picks_around(close: [Size], line_count: Size) -> List<Pick> {
+  var picks: List<Pick> = [:only(0, 0)]
+  for before in 0..=max_neighbors {
+    for after in 0..=max_neighbors {
+      for line in close {
+        picks.push(:only(max(line - before, 0), min(line + 1 + after, line_count)))
+      }
+    }
+  }
+
+  picks
+}
+
+// Returns at most `limit` picks from a pool of `size` lines.
+fn picks_from(size: Size, counts: [Size], limit: Size) -> List<Pick> {
+  if size <= max_small_pool {
+    return List.filled_by(min((1 << size) - 1, limit), nth => :by_bits(nth + 1))
+  }
+
+  // A number in the missing line may be a count, as from uniq -c.
+  var picks: List<Pick> = counts.filter(count => count < size).map(count => :only(0, count))
+  picks.push(:only(0, size))
+
+  // Each half and the rest without it, then each quarter, and so on down to single lines.
+  var width = size
+  while width > 1 and picks.size < limit {
+    width = width.ceil_div(2)
+    for nth in 0..size.ceil_div(width) {
+      (from, to) = (nth * width, min((nth + 1) * width, size))
+      picks.extend([:only(from, to), :all_but(from, to)])
+    }
+  }
+
+  picks.truncate(limit)
+  picks
+}
