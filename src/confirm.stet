@@ -18,7 +18,7 @@ pub data Rig { shell: Shell, pipeline: read Pipeline, sample: read Sample, blank
 // and once with taps. Both runs have to end as `expected`. They're outside the search's budget.
 pub fn Rig.demonstrate(self, lines: [Size], expected: Outcome) -> List<StageRun> {
   var lab = Lab(budget: 1, jobs: 1)
-  check(lab.run([lines])[0], expected)
+  check(lab.run_one(lines), expected)
 
   stages = taps.run(@shell, @pipeline.stages, @sample.input_of(lines), @blank)
     else fail NotConfirmed.no_answer

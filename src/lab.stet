@@ -32,3 +32,5 @@ pub fn Lab.run(edit self, subsets: [Subset]) -> List<Outcome> {
     :timed_out | :canceled | :malformed => fail NoAnswer {}
   }
 }
+
+pub fn Lab.run_one(edit self, subset: [Size]) -> Outcome { @run([subset])[0] }

@@ -82,6 +82,9 @@ fn why_no_example(cause: NoExample) -> Text {
   match cause {
     :not_in_output =>
       "that line isn't in the pipeline's output (if it's padded, as by uniq -c, try --trim)"
+    :in_output => "that line isn't missing from the pipeline's output"
+    :no_source =>
+      "couldn't find input lines that produce that line (try --trim, more --trials, or --from)"
     :timed_out => "the pipeline timed out on the whole input (try a longer --timeout)"
     :killed(signal) => "the pipeline was killed by signal {signal} on the whole input"
   }

@@ -1,0 +1,93 @@
+import ./fake_trials { Answer, FakeTrials, FewJobs, SmallBudget, look_up, present_if }
+import ./lab { Outcome, Trials }
+
+// Asks why "x" is missing.
+fn why_missing(input: Str, from: Size? = none, budget: Size = 1000, jobs: Int = 4) -> Finding {
+  var lab = Lab(budget, jobs)
+  explain_absence(edit lab, Sample(input.bytes), Target("x"), from)
+}
+
+fn suppressed(sources: [Size], lines: [Size]) -> Finding {
+  :example(Example { effect: :suppressed(sources), lines, minimality: :minimal })
+}
+
+// As `head -n 2` would be for line 500.
+fn is_in_first_two(lines: [Size]) -> Outcome { present_if(lines.first_items(2).has(500)) }
+
+test "finds the line's source, and the lines that push it out"
+    with Trials = FakeTrials { rule: is_in_first_two } {
+  expect why_missing("a\n".repeat(500) + "x\n" + "a\n".repeat(500))
+    == suppressed([500], [498, 499, 500])
+}
+
+fn needs_two_and_not_a_third(lines: [Size]) -> Outcome {
+  present_if(lines.has(30) and lines.has(35) and not lines.has(90))
+}
+
+test "finds sources that look nothing like the line"
+    with Trials = FakeTrials { rule: needs_two_and_not_a_third } {
+  expect why_missing("a\n".repeat(100)) == suppressed([30, 35], [30, 35, 90])
+}
+
+fn always(_lines: [Size], outcome: Outcome) -> Outcome { outcome }
+
+test "a line that nothing produces was dropped, if its source is known"
+    with Trials = FakeTrials { rule: always(_, :absent) } {
+  expect why_missing("a\nx\n", from: 0) == :dropped(0)
+  expect Trials.tried == [[0, 1], [0]]
+  expect why_missing("a\nx\n") == :dropped(1)
+  expect why_missing("a\nb\n") fails NoExample.no_source
+}
+
+test "a line that's there isn't missing" with Trials = FakeTrials { rule: always(_, :present) } {
+  expect why_missing("x\n") fails NoExample.in_output
+}
+
+fn hangs_unless_whole(lines: [Size]) -> Outcome {
+  if lines.size == 2 { :absent } else { :timed_out }
+}
+
+test "a timeout doesn't show that a line is missing" {
+  with Trials = FakeTrials { rule: always(_, :timed_out) } {
+    expect why_missing("x\n") fails NoExample.timed_out
+  }
+
+  with Trials = FakeTrials { rule: hangs_unless_whole } {
+    expect why_missing("a\nx\n") fails NoExample.no_source
+  }
+}
+
+test "whatever the pipeline does, a missing line's example is all that it's said to be" (
+  some_answers: [Answer; 32],
+  spare_trials: SmallBudget,
+  jobs: FewJobs,
+) {
+  var answers = some_answers
+  answers[31] = :absent
+  budget = spare_trials + 1
+  with Trials = FakeTrials { rule: look_up(_, answers) } {
+    finding = why_missing("a\nb\nx\nc\nd\n", none, budget, jobs) catch NoExample(cause) {
+      expect cause == :no_source and (budget == 1 or look_up([2], answers) == :timed_out)
+      return
+    }
+
+    expect Trials.tried.size <= budget
+    :example(example) = finding else {
+      expect finding == :dropped(2) and look_up([2], answers) == :absent
+      return
+    }
+
+    :suppressed(sources) = example.effect else panic("the line is missing")
+    expect example.lines == all_lines(5).filter(line => example.lines.has(line))
+    expect look_up(example.lines, answers) == :absent
+    expect look_up(example.lines.filter(line => sources.has(line)), answers) == :present
+    if example.minimality is :out_of_trials { expect Trials.tried.size == budget }
+    if example.minimality is not :minimal { return }
+
+    for removed in example.lines {
+      rest = example.lines.filter(line => line != removed)
+      expect look_up(rest, answers) == :present
+        or look_up(rest.filter(line => sources.has(line)), answers) == :absent
+    }
+  }
+}
