@@ -1,9 +1,12 @@
 // The last runs of an example, which confirm its effect and record what the walkthrough shows.
+import ./effect { sources_in }
 import ./lab { Lab, Outcome }
 import ./pipeline { Pipeline }
 import ./recording { Recording }
-import ./sample { Sample }
+import ./sample { Sample, Subset }
+import ./search { Finding }
 import ./shell { Shell }
+import ./shrink { Example, Minimality }
 import ./taps { StageRun }
 
 pub table NotConfirmed | message: Str {
@@ -12,18 +15,40 @@ pub table NotConfirmed | message: Str {
     | "it gave a different result. The pipeline may be random, or its trials may share a file (try --jobs 1)"
 }
 
+// A run of the pipeline on these lines.
+pub data Demo { lines: Subset, stages: List<StageRun> }
+
+// A finding, with the runs that confirmed it.
+pub type Story =
+  | appears(Demo, Minimality)
+  | suppressed(alone: Demo, together: Demo, Minimality)
+  | dropped(Demo)
+
 pub data Rig { shell: Shell, pipeline: read Pipeline, sample: read Sample, blank: Recording }
+
+pub fn Rig.confirm(self, finding: Finding) -> Story {
+  match finding {
+    :dropped(line) => :dropped(@demonstrate([line], :absent))
+    :example(Example { effect, lines, minimality }) => match effect {
+      :appears => :appears(@demonstrate(lines, :present), minimality)
+      :suppressed(sources) => {
+        alone = @demonstrate(sources_in(lines, sources), :present)
+        :suppressed(alone, @demonstrate(lines, :absent), minimality)
+      }
+    }
+  }
+}
 
 // Runs these lines once as a trial with no other beside it, which is how a reader will run them,
 // and once with taps. Both runs have to end as `expected`. They're outside the search's budget.
-pub fn Rig.demonstrate(self, lines: [Size], expected: Outcome) -> List<StageRun> {
+fn Rig.demonstrate(self, lines: [Size], expected: Outcome) -> Demo {
   var lab = Lab(budget: 1, jobs: 1)
   check(lab.run_one(lines), expected)
 
   stages = taps.run(@shell, @pipeline.stages, @sample.input_of(lines), @blank)
     else fail NotConfirmed.no_answer
   check(if stages[stages.size - 1].output.has_target() { :present } else { :absent }, expected)
-  stages
+  Demo { lines, stages }
 }
 
 fn check(outcome: Outcome, expected: Outcome) {

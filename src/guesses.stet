@@ -21,7 +21,7 @@ type Guess { pool: Size, pick: Pick }
 pub type Guesses { pools: List<Subset>, guesses: List<Guess>, pub readonly likely_source: Size? }
 
 // Makes at most `limit` guesses, with the best first.
-pub fn Guesses.new(sample: Sample, target: Target, limit: Size) -> Guesses {
+pub fn Guesses.new(sample: Sample, target: Target, limit: Int) -> Guesses {
   words = Set.of(words_of(target.line)).keys()
   (matches, word_pools) = find_matches(sample, target, words)
   close = matches.first_items(max_close_lines).map(found => found.line)
@@ -100,7 +100,7 @@ fn picks_around(close: [Size], line_count: Size) -> List<Pick> {
 }
 
 // Returns at most `limit` picks from a pool of `size` lines.
-fn picks_from(size: Size, counts: [Size], limit: Size) -> List<Pick> {
+fn picks_from(size: Size, counts: [Size], limit: Int) -> List<Pick> {
   if size <= max_small_pool {
     return List.filled_by(min((1 << size) - 1, limit), nth => :by_bits(nth + 1))
   }

@@ -15,12 +15,13 @@ pub port Trials {
     guarded claim if result is :ok(outcomes) { outcomes.size == subsets.size }
 }
 
-pub type Jobs = Int where 1 <= it, "has to be at least 1"
+pub type Jobs = Int where 1 <= it
+pub type Budget = Int where 0 <= it
 
 // `jobs` is how many subsets a search should offer at a time.
-pub type Lab { pub readonly trials_left: Size, pub readonly jobs: Jobs }
+pub type Lab { pub readonly trials_left: Budget, pub readonly jobs: Jobs }
 
-pub fn Lab.new(budget: Size, jobs: Jobs) -> Lab { Lab { trials_left: budget, jobs } }
+pub fn Lab.new(budget: Budget, jobs: Jobs) -> Lab { Lab { trials_left: budget, jobs } }
 
 // Returns an outcome for each subset. Fails with NoAnswer if the task is canceled.
 pub fn Lab.run(edit self, subsets: [Subset]) -> List<Outcome> {

@@ -1,4 +1,5 @@
 // whyline --line LINE PIPELINE [FILE]
+// whyline --missing LINE PIPELINE [FILE]
 import cli
 import io
 import sockets
@@ -20,22 +21,27 @@ import ./walkthrough { Subject }
 data Options {
   pipeline: Text,
   file: cli.FileOrDash?,
-  line: cli.AnyText,         // the output line to explain
-  trim: Bool,                // ignore spaces, tabs and CRs at the ends of that line
-  trials: Count = 2000,      // the most trials that the search may run
+  line: cli.AnyText?,  // explain why this line came out
+  missing: cli.AnyText?,  // explain why this line didn't
+  from: Count?,  // with --missing, the number of the input line that should have produced it
+  trim: Bool,  // ignore spaces, tabs and CRs at the ends of that line
+  trials: Count = 2000,  // the most trials that the search may run
   timeout: TimeLimit = 10s,  // the time limit for each trial
-  jobs: Jobs = 4,            // how many trials to run at once
-  show: Count = 40,          // the most lines to show from each pipe
-  shell: Text = "sh",        // the shell that runs the pipeline
+  jobs: Jobs = 4,  // how many trials to run at once
+  show: Count = 40,  // the most lines to show from each pipe
+  shell: Text = "sh",  // the shell that runs the pipeline
 }
+  where (line is none) != (missing is none), "give either --line or --missing",
+    from is none or missing is not none, "--from only goes with --missing"
 
-type Count = Size where it >= 1, "has to be at least 1"
+type Count = Int where 1 <= it
 type TimeLimit = Duration where it > 0s, "has to be more than 0s"
 
 Options is cli.Cli {
   pipeline as "PIPELINE",
   file as "FILE",
   line as "-l --line LINE",
+  missing as "-m --missing LINE",
   jobs as "-j --jobs",
   shell as "--shell PROGRAM"
 }
@@ -49,18 +55,35 @@ table Ending  | code: u8 {
 
 fn explain(options: Options, sample: Sample) -> Ending {
   pipeline = Pipeline.parse(options.pipeline)
+  line = options.line else options.missing else panic("Options has one of the two")
+  if line.text().has('\n') {
+    return complain(:trouble, "the line to explain can't contain a newline")
+  }
+
+  if options.from is some(number) and number > sample.line_count() {
+    return complain(:trouble, "the input has no line {number}")
+  }
+
   shell = Shell { program: options.shell, timeout: options.timeout }
-  target = Target(system.raw_name_bytes(options.line.text()), ignores_padding: options.trim)
+  target = Target(system.raw_name_bytes(line.text()), ignores_padding: options.trim)
   var lab = Lab(options.trials, options.jobs)
   with Trials = Runner { shell, pipeline: pipeline.text, sample, target } {
-    example = search.explain_line(edit lab, sample.line_count())
-    rig = Rig { shell, pipeline, sample, blank: Recording(target, options.show) }
-    stages = rig.demonstrate(example.lines, :present)
+    finding = if options.missing is none {
+      search.explain_line(edit lab, sample.line_count())
+    } else {
+      search.explain_absence(edit lab, sample, target, options.from.map(number => number - 1))
+    }
+
+    story = Rig { shell, pipeline, sample, blank: Recording(target, options.show) }.confirm(finding)
     subject = Subject { pipeline, sample, target, shell: options.shell, locale: locale() }
 
     // The pipeline is posted as it was typed, even if that isn't UTF-8.
-    io.write_stdout(system.raw_name_bytes(walkthrough.render(subject, example, stages)))
-    if example.minimality is :minimal { :minimal } else { :not_minimal }
+    io.write_stdout(system.raw_name_bytes(walkthrough.render(subject, story)))
+    if finding is :example(example) and example.minimality is not :minimal {
+      :not_minimal
+    } else {
+      :minimal
+    }
   }
 }
 

@@ -52,7 +52,13 @@ test "a wrong command line or a missing file runs nothing" with scenarios {
       == complaint(2, "\"nowhere\": no such file or folder")
     expect run_command("--line x 'cat |' in")
       == complaint(2, "can't read the pipeline: one of its stages is empty")
-    for options in ["", "-l x --trials 0", "-l x --jobs 0", "-l x --timeout 0s"] {
+    expect run_command("--missing x --from 3 cat in") == complaint(2, "the input has no line 3")
+    expect run_command("--line 'x\ny' cat in")
+      == complaint(2, "the line to explain can't contain a newline")
+    for options in [
+      "", "-l x -m x", "-l x --from 1", "-m x --from 0", "-l x --trials 0", "-l x --jobs 0",
+      "-l x --timeout 0s",
+    ] {
       expect run_command("{options} cat in").exit_code == 2
     }
 

@@ -6,14 +6,14 @@ const bytes_per_line = 1024
 
 pub type Recording {
   pub readonly kept: List<u8> = [],
-  max_lines: Size,
+  max_lines: Int,
   total_bytes: Size = 0,
   newlines: Size = 0,
   ends_mid_line: Bool = false,
   watcher: Watcher,
 }
 
-pub fn Recording.new(target: Target, max_lines: Size) -> Recording {
+pub fn Recording.new(target: Target, max_lines: Int) -> Recording {
   Recording { max_lines, watcher: Watcher(target) }
 }
 

@@ -13,9 +13,9 @@ pub type Finding =
 pub type NoExample = not_in_output | in_output | no_source | timed_out | killed(Int)
 
 // Finds a few lines that still produce the target line.
-pub fn explain_line(edit lab: Lab, line_count: Size) -> Example {
+pub fn explain_line(edit lab: Lab, line_count: Size) -> Finding {
   if not is_in_whole_output(edit lab, line_count) { fail NoExample.not_in_output }
-  shrink(edit lab, :appears, all_lines(line_count))
+  :example(shrink(edit lab, :appears, all_lines(line_count)))
 }
 
 // Finds a few lines that produce the target line, and a few more that suppress it. `from` is the

@@ -1,10 +1,11 @@
 // The Markdown that the user posts.
 import unix
+import ./confirm { Demo, Story }
 import ./markdown { code_block, inline_code }
 import ./pipeline { Pipeline }
 import ./recording { Recording }
 import ./sample { Sample }
-import ./shrink { Example, Minimality }
+import ./shrink { Minimality }
 import ./spelling
 import ./taps { StageRun }
 import ./target { Target }
@@ -18,26 +19,55 @@ pub data Subject {
   locale: Text?,
 }
 
-pub fn render(subject: Subject, example: Example, stages: [StageRun]) -> Text {
-  streams = stages.flat_map(stage => [stage.output.kept[..], stage.errors.kept[..]])
-  is_plain =
-    spelling.is_plain(subject.target.line) and streams.all(bytes => spelling.is_plain(bytes))
-  var page = Page { subject, uses_escapes: not is_plain }
-
-  page.add("## Why this line came out")
+pub fn render(subject: Subject, story: Story) -> Text {
+  var page = Page { subject, uses_escapes: not is_plain(subject.target, story) }
+  page.add("## Why this line {if story is :appears(_, _) { "came" } else { "didn't come" }} out")
   page.add_lines([subject.target.line])
-  page.add(
-    if example.lines.is_empty() {
-      "It comes out with no input at all. (Does the first stage read its standard input?)"
-    } else {
-      "This is enough to produce it ({line_numbers(example.lines)} of the input):"
-    }
-  )
-  page.add_run(example.lines, stages)
 
-  page.add("---")
-  page.add(page.footnote(example.minimality, example.lines.size))
+  match story {
+    :appears(demo, minimality) => {
+      page.add(what_produces_it(demo.lines))
+      page.add_demo(demo)
+      page.add_footnote(how_minimal(minimality, demo.lines.size, "loses the effect"))
+    }
+    :suppressed(alone, together, minimality) => {
+      sources = Set.of(alone.lines)
+      suppressors = together.lines.filter(line => not sources.has(line))
+      page.add("### First it comes out")
+      page.add(what_produces_it(alone.lines))
+      page.add_demo(alone)
+      page.add("### Then it's suppressed")
+      page.add("Add {line_numbers(suppressors)} of the input, and it's gone:")
+      page.add_demo(together)
+      loss = "from both runs loses the difference between them"
+      page.add_footnote(how_minimal(minimality, together.lines.size, loss))
+    }
+    :dropped(demo) => {
+      page.add("It doesn't come out of {line_numbers(demo.lines)} of the input, even on its own:")
+      page.add_demo(demo)
+      page.add_footnote(none)
+    }
+  }
+
   page.paragraphs.join("\n\n") + "\n"
+}
+
+fn is_plain(target: Target, story: Story) -> Bool {
+  spelling.is_plain(target.line) and match story {
+    :appears(demo, _) | :dropped(demo) => is_plain_demo(demo)
+    :suppressed(alone, together, _) => is_plain_demo(alone) and is_plain_demo(together)
+  }
+}
+
+fn is_plain_demo(demo: Demo) -> Bool {
+  demo.stages.all(
+    stage => spelling.is_plain(stage.output.kept) and spelling.is_plain(stage.errors.kept)
+  )
+}
+
+fn what_produces_it(lines: [Size]) -> Text {
+  if lines.is_empty() { return "It comes out with no input at all:" }
+  "This is enough to produce it ({line_numbers(lines)} of the input):"
 }
 
 // If one block needs escapes, they all use them, so that a backslash means the same in each.
@@ -52,12 +82,12 @@ fn Page.add_lines(edit self, lines: [[u8]]) {
 }
 
 // Adds a command that repeats the run, and then what each stage wrote.
-fn Page.add_run(edit self, lines: [Size], stages: [StageRun]) {
-  input = @subject.sample.input_of(lines)
+fn Page.add_demo(edit self, demo: Demo) {
+  input = @subject.sample.input_of(demo.lines)
   @add(code_block("sh", "{spelling.printf_command(input)} |\n  {@subject.pipeline.text}"))
 
   var had_target = @subject.target.is_in(input)
-  for at, stage in stages {
+  for at, stage in demo.stages {
     @add_stage(at + 1, stage, had_target)
     had_target = stage.output.has_target()
   }
@@ -109,26 +139,31 @@ fn odd_ending(stage: StageRun) -> Text? {
   }
 }
 
-fn Page.footnote(self, minimality: Minimality, line_count: Size) -> Text {
-  locale = if @subject.locale is some(setting) { " with {inline_code(setting)}" } else { "" }
-  var text = "This example was run in {inline_code(@subject.shell)}{locale} to confirm the effect."
+// `loss` says what comes of removing a line that's needed.
+fn how_minimal(minimality: Minimality, line_count: Size, loss: Str) -> Text? {
   match minimality {
-    :minimal => if line_count > 0 { text.add(" Removing any one input line loses it.") }
-    :out_of_trials =>
-      text.add(" The trial budget ran out, so there may be lines that it doesn't need.")
-    :undecided(lines) => text.add(
-      " It may not need {line_numbers(lines)} of the input, whose removal made a trial time out or get"
-        + " killed. Removing any other line loses the effect."
-    )
+    :minimal if line_count == 0 => none
+    :minimal => "Removing any one input line {loss}."
+    :out_of_trials => "The trial budget ran out, so there may be lines that it doesn't need."
+    :undecided(lines) => {
+      doubt = "It may not need {line_numbers(lines)} of the input, whose removal made a trial time out or get killed."
+      if lines.size == line_count { doubt } else { "{doubt} Removing any other line {loss}." }
+    }
   }
+}
 
+fn Page.add_footnote(edit self, remark: Text?) {
+  locale = if @subject.locale is some(setting) { " with {inline_code(setting)}" } else { "" }
+  var text = "This example was run in {inline_code(@subject.shell)}{locale} to confirm it."
+  if remark is some(sentence) { text.add(" {sentence}") }
   if @uses_escapes {
     text.add(
       " What can't be seen is shown as an escape, such as `\\t`, `\\r` or `\\x20` for a space."
     )
   }
 
-  text
+  @add("---")
+  @add(text)
 }
 
 // Counts from 1, as in "lines 1-3, 7".

@@ -10,20 +10,20 @@ fn stage(command: Str, output: Str, errors: Str = "", status: Status = :exited(0
   StageRun { command, output: recorded(output), errors: recorded(errors), status }
 }
 
-fn page(example: Example, stages: [StageRun]) -> Text {
-  pipeline = Pipeline.parse(stages.map(run => run.command).join(" | "))
-  sample = Sample("a\nb\nc\n".bytes)
+fn page(story: Story) -> Text {
+  pipeline = Pipeline.parse("sort | join")
+  sample = Sample("a\nb\nc\nx\n".bytes)
   target = Target("x")
-  render(Subject { pipeline, sample, target, shell: "sh", locale: "LANG=C" }, example, stages)
+  render(Subject { pipeline, sample, target, shell: "sh", locale: "LANG=C" }, story)
 }
 
-fn appears(lines: [Size], minimality: Minimality = :minimal) -> Example {
-  Example { effect: :appears, lines, minimality }
+fn appears(lines: [Size], stages: [StageRun], minimality: Minimality = :minimal) -> Story {
+  :appears(Demo { lines, stages }, minimality)
 }
 
 test "a whole walkthrough" {
   stages = [stage("sort", "a\nc\n"), stage("join", "x", errors: "oops\n", status: :exited(2))]
-  expect page(appears([0, 2]), stages) == """
+  expect page(appears([0, 2], stages)) == """
     ## Why this line came out
 
     ```text
@@ -64,28 +64,39 @@ test "a whole walkthrough" {
 
     ---
 
-    This example was run in `sh` with `LANG=C` to confirm the effect. Removing any one input line loses it.
+    This example was run in `sh` with `LANG=C` to confirm it. Removing any one input line loses the effect.
 
     """
 }
 
 test "only a minimal example is called minimal" {
   stages = [stage("cat", "x\n")]
-  out_of_trials = page(appears([0], :out_of_trials), stages)
-  undecided = page(appears([0, 1], :undecided([1])), stages)
+  out_of_trials = page(appears([0], stages, :out_of_trials))
+  undecided = page(appears([0, 1], stages, :undecided([1])))
   expect out_of_trials.contains("budget ran out") and undecided.contains("may not need line 2 of")
   expect not (out_of_trials + undecided).contains("any one")
 }
 
 test "if one block needs escapes, they all get them" {
-  text = page(appears([0]), [stage("one", "a\\b\n"), stage("two", "x\na\tb\n")])
+  text = page(appears([0], [stage("one", "a\\b\n"), stage("two", "x\na\tb\n")]))
   expect text.contains(`a\\b`) and text.contains(`a\tb`) and text.contains("shown as an escape")
 }
 
 test "a stage that's cut off, and too long to show" {
   endless = StageRun { ..stage("yes", "y\ny\ny\n", status: :killed(13)), was_cut_off: true }
-  expect page(appears([0]), [endless, stage("head", "x\n")])
+  expect page(appears([0], [endless, stage("head", "x\n")]))
     .contains("3 lines, of which only the start is shown. The next stage stops reading early.")
+}
+
+test "a suppressed line is shown coming out, and then being lost" {
+  alone = Demo { lines: [3], stages: [stage("sort", "x\n"), stage("join", "x\n")] }
+  together = Demo { lines: [0, 1, 3], stages: [stage("sort", "a\nb\nx\n"), stage("join", "")] }
+  (first, some(second)) = page(:suppressed(alone, together, :minimal))
+      .cut_text("Then it's suppressed")
+    else panic("it has two parts")
+  expect first.contains("(line 4 of the input)") and not first.contains("lost here")
+  expect second.contains("Add lines 1-2 of the input, and it's gone")
+  expect second.contains("`join`\n\nIt writes nothing. **The line is lost here.**")
 }
 
 expect line_numbers([4]) == "line 5" and line_numbers([0, 1, 2, 6, 8, 9]) == "lines 1-3, 7, 9-10"

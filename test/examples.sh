@@ -53,6 +53,22 @@ expect_exit 0 --line 9 'tail -n 1 | wc -c' odd
 expect_example 'b\t\\\047%%\000\3771\r' '9\n'
 expect_text out "b\\t\\\\'%\\x00\\xff1\\r"
 
+# Lines that suppress another.
+expect_exit 0 --missing plum 'sort -u | head -n 2' fruit
+expect_example 'fig\nplum\napple\n' 'apple\nfig\n'
+expect_text out 'Add lines 3, 6 of the input'
+
+expect_exit 0 --trim --missing '2 apple' 'sort | uniq -c' fruit
+expect_example 'apple\napple\napple\n' '      3 apple\n'
+
+# A last line that's lost with no help from the others.
+printf 'a\nb' | expect_exit 0 --missing b 'while read x; do echo $x | cat; done | sort'
+expect_example 'b' ''
+expect_text out 'The line is lost here.'
+
+expect_exit 1 --missing kiwi sort fruit
+expect_text err "couldn't find input lines"
+
 expect_exit 3 --trials 3 --line 7 'wc -l' fruit
 expect_text out 'The trial budget ran out'
 
