@@ -45,10 +45,14 @@ fn Rig.demonstrate(self, lines: [Size], expected: Outcome) -> Demo {
   var lab = Lab(budget: 1, jobs: 1)
   check(lab.run_one(lines), expected)
 
-  stages = taps.run(@shell, @pipeline.stages, @sample.input_of(lines), @blank)
-    else fail NotConfirmed.no_answer
+  stages = @tap(lines) else fail NotConfirmed.no_answer
   check(if stages[stages.size - 1].output.has_target() { :present } else { :absent }, expected)
   Demo { lines, stages }
+}
+
+// Returns none if the run times out.
+pub fn Rig.tap(self, lines: [Size]) -> List<StageRun>? {
+  taps.run(@shell, @pipeline.stages, @sample.input_of(lines), @blank)
 }
 
 fn check(outcome: Outcome, expected: Outcome) {

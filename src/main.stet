@@ -5,13 +5,14 @@ import io
 import sockets
 import system
 import tasks
+import ./advice
 import ./confirm { NotConfirmed, Rig }
 import ./lab { CannotRun, Jobs, Lab, Trials }
 import ./pipeline { Pipeline, Problem }
 import ./recording { Recording }
 import ./runner { Runner }
-import ./sample { Sample }
-import ./search { NoExample }
+import ./sample { Sample, all_lines }
+import ./search { Finding, NoExample }
 import ./shell { Shell }
 import ./target { Target }
 import ./walkthrough { Subject }
@@ -65,16 +66,16 @@ fn explain(options: Options, sample: Sample) -> Ending {
   }
 
   shell = Shell { program: options.shell, timeout: options.timeout }
+  for script in Set.of([pipeline.text] + pipeline.stages) { shell.check_syntax(script) }
+
   target = Target(system.raw_name_bytes(line.text()), ignores_padding: options.trim)
-  var lab = Lab(options.trials, options.jobs)
+  rig = Rig { shell, pipeline, sample, blank: Recording(target, options.show) }
   with Trials = Runner { shell, pipeline: pipeline.text, sample, target } {
-    finding = if options.missing is none {
-      search.explain_line(edit lab, sample.line_count())
-    } else {
-      search.explain_absence(edit lab, sample, target, options.from.map(number => number - 1))
+    finding = find(options, sample, target) catch NoExample(cause) {
+      return report_no_example(rig, cause)
     }
 
-    story = Rig { shell, pipeline, sample, blank: Recording(target, options.show) }.confirm(finding)
+    story = rig.confirm(finding)
     subject = Subject { pipeline, sample, target, shell: options.shell, locale: locale() }
 
     // The pipeline is posted as it was typed, even if that isn't UTF-8.
@@ -85,6 +86,12 @@ fn explain(options: Options, sample: Sample) -> Ending {
       :minimal
     }
   }
+}
+
+fn find(options: Options, sample: Sample, target: Target) -> Finding {
+  var lab = Lab(options.trials, options.jobs)
+  if options.missing is none { return search.explain_line(edit lab, sample.line_count()) }
+  search.explain_absence(edit lab, sample, target, options.from.map(number => number - 1))
 }
 
 // A reader in another locale may see sort and ranges such as [a-z] act differently.
@@ -101,16 +108,13 @@ fn locale() -> Text? {
   none
 }
 
-fn why_no_example(cause: NoExample) -> Text {
-  match cause {
-    :not_in_output =>
-      "that line isn't in the pipeline's output (if it's padded, as by uniq -c, try --trim)"
-    :in_output => "that line isn't missing from the pipeline's output"
-    :no_source =>
-      "couldn't find input lines that produce that line (try --trim, more --trials, or --from)"
-    :timed_out => "the pipeline timed out on the whole input (try a longer --timeout)"
-    :killed(signal) => "the pipeline was killed by signal {signal} on the whole input"
+fn report_no_example(rig: Rig, cause: NoExample) -> Ending {
+  if cause is :not_in_output | :no_source
+      and rig.tap(all_lines(rig.sample.line_count())) is some(stages) {
+    for message in advice.stage_errors(stages) { _ = complain(:no_example, message) }
   }
+
+  complain(:no_example, advice.reason(cause))
 }
 
 fn complain(ending: Ending, message: Str) -> Ending {
@@ -124,7 +128,6 @@ fn explain_or_complain(options: Options, sample: Sample) -> Ending {
     if tasks.is_canceled() { return complain(:trouble, "interrupted") }
     match e {
       Problem(problem) => complain(:trouble, "can't read the pipeline: {problem.message}")
-      NoExample(cause) => complain(:no_example, why_no_example(cause))
       NotConfirmed(cause) =>
         complain(:no_example, "when the example was run again, {cause.message}")
       CannotRun(cause) => complain(:trouble, "can't run the pipeline: {cause.reason}")

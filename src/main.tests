@@ -13,17 +13,20 @@ fn complaint(exit_code: Int, message: Str) -> CommandResult {
 
 test "a line that isn't in the output has no example" with scenarios {
   with_tool(() => {
+    Exec.register_once("sh", Script {}, ["-n"])
     Exec.register("sh", Script { steps: [:read_to_end, :stdout("  x\n")] })
     expect run_command("--line x cat in") == complaint(
       1,
       "that line isn't in the pipeline's output (if it's padded, as by uniq -c, try --trim)",
     )
+    Exec.register_once("sh", Script {}, ["-n"])
     expect run_command("--trim --line x cat in").exit_code == 0
   })
 }
 
 test "a line that's printed before a timeout isn't evidence" with scenarios {
   with_tool(() => {
+    Exec.register_once("sh", Script {}, ["-n"])
     Exec.register("sh", Script { steps: [:stdout("x\n"), :sleep(1h)] })
     expect run_command("--line x cat in")
       == complaint(1, "the pipeline timed out on the whole input (try a longer --timeout)")
@@ -34,6 +37,8 @@ type LastRun = as_written | with_taps
 
 test "an example isn't printed unless both of its last runs confirm it" with scenarios {
   with_tool(() => {
+    Exec.register_once("sh", Script {}, ["-n"])
+
     // On empty input, the search is a single trial.
     good_runs = if each(LastRun.all) is :as_written { 1 } else { 2 }
     for _ in 0..good_runs { Exec.register_once("sh", Script { steps: [:stdout("x\n")] }) }

@@ -1,5 +1,6 @@
 // How the user's commands are started. Nothing else turns text into a command.
 import exec
+import ./lab { CannotRun }
 
 // How long a run that's being stopped has to clean up, as sort does with its temporary files.
 pub const grace = 500ms
@@ -12,3 +13,12 @@ pub fn Shell.command(self, script: Str) -> Command { exec.any_program(@program, 
 // A run isn't over until every process that it started has ended, since one in the background may
 // have more to write. Stopping it kills them all, even those that left its process group.
 pub fn Shell.group(self) -> exec.ProcessGroup { :tree(@timeout) }
+
+// Has the shell read `script` without running it.
+pub fn Shell.check_syntax(self, script: Str) {
+  run = exec.run(exec.any_program(@program, ["-n", "-c", script]), timeout: @timeout) catch e {
+    fail CannotRun { reason: "{e}" }
+  }
+
+  if run.code() != 0 { fail CannotRun { reason: run.error.utf8_lossy().trim() } }
+}

@@ -76,4 +76,10 @@ expect_exit 1 --line kiwi sort fruit
 expect_text err "isn't in the pipeline's output"
 
 expect_exit 2 --shell no-such-shell --line fig sort fruit
-expect_text err "the shell didn't start"
+expect_text err '"no-such-shell": no such file'
+
+expect_exit 1 --line fig 'cat | srot' fruit
+expect_text err 'stage 2 says: sh: '
+
+expect_exit 2 --missing fig 'cat | sort >' fruit
+expect_text err 'yntax error'
