@@ -76,6 +76,12 @@ fn explain(options: Options, sample: Sample) -> Ending {
     }
 
     story = rig.confirm(finding)
+    if story is :appears(demo, _) and demo.lines.is_empty() {
+      io.print_error(
+        "whyline: no input is needed. If the first stage names a file, pass that as FILE instead"
+      )
+    }
+
     subject = Subject { pipeline, sample, target, shell: options.shell, locale: locale() }
 
     // The pipeline is posted as it was typed, even if that isn't UTF-8.

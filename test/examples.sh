@@ -69,6 +69,11 @@ expect_text out 'The line is lost here.'
 expect_exit 1 --missing kiwi sort fruit
 expect_text err "couldn't find input lines"
 
+# A pipeline that ignores its input.
+expect_exit 0 --line pear 'cat fruit | head -n 1' fruit
+expect_example '' 'pear\n'
+expect_text err 'If the first stage names a file'
+
 expect_exit 3 --trials 3 --line 7 'wc -l' fruit
 expect_text out 'The trial budget ran out'
 
