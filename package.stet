@@ -5,3 +5,4 @@ limits src/main.stet
   may read args
   may run anything
   only src/shell may use exec.any_program
+  only src/lab may use src/lab.Trials.run

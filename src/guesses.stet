@@ -1,7 +1,7 @@
 // Guesses at which input lines would produce a line that's missing. There are too many subsets to
 // try them all, so this goes by the words that a line shares with the missing one. A bad guess only
 // wastes a trial.
-import ./sample { Sample, Subset, all_lines }
+import ./sample { Sample, Subset, all_lines, is_in_order }
 import ./target { Target }
 
 const max_close_lines = 8
@@ -13,15 +13,25 @@ const max_small_pool = 8
 
 // A guess picks lines from a pool by their places in it. It's kept in this form because a subset
 // can be as large as the sample.
-type Pick = only(Size, Size) | all_but(Size, Size) | by_bits(Int)
+type Pick = only(Span) | all_but(Span) | by_bits(Int)
+data Span { from: Size, to: Size } where from <= to
 type Guess { pool: Size, pick: Pick }
 
 // The first pool is the whole sample, and each of the others is the lines that have a certain word.
 // `likely_source` is the closest line that has every word of the missing one.
-pub type Guesses { pools: List<Subset>, guesses: List<Guess>, pub readonly likely_source: Size? }
+pub type Guesses {
+  pools: List<Subset>,
+  guesses: List<Guess>,
+  pub readonly line_count: Size,
+  pub readonly likely_source: Size?,
+}
+  claim every pool in @pools { is_in_order(pool, @line_count) }
+  claim if @likely_source is some(line) { line < @line_count }
 
 // Makes at most `limit` guesses, with the best first.
 pub fn Guesses.new(sample: Sample, target: Target, limit: Int) -> Guesses {
+  claim result.line_count == sample.line_count()
+
   words = Set.of(words_of(target.line)).keys()
   (matches, word_pools) = find_matches(sample, target, words)
   close = matches.first_items(max_close_lines).map(found => found.line)
@@ -37,16 +47,23 @@ pub fn Guesses.new(sample: Sample, target: Target, limit: Int) -> Guesses {
   }
 
   likely_source = matches.first_where(found => found.shared_words == words.size)?.line
-  Guesses { pools, guesses: guesses.keys().first_items(limit), likely_source }
+  Guesses {
+    pools,
+    guesses: guesses.keys().first_items(limit),
+    line_count: sample.line_count(),
+    likely_source,
+  }
 }
 
 pub fn Guesses.count(self) -> Size { @guesses.size }
 
 pub fn Guesses.subset(self, nth: Size) -> Subset {
+  claim is_in_order(result, @line_count)
+
   pool = @pools[@guesses[nth].pool]
   match @guesses[nth].pick {
-    :only(from, to) => pool[from..to]
-    :all_but(from, to) => pool[..from] + pool[to..]
+    :only(Span { from, to }) => pool[from..to]
+    :all_but(Span { from, to }) => pool[..from] + pool[to..]
     :by_bits(bits) => all_lines(pool.size).filter(at => (bits >> at) % 2 == 1).map(at => pool[at])
   }
 }
@@ -56,11 +73,22 @@ type Match { line: Size, is_exact: Bool, shared_words: Size }
 // Returns the lines that resemble the target, closest first, and the pools of its rarest words,
 // rarest last.
 fn find_matches(sample: Sample, target: Target, words: [List<u8>]) -> (List<Match>, List<Subset>) {
+  claim every found in result.0 { found.line < sample.line_count() }
+  claim every pool in result.1 { is_in_order(pool, sample.line_count()) }
+
   var matches = List<Match>(), pools = List.filled(words.size, Subset())
   for line in 0..sample.line_count() {
+    invariant every found in matches { found.line < line }
+    invariant pools.size == words.size and every pool in pools { is_in_order(pool, line) }
+
     own_words = words_of(sample.line(line))
     var shared_words = 0
     for at, word in words {
+      invariant pools.size == words.size
+      invariant every other in 0..pools.size {
+        is_in_order(pools[other], if other < at { line + 1 } else { line })
+      }
+
       if own_words.has(word) {
         pools[at].push(line)
         shared_words += 1
@@ -87,11 +115,14 @@ fn words_of(line: [u8]) -> List<List<u8>> {
 // No lines at all, each close line alone, and then each with its neighbors, for a stage that joins
 // lines or prints context.
 fn picks_around(close: [Size], line_count: Size) -> List<Pick> {
-  var picks: List<Pick> = [:only(0, 0)]
+  var picks: List<Pick> = [:only(Span { from: 0, to: 0 })]
   for before in 0..=max_neighbors {
     for after in 0..=max_neighbors {
       for line in close {
-        picks.push(:only(max(line - before, 0), min(line + 1 + after, line_count)))
+        picks.push(:only(Span {
+          from: max(line - before, 0),
+          to: min(line + 1 + after, line_count),
+        }))
       }
     }
   }
@@ -106,16 +137,17 @@ fn picks_from(size: Size, counts: [Size], limit: Int) -> List<Pick> {
   }
 
   // A number in the missing line may be a count, as from uniq -c.
-  var picks: List<Pick> = counts.filter(count => count < size).map(count => :only(0, count))
-  picks.push(:only(0, size))
+  var picks: List<Pick> =
+    counts.filter(count => count < size).map(count => :only(Span { from: 0, to: count }))
+  picks.push(:only(Span { from: 0, to: size }))
 
   // Each half and the rest without it, then each quarter, and so on down to single lines.
   var width = size
   while width > 1 and picks.size < limit {
     width = width.ceil_div(2)
     for nth in 0..size.ceil_div(width) {
-      (from, to) = (nth * width, min((nth + 1) * width, size))
-      picks.extend([:only(from, to), :all_but(from, to)])
+      span = Span { from: nth * width, to: min((nth + 1) * width, size) }
+      picks.extend([:only(span), :all_but(span)])
     }
   }
 

@@ -18,20 +18,75 @@ pub port Trials {
 pub type Jobs = Int where 1 <= it
 pub type Budget = Int where 0 <= it
 
-// `jobs` is how many subsets a search should offer at a time.
-pub type Lab { pub readonly trials_left: Budget, pub readonly jobs: Jobs }
+// `jobs` is how many subsets a search should offer at a time. `history` is every trial so far.
+pub type Lab {
+  pub readonly trials_left: Budget,
+  pub readonly jobs: Jobs,
+  pub readonly history: ProofOnly<List<Trial>> = proof_only([]),
+}
 
-pub fn Lab.new(budget: Budget, jobs: Jobs) -> Lab { Lab { trials_left: budget, jobs } }
+pub data Trial { lines: Subset, outcome: Outcome }
+
+// Whether a trial of just these lines has had this outcome.
+pub spec fn Lab.saw(self, lines: [Size], outcome: Outcome) -> Bool {
+  any trial in @history { trial.lines == lines and trial.outcome == outcome }
+}
+
+// Whether this is `earlier` after some more trials, each of which was paid for.
+pub spec fn Lab.follows(self, earlier: Lab) -> Bool {
+  @history.size + @trials_left == earlier.history.size + earlier.trials_left
+    and @history.size >= earlier.history.size
+    and every at in 0..earlier.history.size { @history[at] == earlier.history[at] }
+}
+
+pub fn Lab.new(budget: Budget, jobs: Jobs) -> Lab {
+  claim result.history.size == 0 and result.trials_left == budget
+
+  Lab { trials_left: budget, jobs }
+}
 
 // Returns an outcome for each subset. Fails with NoAnswer if the task is canceled.
 pub fn Lab.run(edit self, subsets: [Subset]) -> List<Outcome> {
+  // No trial is run that the budget has no room for.
+  claim Trials.run.calls.size <= 1
+  claim before Trials.run(batch) { batch.size <= old @trials_left }
+
+  // The history gains the trials that were run, and nothing else.
+  claim if succeeds {
+    @follows(old self)
+      and last Trials.run(batch) returned :ok(outcomes)
+      and @history.size == (old @history).size + batch.size
+      and every at in 0..batch.size {
+        @history[(old @history).size + at].lines == batch[at]
+          and @history[(old @history).size + at].outcome == outcomes[at]
+      }
+  }
+
+  claim if succeeds {
+    result.size == subsets.size and every at in 0..subsets.size {
+      result[at] is :over_budget or @saw(subsets[at], result[at])
+    }
+  }
+
   affordable = subsets.first_items(@trials_left)
   @trials_left -= affordable.size
   match Trials.run(affordable) {
-    :ok(outcomes) => outcomes + List.filled(subsets.size - affordable.size, Outcome.over_budget)
+    :ok(outcomes) => {
+      @history = proof_only(
+        @history + range_list(0, outcomes.size)
+          .map(at => Trial { lines: affordable[at], outcome: outcomes[at] })
+      )
+      outcomes + List.filled(subsets.size - affordable.size, Outcome.over_budget)
+    }
     :failed(cause) => fail cause
     :timed_out | :canceled | :malformed => fail NoAnswer {}
   }
 }
 
-pub fn Lab.run_one(edit self, subset: [Size]) -> Outcome { @run([subset])[0] }
+pub fn Lab.run_one(edit self, subset: [Size]) -> Outcome {
+  claim if succeeds {
+    @follows(old self) and (result is :over_budget or @saw(subset, result))
+  }
+
+  @run([subset])[0]
+}

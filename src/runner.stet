@@ -32,6 +32,10 @@ fn Runner.run_trial(self, subset: [Size]) -> Outcome {
 
 // Any exit code will do, since grep exits with 1 whenever it selects nothing.
 fn outcome_of(run: exec.RunResult, has_seen_line: Bool) -> Outcome {
+  // Only a run that ended by itself, with all of its output read, is evidence.
+  claim (succeeds and result is :present | :absent) == (run.status is :exited(_) and run.complete)
+  claim if succeeds and result is :present | :absent { (result is :present) == has_seen_line }
+
   match run.status {
     :exited(_) if run.complete => if has_seen_line { :present } else { :absent }
     // The shell exited, but something that it started outlasted the time limit.

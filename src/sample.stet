@@ -28,4 +28,16 @@ pub fn Sample.input_of(self, lines: [Size]) -> List<u8> {
   input
 }
 
-pub fn all_lines(count: Size) -> Subset { List.filled_by(count, position => position) }
+pub fn all_lines(count: Size) -> Subset {
+  claim result.size == count and every at in 0..count { result[at] == at }
+
+  List.filled_by(count, position => position)
+}
+
+// Whether these are lines of a sample of `count` lines, in their original order and with no
+// repeats.
+pub spec fn is_in_order(lines: [Size], count: Int) -> Bool {
+  (every at in 0..lines.size { lines[at] < count }) and every at in 0..lines.size {
+    every later in at + 1..lines.size { lines[at] < lines[later] }
+  }
+}

@@ -1,7 +1,8 @@
 // From the user's question to a small example.
+import ./effect { among_first_lines }
 import ./guesses { Guesses }
 import ./lab { Lab }
-import ./sample { Sample, Subset, all_lines }
+import ./sample { Sample, Subset, all_lines, is_in_order }
 import ./shrink { Example, shrink }
 import ./target { Target }
 
@@ -10,10 +11,21 @@ pub type Finding =
   // No lines were found that produce the missing line. This one should have, and was run alone.
   | dropped(Size)
 
+// Whether this finding is made of the sample's lines, and the lab's trials bear it out.
+spec fn Finding.is_sound(self, lab: Lab, line_count: Int) -> Bool {
+  match self {
+    :example(example) => is_in_order(example.lines, line_count) and example.is_borne_out(lab)
+    :dropped(line) => lab.saw([line], :absent)
+  }
+}
+
 pub type NoExample = not_in_output | in_output | no_source | timed_out | killed(Int)
 
 // Finds a few lines that still produce the target line.
 pub fn explain_line(edit lab: Lab, line_count: Size) -> Finding {
+  claim if succeeds { lab.follows(old lab) and result.is_sound(lab, line_count) }
+  claim if succeeds { result is :example(example) and example.effect is :appears }
+
   if not is_in_whole_output(edit lab, line_count) { fail NoExample.not_in_output }
   :example(shrink(edit lab, :appears, all_lines(line_count)))
 }
@@ -21,6 +33,13 @@ pub fn explain_line(edit lab: Lab, line_count: Size) -> Finding {
 // Finds a few lines that produce the target line, and a few more that suppress it. `from` is the
 // line that the user expects to produce it.
 pub fn explain_absence(edit lab: Lab, sample: Sample, target: Target, from: Size?) -> Finding {
+  require if from is some(line) { line < sample.line_count() }
+  claim if succeeds {
+    lab.follows(old lab) and result.is_sound(lab, sample.line_count())
+  }
+
+  claim if succeeds and result is :example(example) { example.effect is :suppressed(_) }
+
   if is_in_whole_output(edit lab, sample.line_count()) { fail NoExample.in_output }
 
   // Guessing leaves half of the budget for shrinking.
@@ -41,7 +60,14 @@ pub fn explain_absence(edit lab: Lab, sample: Sample, target: Target, from: Size
 }
 
 fn first_good_guess(edit lab: Lab, guesses: Guesses) -> Subset? {
+  claim if succeeds { lab.follows(old lab) }
+  claim if succeeds and result is some(lines) {
+    lab.saw(lines, :present) and is_in_order(lines, guesses.line_count)
+  }
+
   for batch in all_lines(guesses.count()).chunks(lab.jobs) {
+    invariant lab.follows(old lab)
+
     subsets = batch.map(nth => guesses.subset(nth))
     if lab.run(subsets).find(:present) is some(at) { return subsets[at] }
   }
@@ -49,14 +75,24 @@ fn first_good_guess(edit lab: Lab, guesses: Guesses) -> Subset? {
   none
 }
 
-// Trials have shown that `producers` give the target line, and that the whole sample doesn't.
 fn suppression(edit lab: Lab, line_count: Size, take producers: Subset) -> Finding {
+  proved require is_in_order(producers, line_count)
+  proved require lab.saw(producers, :present) and lab.saw(all_lines(line_count), :absent)
+  claim if succeeds { lab.follows(old lab) and result.is_sound(lab, line_count) }
+  claim if succeeds {
+    result is :example(example) and example.effect is :suppressed(_)
+  }
+
   sources = shrink(edit lab, :appears, producers).lines
+  proof among_first_lines(all_lines(line_count), sources, line_count, sources.size)
   :example(shrink(edit lab, :suppressed(sources), all_lines(line_count)))
 }
 
 fn is_in_whole_output(edit lab: Lab, line_count: Size) -> Bool {
   require lab.trials_left > 0
+  claim if succeeds {
+    lab.follows(old lab) and lab.saw(all_lines(line_count), if result { :present } else { :absent })
+  }
 
   match lab.run_one(all_lines(line_count)) {
     :present => true

@@ -1,7 +1,7 @@
 // Makes an example smaller, by cutting out runs of lines for as long as its effect survives.
 import ./effect { Effect }
 import ./lab { Lab }
-import ./sample { Subset }
+import ./sample { Subset, is_in_order }
 
 pub type Minimality =
   | minimal  // Removing any one line loses the effect.
@@ -10,16 +10,55 @@ pub type Minimality =
 
 pub data Example { effect: Effect, lines: Subset, minimality: Minimality }
 
-// `start` has to have shown the effect already.
+// Whether the lab's trials bear out all that the walkthrough says of this example.
+pub spec fn Example.is_borne_out(self, lab: Lab) -> Bool {
+  @effect.was_shown(lab, @lines) and match @minimality {
+    :minimal => every at in 0..@lines.size { is_needed(lab, @effect, @lines, at) }
+    :out_of_trials => lab.trials_left == 0
+    :undecided(doubtful) => not doubtful.is_empty() and every at in 0..@lines.size {
+      doubtful.has(@lines[at]) or is_needed(lab, @effect, @lines, at)
+    }
+  }
+}
+
+spec fn is_needed(lab: Lab, effect: Effect, lines: [Size], at: Int) -> Bool {
+  0 <= at < lines.size and effect.was_lost(lab, lines[..at] + lines[at + 1..])
+}
+
 pub fn shrink(edit lab: Lab, effect: Effect, take start: Subset) -> Example {
+  proved require effect.has_known_sources(lab) and effect.was_shown(lab, start)
+  claim if succeeds {
+    lab.follows(old lab) and result.effect == effect and result.is_borne_out(lab)
+  }
+
+  claim if succeeds {
+    every count: Int {
+      if is_in_order(old start, count) { is_in_order(result.lines, count) }
+    }
+  }
+
   var lines = start
   for width in reverse cut_widths(lines.size) {
+    invariant lab.follows(old lab)
+      and effect.has_known_sources(lab)
+      and effect.was_shown(lab, lines)
+    invariant every count: Int {
+      if is_in_order(old start, count) { is_in_order(lines, count) }
+    }
+
     if width < lines.size { _ = sweep(edit lab, effect, edit lines, width) }
   }
 
   // Removing one line can make another unnecessary, so only a sweep that removes nothing shows that
   // they're all needed.
   loop {
+    invariant lab.follows(old lab)
+      and effect.has_known_sources(lab)
+      and effect.was_shown(lab, lines)
+    invariant every count: Int {
+      if is_in_order(old start, count) { is_in_order(lines, count) }
+    }
+
     size_before = lines.size
     undecided = sweep(edit lab, effect, edit lines, 1)
       else return Example { effect, lines, minimality: :out_of_trials }
@@ -45,11 +84,47 @@ fn cut_widths(line_count: Size) -> List<Size> {
 // Tries cutting each run of `width` lines in turn, and keeps every cut that the effect survives.
 // Returns the first line of each run whose trial gave no answer, or none if the budget ran out.
 fn sweep(edit lab: Lab, effect: Effect, edit lines: Subset, width: Size) -> Subset? {
+  require width >= 1
+  proved require effect.has_known_sources(lab) and effect.was_shown(lab, lines)
+  claim if succeeds { lab.follows(old lab) and effect.was_shown(lab, lines) }
+  claim if succeeds {
+    every count: Int {
+      if is_in_order(old lines, count) { is_in_order(lines, count) }
+    }
+  }
+
+  claim if succeeds and result is none { lab.trials_left == 0 }
+  claim if succeeds and result is some(doubtful) and width == 1 and lines.size == (old lines).size {
+    every at in 0..lines.size { doubtful.has(lines[at]) or is_needed(lab, effect, lines, at) }
+  }
+
   var at = 0, undecided = Subset()
   while at < lines.size {
-    count = min(lab.jobs, (lines.size - at).ceil_div(width))
-    candidates = List.filled_by(count, nth => without(lines, at + nth * width, width))
+    invariant lab.follows(old lab)
+      and effect.has_known_sources(lab)
+      and effect.was_shown(lab, lines)
+    invariant 0 <= at and lines.size <= (old lines).size
+    invariant every count: Int {
+      if is_in_order(old lines, count) { is_in_order(lines, count) }
+    }
+
+    invariant if width == 1 and lines.size == (old lines).size {
+      every done in 0..at {
+        undecided.has(lines[done]) or is_needed(lab, effect, lines, done)
+      }
+    }
+
+    spec (batch_start, batch_lines) = (at, lines)
+    batch_size = min(lab.jobs, (lines.size - at).ceil_div(width))
+    candidates = List.filled_by(batch_size, nth => without(lines, at + nth * width, width))
     for nth, verdict in effect.judge(edit lab, candidates) {
+      invariant at == batch_start + nth * width and lines == batch_lines
+      invariant if width == 1 and lines.size == (old lines).size {
+        every done in 0..at {
+          undecided.has(lines[done]) or is_needed(lab, effect, lines, done)
+        }
+      }
+
       match verdict {
         :holds => {
           // The later candidates still have the lines that were just cut, so their verdicts no
@@ -70,5 +145,12 @@ fn sweep(edit lab: Lab, effect: Effect, edit lines: Subset, width: Size) -> Subs
 }
 
 fn without(lines: [Size], at: Size, width: Size) -> Subset {
+  require at < lines.size and width >= 1
+  claim result.size < lines.size
+  claim if width == 1 { result == lines[..at] + lines[at + 1..] }
+  claim every count: Int {
+    if is_in_order(lines, count) { is_in_order(result, count) }
+  }
+
   lines[..at] + lines[min(at + width, lines.size)..]
 }
