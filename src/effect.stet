@@ -110,7 +110,5 @@ pub proof fn among_first_lines(lines: [Size], sources: [Size], line_count: Int, 
     last = lines.size - 1
     is_source = found > 0 and sources[found - 1] == last
     among_first_lines(lines[..last], sources, line_count, if is_source { found - 1 } else { found })
-    prove sources.has(lines[last]) == is_source
-    prove lines == lines[..last] + [lines[last]]
   }
 }

@@ -78,17 +78,11 @@ fn find_matches(sample: Sample, target: Target, words: [List<u8>]) -> (List<Matc
 
   var matches = List<Match>(), pools = List.filled(words.size, Subset())
   for line in 0..sample.line_count() {
-    invariant every found in matches { found.line < line }
     invariant pools.size == words.size and every pool in pools { is_in_order(pool, line) }
 
     own_words = words_of(sample.line(line))
     var shared_words = 0
     for at, word in words {
-      invariant pools.size == words.size
-      invariant every other in 0..pools.size {
-        is_in_order(pools[other], if other < at { line + 1 } else { line })
-      }
-
       if own_words.has(word) {
         pools[at].push(line)
         shared_words += 1

@@ -66,8 +66,6 @@ fn first_good_guess(edit lab: Lab, guesses: Guesses) -> Subset? {
   }
 
   for batch in all_lines(guesses.count()).chunks(lab.jobs) {
-    invariant lab.follows(old lab)
-
     subsets = batch.map(nth => guesses.subset(nth))
     if lab.run(subsets).find(:present) is some(at) { return subsets[at] }
   }

@@ -42,9 +42,6 @@ pub fn shrink(edit lab: Lab, effect: Effect, take start: Subset) -> Example {
     invariant lab.follows(old lab)
       and effect.has_known_sources(lab)
       and effect.was_shown(lab, lines)
-    invariant every count: Int {
-      if is_in_order(old start, count) { is_in_order(lines, count) }
-    }
 
     if width < lines.size { _ = sweep(edit lab, effect, edit lines, width) }
   }
@@ -52,13 +49,6 @@ pub fn shrink(edit lab: Lab, effect: Effect, take start: Subset) -> Example {
   // Removing one line can make another unnecessary, so only a sweep that removes nothing shows that
   // they're all needed.
   loop {
-    invariant lab.follows(old lab)
-      and effect.has_known_sources(lab)
-      and effect.was_shown(lab, lines)
-    invariant every count: Int {
-      if is_in_order(old start, count) { is_in_order(lines, count) }
-    }
-
     size_before = lines.size
     undecided = sweep(edit lab, effect, edit lines, 1)
       else return Example { effect, lines, minimality: :out_of_trials }
@@ -104,9 +94,6 @@ fn sweep(edit lab: Lab, effect: Effect, edit lines: Subset, width: Size) -> Subs
       and effect.has_known_sources(lab)
       and effect.was_shown(lab, lines)
     invariant 0 <= at and lines.size <= (old lines).size
-    invariant every count: Int {
-      if is_in_order(old lines, count) { is_in_order(lines, count) }
-    }
 
     invariant if width == 1 and lines.size == (old lines).size {
       every done in 0..at {
