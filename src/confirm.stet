@@ -1,5 +1,5 @@
 // The last runs of an example, which confirm its effect and record what the walkthrough shows.
-import ./effect { sources_in }
+import ./effect { among, sources_in }
 import ./lab { Lab, Outcome }
 import ./pipeline { Pipeline }
 import ./recording { Recording }
@@ -24,9 +24,35 @@ pub type Story =
   | suppressed(alone: Demo, together: Demo, Minimality)
   | dropped(Demo)
 
+spec fn Story.shows(self, finding: Finding) -> Bool {
+  match self {
+    :appears(demo, minimality) => finding is :example(example)
+      and example.effect is :appears
+      and example.minimality == minimality
+      and demo.lines == example.lines
+      and demo.ends_with_target()
+    :suppressed(alone, together, minimality) => finding is :example(example)
+      and example.effect is :suppressed(sources)
+      and example.minimality == minimality
+      and alone.lines == among(example.lines, sources)
+      and alone.ends_with_target()
+      and together.lines == example.lines
+      and not together.ends_with_target()
+    :dropped(demo) =>
+      finding is :dropped(line) and demo.lines == [line] and not demo.ends_with_target()
+  }
+}
+
+spec fn Demo.ends_with_target(self) -> Bool {
+  @stages.last() is some(stage) and stage.output.has_target()
+}
+
 pub data Rig { shell: Shell, pipeline: read Pipeline, sample: read Sample, blank: Recording }
 
 pub fn Rig.confirm(self, finding: Finding) -> Story {
+  // The runs that the walkthrough shows are of the lines that were found, and have the effect.
+  claim if succeeds { result.shows(finding) }
+
   match finding {
     :dropped(line) => :dropped(@demonstrate([line], :absent))
     :example(Example { effect, lines, minimality }) => match effect {
@@ -42,6 +68,13 @@ pub fn Rig.confirm(self, finding: Finding) -> Story {
 // Runs these lines once as a trial with no other beside it, which is how a reader will run them,
 // and once with taps. Both runs have to end as `expected`. They're outside the search's budget.
 fn Rig.demonstrate(self, lines: [Size], expected: Outcome) -> Demo {
+  claim if succeeds {
+    result.lines == lines
+      and any Lab.run_one(_, tried) returned outcome { tried == lines and outcome == expected }
+  }
+
+  claim if succeeds { result.ends_with_target() == (expected is :present) }
+
   var lab = Lab(budget: 1, jobs: 1)
   check(lab.run_one(lines), expected)
 

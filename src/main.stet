@@ -55,6 +55,10 @@ table Ending  | code: u8 {
 }
 
 fn explain(options: Options, sample: Sample) -> Ending {
+  claim before walkthrough.render(_, story) {
+    last Rig.confirm returned confirmed and identical(confirmed, story)
+  }
+
   pipeline = Pipeline.parse(options.pipeline)
   line = options.line else options.missing else panic("Options has one of the two")
   if line.text().has('\n') {

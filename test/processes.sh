@@ -33,6 +33,13 @@ code=0
 [ "$code" = 1 ] && grep -q 'timed out' err || fail "an unfinished run was taken as evidence"
 expect_none_left
 
+# On empty input, the third run is the one with taps, and only that one hangs.
+code=0
+third="{ echo x; echo >> runs; [ \$(wc -l < runs) -lt 3 ] || $linger; }"
+"$PROGRAM" --timeout 2s --line x "$third | cat" /dev/null > out 2> err || code=$?
+[ "$code" = 1 ] && grep -q 'run again, it timed out' err || fail "a timeout confirmed the example"
+expect_none_left
+
 # Each trial on part of the input waits for a second one, so this needs them to run at once.
 seq 4 > four
 meet='{ n=$(wc -l); echo $n; [ $n = 3 ] || exit; echo >> met
