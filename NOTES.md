@@ -12,3 +12,15 @@
 5. The search never runs more trials than I allowed.
 6. Someone who pastes the posted command gets the posted output.
 7. No process that a trial started is left running, even after Ctrl-C.
+
+## Other rules
+- A line is compared byte for byte, as a whole line of the last stage's standard output. A last line counts even with no newline. Input lines keep their own endings.
+- A run that ends by itself is evidence whatever its exit code, since grep fails when it selects nothing, and a stage that crashes may be the explanation. A trial whose shell is killed by a signal is treated like a timeout.
+- A run lasts until every process that it started has ended, so a pipeline that leaves one in the background times out.
+- The pipeline has to be a single one. Commands joined by `;`, `&`, `&&`, `||` or a newline go in `{ …; }`, and then count as one stage. `|&` and a leading `!` are refused, and so is a syntax error, before any trial.
+- If the whole input times out, there's no search. If it doesn't give the line, or nothing produces a missing line, it's run once more, outside the budget, to show each stage's first error.
+- Without `--from`, guessing at a missing line's sources gets up to half of the budget. The line that "should have" produced it is then an identical input line, or else the first that has all of its words. With `--from`, only that line is tried.
+- A pipe shows at most 1 KiB for each line that `--show` allows, and the walkthrough says when it's cut short.
+- If any pipe has characters that can't be seen, every pipe is shown with escapes.
+- The walkthrough names the shell, and the first of LC_ALL, LC_COLLATE and LANG that's set.
+- After SIGINT, SIGTERM or SIGHUP it stops the trials, prints no walkthrough and ends by that signal.
