@@ -44,13 +44,13 @@ These hold whatever the trials return, even for a pipeline that acts at random.
 - The example's line numbers are within the input, in order and without repeats.
 - A trial of exactly those lines showed the effect. For a suppressed line, one trial showed it coming out, and another showed it gone.
 - If the search calls an example minimal, then for each of its lines, a trial without that line lost the effect. If it says that the budget ran out, no trials were left.
-- Only a run that's reported to have exited, with all of its output read, counts for or against an effect. One that timed out never does.
+- A trial's result only counts for or against an effect if it says that the pipeline exited, and that all of its output was read. A timeout never counts.
 - A search that finds something has run no more trials than its budget.
 
 It's checked on every run that the example shows the effect twice more, and it's proved that no walkthrough is made without that check.
 
 ## What's only tested
-- Turning line numbers into a trial's input, and spotting the line in its output.
+- Running a trial: turning line numbers into its input, noticing a timeout, spotting the line in its output, and handing its result back.
 - That the search finds an example at all, and that a line is only left in doubt when its trial timed out or was killed.
 - Splitting the pipeline into stages, recording the pipes, and the walkthrough's text, including that its command reproduces the input byte for byte.
 - Time limits, parallel trials, exit codes, and leaving no process behind after a timeout or a signal. The scripts in test/ try these on real processes, and on a million lines.

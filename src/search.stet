@@ -25,6 +25,7 @@ pub type NoExample = not_in_output | in_output | no_source | timed_out | killed(
 pub fn explain_line(edit lab: Lab, line_count: Size) -> Finding {
   claim if succeeds { lab.follows(old lab) and result.is_sound(lab, line_count) }
   claim if succeeds { result is :example(example) and example.effect is :appears }
+  claim Lab.new never called  // A second Lab would have a budget of its own.
 
   if not is_in_whole_output(edit lab, line_count) { fail NoExample.not_in_output }
   :example(shrink(edit lab, :appears, all_lines(line_count)))
@@ -39,6 +40,7 @@ pub fn explain_absence(edit lab: Lab, sample: Sample, target: Target, from: Size
   }
 
   claim if succeeds and result is :example(example) { example.effect is :suppressed(_) }
+  claim Lab.new never called
 
   if is_in_whole_output(edit lab, sample.line_count()) { fail NoExample.in_output }
 
