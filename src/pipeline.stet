@@ -23,10 +23,13 @@ pub fn Pipeline.parse(text: Str) -> Pipeline {
   }
 }
 
-// A space after a backslash is part of a word, as in `cut -d\ `.
+// To the shell, any other space is part of a word, as a carriage return is in `tr -d ^M`.
+const shell_spaces = ascii_set(" \t\n")
+
+// A space after a backslash is part of a word too, as in `cut -d\ `.
 fn trim_stage(stage: Str) -> Str {
-  trimmed = stage.trim()
-  if trimmed.ends_with("\\") { stage.trim_start() } else { trimmed }
+  trimmed = stage.trim_chars(shell_spaces)
+  if trimmed.ends_with("\\") { stage.trim_start_chars(shell_spaces) } else { trimmed }
 }
 
 // The parts of a command in which a `|` doesn't end the stage.

@@ -37,6 +37,13 @@ test "comments and continued lines stay with their stages" {
   expect Pipeline.parse("cut -d\\ | b").stages == ["cut -d\\ ", "b"]
 }
 
+test "a carriage return or a form feed is part of a word, even at the end of a stage" {
+  word = each("\r", "\u{c}")
+  pipeline = Pipeline.parse(" tr -d {word} | grep {word}\n")
+  expect pipeline.stages == ["tr -d {word}", "grep {word}"]
+  expect pipeline.text == "tr -d {word} | grep {word}"
+}
+
 test "anything but one whole pipeline is refused" {
   for text in ["a; b | c", "a && b", "a || b", "a &", "a\nb", "a |& b"] {
     expect Pipeline.parse(text) fails :several_commands

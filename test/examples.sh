@@ -53,6 +53,11 @@ expect_exit 0 --line 9 'tail -n 1 | wc -c' odd
 expect_example 'b\t\\\047%%\000\3771\r' '9\n'
 expect_text out "b\\t\\\\'%\\x00\\xff1\\r"
 
+# A carriage return that's typed into the pipeline.
+cr=$(printf '\r')
+printf 'a\r\nb\r\n' | expect_exit 0 --line a "tr -d $cr | sort | tr -d $cr"
+expect_example 'a\r\n' 'a\n'
+
 # Lines that suppress another.
 expect_exit 0 --missing plum 'sort -u | head -n 2' fruit
 expect_example 'fig\nplum\napple\n' 'apple\nfig\n'
