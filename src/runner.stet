@@ -10,11 +10,36 @@ pub data Runner { shell: Shell, pipeline: Str, sample: read Sample, target: read
 
 pub Runner is Trials {
   fn run(self, subsets: [Subset]) -> Trials.run {
+    // Each subset gets one trial, and that trial's outcome.
+    claim Runner.run_trial.calls.size <= subsets.size
+    claim if result is :ok(outcomes) {
+      outcomes.size == subsets.size and every at in 0..subsets.size {
+        any Runner.run_trial(_, subset) returned outcome {
+          subset == subsets[at] and outcome == outcomes[at]
+        }
+      }
+    }
+
     :ok(tasks.map(subsets, subset => @run_trial(subset)) catch e { return :failed(e) })
   }
 }
 
 fn Runner.run_trial(self, subset: [Size]) -> Outcome {
+  // The pipeline is run once, on those lines' bytes and nothing else.
+  claim exec.run_streaming.calls.size <= 1
+  claim before exec.run_streaming(input: input) {
+    input is some(bytes) and bytes == @sample.joined(subset)
+  }
+
+  // It's evidence exactly if it ended by itself, with all of its output read.
+  claim (succeeds and result is :present | :absent)
+    == any exec.run_streaming returned run { run.status is :exited(_) and run.complete }
+  claim if succeeds and result is :present | :absent {
+    any Watcher.has_seen_line(watcher) returned _ {
+      (result is :present) == @target.is_a_line_of(watcher.stream)
+    }
+  }
+
   var watcher = Watcher(@target)
   run = exec.run_streaming(
     @shell.command(@pipeline),
@@ -22,22 +47,24 @@ fn Runner.run_trial(self, subset: [Size]) -> Outcome {
     timeout: @shell.timeout,
     input: @sample.input_of(subset),
     stop: exec.StopOptions { grace },
-    on_output: bytes => watcher.add(bytes),
+    on_output: bytes => {
+      claim watcher.stream == (old watcher).stream + bytes
+
+      watcher.add(bytes)
+    },
   ) catch e {
-    e.result
+    return why_unfinished(e.result.status)
   }
 
-  outcome_of(run, watcher.has_seen_line())
+  // Any exit code will do, since grep exits with 1 whenever it selects nothing.
+  if run.status is not :exited(_) { return why_unfinished(run.status) }
+  if watcher.has_seen_line() { :present } else { :absent }
 }
 
-// Any exit code will do, since grep exits with 1 whenever it selects nothing.
-fn outcome_of(run: exec.RunResult, has_seen_line: Bool) -> Outcome {
-  // Only a run that ended by itself, with all of its output read, is evidence.
-  claim (succeeds and result is :present | :absent) == (run.status is :exited(_) and run.complete)
-  claim if succeeds and result is :present | :absent { (result is :present) == has_seen_line }
+fn why_unfinished(status: exec.ExitStatus) -> Outcome {
+  claim if succeeds { result is :timed_out | :killed(_) }
 
-  match run.status {
-    :exited(_) if run.complete => if has_seen_line { :present } else { :absent }
+  match status {
     // The shell exited, but something that it started outlasted the time limit.
     :exited(_) => :timed_out
     :timed_out => :timed_out

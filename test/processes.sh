@@ -27,6 +27,13 @@ code=0
 grep -q "^  'guard'" out || fail "a line was removed by a trial that timed out"
 expect_none_left
 
+# Without "guard" this prints x, and then its shell is killed.
+code=0
+"$PROGRAM" --line x '{ tee /dev/fd/3 | grep -c guard || kill -9 $$; } 3>&1' in \
+  > out 2> err || code=$?
+[ "$code" = 3 ] || fail "a killed trial was taken as evidence (exit code $code)"
+grep -q 'may not need line 1 of' out || fail "the wrong line was left in doubt"
+
 # A run isn't over while a process is still running in the background.
 code=0
 "$PROGRAM" --timeout 1s --line x "{ cat; $linger > /dev/null & }" in > out 2> err || code=$?
