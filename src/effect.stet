@@ -25,6 +25,18 @@ pub spec fn Effect.was_lost(self, lab: Lab, lines: [Size]) -> Bool {
   }
 }
 
+// Whether these lines were tried, and a trial that gave no answer is all that left the effect open.
+pub spec fn Effect.was_left_open(self, lab: Lab, lines: [Size]) -> Bool {
+  match self {
+    :appears => lab.got_no_answer(lines)
+    :suppressed(sources) => {
+      alone = among(lines, sources)
+      (lab.got_no_answer(lines) and (lab.got_no_answer(alone) or lab.saw(alone, :present)))
+        or (lab.saw(lines, :absent) and lab.got_no_answer(alone))
+    }
+  }
+}
+
 pub spec fn Effect.has_known_sources(self, lab: Lab) -> Bool {
   if self is :suppressed(sources) { lab.saw(sources, :present) }
 }
@@ -46,7 +58,7 @@ pub spec fn Effect.supports(self, lab: Lab, lines: [Size], verdict: Verdict) -> 
   match verdict {
     :holds => @was_shown(lab, lines)
     :lost => @was_lost(lab, lines)
-    :unknown => true
+    :unknown => lab.trials_left == 0 or @was_left_open(lab, lines)
   }
 }
 
@@ -68,6 +80,9 @@ pub fn Effect.judge(self, edit lab: Lab, candidates: [Subset]) -> List<Verdict> 
         invariant every left in at..candidates.size {
           (if verdicts[left] is :holds { lab.saw(candidates[left], :absent) })
             and (if verdicts[left] is :lost { lab.saw(candidates[left], :present) })
+            and (if verdicts[left] is :unknown {
+              lab.trials_left == 0 or lab.got_no_answer(candidates[left])
+            })
         }
 
         // Without this half of the effect, the example would shrink to no lines at all.

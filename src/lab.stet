@@ -13,6 +13,7 @@ pub port Trials {
   // Runs a trial for each subset, all at once.
   run(subsets: [Subset]) within forever -> ok(List<Outcome>) | failed(CannotRun)
     guarded claim if result is :ok(outcomes) { outcomes.size == subsets.size }
+    guarded claim if result is :ok(outcomes) { not outcomes.has(:over_budget) }
 }
 
 pub type Jobs = Int where 1 <= it
@@ -30,6 +31,13 @@ pub data Trial { lines: Subset, outcome: Outcome }
 // Whether a trial of just these lines has had this outcome.
 pub spec fn Lab.saw(self, lines: [Size], outcome: Outcome) -> Bool {
   any trial in @history { trial.lines == lines and trial.outcome == outcome }
+}
+
+// Whether a trial of just these lines was run, and timed out or was killed.
+pub spec fn Lab.got_no_answer(self, lines: [Size]) -> Bool {
+  any trial in @history {
+    trial.lines == lines and trial.outcome is :timed_out | :killed(_)
+  }
 }
 
 // Whether this is `earlier` after some more trials, each of which was paid for.
@@ -63,8 +71,12 @@ pub fn Lab.run(edit self, subsets: [Subset]) -> List<Outcome> {
   }
 
   claim if succeeds {
+    every at in 0..result.size { (result[at] is :over_budget) == (at >= old @trials_left) }
+  }
+
+  claim if succeeds {
     result.size == subsets.size and every at in 0..subsets.size {
-      result[at] is :over_budget or @saw(subsets[at], result[at])
+      if result[at] is :over_budget { @trials_left == 0 } else { @saw(subsets[at], result[at]) }
     }
   }
 
@@ -85,7 +97,8 @@ pub fn Lab.run(edit self, subsets: [Subset]) -> List<Outcome> {
 
 pub fn Lab.run_one(edit self, subset: [Size]) -> Outcome {
   claim if succeeds {
-    @follows(old self) and (result is :over_budget or @saw(subset, result))
+    @follows(old self)
+      and if result is :over_budget { old @trials_left == 0 } else { @saw(subset, result) }
   }
 
   @run([subset])[0]

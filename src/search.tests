@@ -57,6 +57,22 @@ test "a timeout doesn't show that a line is missing" {
   }
 }
 
+// Line 1 produces it, and lines 0 and 2 together suppress it.
+fn has_no_answer_without_line_0(lines: [Size], no_answer: Outcome) -> Outcome {
+  if lines == [1, 2] { no_answer } else { present_if(lines.has(1) and lines.size < 3) }
+}
+
+test "only the suppressor whose trial gave no answer is left in doubt" {
+  no_answer = each(Outcome.timed_out, Outcome.killed(9))
+  with Trials = FakeTrials { rule: has_no_answer_without_line_0(_, no_answer) } {
+    expect why_missing("a\nx\nb\n") == :example(Example {
+      effect: :suppressed([1]),
+      lines: [0, 1, 2],
+      minimality: :undecided([0]),
+    })
+  }
+}
+
 test "whatever the pipeline does, a missing line's example is all that it's said to be" (
   some_answers: [Answer; 32],
   spare_trials: SmallBudget,
@@ -81,13 +97,21 @@ test "whatever the pipeline does, a missing line's example is all that it's said
     expect example.lines == all_lines(5).filter(line => example.lines.has(line))
     expect look_up(example.lines, answers) == :absent
     expect look_up(example.lines.filter(line => sources.has(line)), answers) == :present
-    if example.minimality is :out_of_trials { expect Trials.tried.size == budget }
-    if example.minimality is not :minimal { return }
+    if example.minimality is :out_of_trials {
+      expect Trials.tried.size == budget
+      return
+    }
 
     for removed in example.lines {
       rest = example.lines.filter(line => line != removed)
-      expect look_up(rest, answers) == :present
-        or look_up(rest.filter(line => sources.has(line)), answers) == :absent
+      together = look_up(rest, answers)
+      alone = look_up(rest.filter(line => sources.has(line)), answers)
+      is_lost = together == :present or alone == :absent
+      if example.minimality is :undecided(doubtful) and doubtful.has(removed) {
+        expect not is_lost and (together == :timed_out or alone == :timed_out)
+      } else {
+        expect is_lost
+      }
     }
   }
 }

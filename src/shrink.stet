@@ -15,10 +15,23 @@ pub spec fn Example.is_borne_out(self, lab: Lab) -> Bool {
   @effect.was_shown(lab, @lines) and match @minimality {
     :minimal => every at in 0..@lines.size { is_needed(lab, @effect, @lines, at) }
     :out_of_trials => lab.trials_left == 0
-    :undecided(doubtful) => not doubtful.is_empty() and every at in 0..@lines.size {
-      doubtful.has(@lines[at]) or is_needed(lab, @effect, @lines, at)
-    }
+    :undecided(doubtful) =>
+      not doubtful.is_empty() and is_swept(lab, @effect, @lines, @lines.size, doubtful)
   }
+}
+
+// Whether each of the first `count` lines is needed or in doubt, and a line is only in doubt
+// because a trial without it gave no answer.
+spec fn is_swept(lab: Lab, effect: Effect, lines: [Size], count: Int, doubtful: [Size]) -> Bool {
+  count <= lines.size
+    and (every at in 0..count { doubtful.has(lines[at]) or is_needed(lab, effect, lines, at) })
+    and every line in doubtful {
+      any at in 0..count { lines[at] == line and is_in_doubt(lab, effect, lines, at) }
+    }
+}
+
+spec fn is_in_doubt(lab: Lab, effect: Effect, lines: [Size], at: Int) -> Bool {
+  0 <= at < lines.size and effect.was_left_open(lab, lines[..at] + lines[at + 1..])
 }
 
 spec fn is_needed(lab: Lab, effect: Effect, lines: [Size], at: Int) -> Bool {
@@ -85,7 +98,7 @@ fn sweep(edit lab: Lab, effect: Effect, edit lines: Subset, width: Size) -> Subs
 
   claim if succeeds and result is none { lab.trials_left == 0 }
   claim if succeeds and result is some(doubtful) and width == 1 and lines.size == (old lines).size {
-    every at in 0..lines.size { doubtful.has(lines[at]) or is_needed(lab, effect, lines, at) }
+    is_swept(lab, effect, lines, lines.size, doubtful)
   }
 
   var at = 0, undecided = Subset()
@@ -96,9 +109,7 @@ fn sweep(edit lab: Lab, effect: Effect, edit lines: Subset, width: Size) -> Subs
     invariant 0 <= at and lines.size <= (old lines).size
 
     invariant if width == 1 and lines.size == (old lines).size {
-      every done in 0..at {
-        undecided.has(lines[done]) or is_needed(lab, effect, lines, done)
-      }
+      is_swept(lab, effect, lines, at, undecided)
     }
 
     spec (batch_start, batch_lines) = (at, lines)
@@ -107,9 +118,7 @@ fn sweep(edit lab: Lab, effect: Effect, edit lines: Subset, width: Size) -> Subs
     for nth, verdict in effect.judge(edit lab, candidates) {
       invariant at == batch_start + nth * width and lines == batch_lines
       invariant if width == 1 and lines.size == (old lines).size {
-        every done in 0..at {
-          undecided.has(lines[done]) or is_needed(lab, effect, lines, done)
-        }
+        is_swept(lab, effect, lines, at, undecided)
       }
 
       match verdict {
