@@ -1,6 +1,6 @@
 // The last runs of an example, which confirm its effect and record what the walkthrough shows.
 import ./effect { among, sources_in }
-import ./lab { Lab, Outcome }
+import ./lab { Lab, Outcome, trials_run }
 import ./pipeline { Pipeline }
 import ./recording { Recording }
 import ./sample { Sample, Subset }
@@ -53,6 +53,9 @@ pub fn Rig.confirm(self, finding: Finding) -> Story {
   // The runs that the walkthrough shows are of the lines that were found, and have the effect.
   claim if succeeds { result.shows(finding) }
 
+  // These are the four runs that README.md allows beyond the budget.
+  claim trials_run() <= 2 and taps.run.calls.size <= 2
+
   match finding {
     :dropped(line) => :dropped(@demonstrate([line], :absent))
     :example(Example { effect, lines, minimality }) => match effect {
@@ -74,6 +77,7 @@ fn Rig.demonstrate(self, lines: [Size], expected: Outcome) -> Demo {
   }
 
   claim if succeeds { result.ends_with_target() == (expected is :present) }
+  claim trials_run() <= 1 and taps.run.calls.size <= 1
 
   var lab = Lab(budget: 1, jobs: 1)
   check(lab.run_one(lines), expected)

@@ -65,6 +65,7 @@ pub spec fn Effect.supports(self, lab: Lab, lines: [Size], verdict: Verdict) -> 
 // Returns a verdict for each candidate.
 pub fn Effect.judge(self, edit lab: Lab, candidates: [Subset]) -> List<Verdict> {
   proved require @has_known_sources(lab)
+  claim lab.has_paid_since(old lab)
   claim if succeeds { lab.follows(old lab) and result.size == candidates.size }
   claim if succeeds {
     every at in 0..candidates.size { @supports(lab, candidates[at], result[at]) }
@@ -75,6 +76,7 @@ pub fn Effect.judge(self, edit lab: Lab, candidates: [Subset]) -> List<Verdict> 
     :suppressed(sources) => {
       var verdicts = lab.run(candidates).map(outcome => verdict_of(outcome, :absent))
       for at, candidate in candidates {
+        invariant lab.has_paid_since(old lab)
         invariant lab.follows(old lab) and verdicts.size == candidates.size
         invariant every done in 0..at { @supports(lab, candidates[done], verdicts[done]) }
         invariant every left in at..candidates.size {

@@ -16,6 +16,9 @@ pub port Trials {
     guarded claim if result is :ok(outcomes) { not outcomes.has(:over_budget) }
 }
 
+// How many trials a function has asked for so far, whatever came of them and whichever Lab asked.
+pub spec fn trials_run() -> Int { Trials.run.calls.sum(call => call.args.subsets.size) }
+
 pub type Jobs = Int where 1 <= it
 pub type Budget = Int where 0 <= it
 
@@ -47,6 +50,11 @@ pub spec fn Lab.follows(self, earlier: Lab) -> Bool {
     and every at in 0..earlier.history.size { @history[at] == earlier.history[at] }
 }
 
+// Whether every trial that a function has asked for came out of the budget that `earlier` had.
+pub spec fn Lab.has_paid_since(self, earlier: Lab) -> Bool {
+  trials_run() + @trials_left == earlier.trials_left
+}
+
 pub fn Lab.new(budget: Budget, jobs: Jobs) -> Lab {
   claim result.history.size == 0 and result.trials_left == budget
 
@@ -56,6 +64,7 @@ pub fn Lab.new(budget: Budget, jobs: Jobs) -> Lab {
 // Returns an outcome for each subset. Fails with NoAnswer if the task is canceled.
 pub fn Lab.run(edit self, subsets: [Subset]) -> List<Outcome> {
   // No trial is run that the budget has no room for.
+  claim @has_paid_since(old self)
   claim Trials.run.calls.size <= 1
   claim before Trials.run(batch) { batch.size <= old @trials_left }
 
@@ -96,6 +105,7 @@ pub fn Lab.run(edit self, subsets: [Subset]) -> List<Outcome> {
 }
 
 pub fn Lab.run_one(edit self, subset: [Size]) -> Outcome {
+  claim @has_paid_since(old self)
   claim if succeeds {
     @follows(old self)
       and if result is :over_budget { old @trials_left == 0 } else { @saw(subset, result) }

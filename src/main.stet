@@ -7,7 +7,7 @@ import system
 import tasks
 import ./advice
 import ./confirm { NotConfirmed, Rig }
-import ./lab { CannotRun, Jobs, Lab, Trials }
+import ./lab { CannotRun, Jobs, Lab, Trials, trials_run }
 import ./pipeline { Pipeline, Problem }
 import ./recording { Recording }
 import ./runner { Runner }
@@ -59,6 +59,10 @@ fn explain(options: Options, sample: Sample) -> Ending {
     last Rig.confirm returned confirmed and identical(confirmed, story)
   }
 
+  // There's one search, and no trial but its own and those that confirm what it found.
+  claim find.calls.size <= 1 and Rig.confirm.calls.size <= 1
+  claim never uses Lab.run except [find, Rig.confirm]
+
   pipeline = Pipeline.parse(options.pipeline)
   line = options.line else options.missing else panic("Options has one of the two")
   if line.text().has('\n') {
@@ -99,6 +103,9 @@ fn explain(options: Options, sample: Sample) -> Ending {
 }
 
 fn find(options: Options, sample: Sample, target: Target) -> Finding {
+  // Whether or not the search finds anything, it runs no more trials than the user allowed.
+  claim trials_run() <= options.trials
+
   var lab = Lab(options.trials, options.jobs)
   if options.missing is none { return search.explain_line(edit lab, sample.line_count()) }
   search.explain_absence(edit lab, sample, target, options.from.map(number => number - 1))

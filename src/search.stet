@@ -23,6 +23,7 @@ pub type NoExample = not_in_output | in_output | no_source | timed_out | killed(
 
 // Finds a few lines that still produce the target line.
 pub fn explain_line(edit lab: Lab, line_count: Size) -> Finding {
+  claim lab.has_paid_since(old lab)
   claim if succeeds { lab.follows(old lab) and result.is_sound(lab, line_count) }
   claim if succeeds { result is :example(example) and example.effect is :appears }
   claim Lab.new never called  // A second Lab would have a budget of its own.
@@ -35,6 +36,7 @@ pub fn explain_line(edit lab: Lab, line_count: Size) -> Finding {
 // line that the user expects to produce it.
 pub fn explain_absence(edit lab: Lab, sample: Sample, target: Target, from: Size?) -> Finding {
   require if from is some(line) { line < sample.line_count() }
+  claim lab.has_paid_since(old lab)
   claim if succeeds {
     lab.follows(old lab) and result.is_sound(lab, sample.line_count())
   }
@@ -62,12 +64,15 @@ pub fn explain_absence(edit lab: Lab, sample: Sample, target: Target, from: Size
 }
 
 fn first_good_guess(edit lab: Lab, guesses: Guesses) -> Subset? {
+  claim lab.has_paid_since(old lab)
   claim if succeeds { lab.follows(old lab) }
   claim if succeeds and result is some(lines) {
     lab.saw(lines, :present) and is_in_order(lines, guesses.line_count)
   }
 
   for batch in all_lines(guesses.count()).chunks(lab.jobs) {
+    invariant lab.has_paid_since(old lab)
+
     subsets = batch.map(nth => guesses.subset(nth))
     if lab.run(subsets).find(:present) is some(at) { return subsets[at] }
   }
@@ -78,6 +83,7 @@ fn first_good_guess(edit lab: Lab, guesses: Guesses) -> Subset? {
 fn suppression(edit lab: Lab, line_count: Size, take producers: Subset) -> Finding {
   proved require is_in_order(producers, line_count)
   proved require lab.saw(producers, :present) and lab.saw(all_lines(line_count), :absent)
+  claim lab.has_paid_since(old lab)
   claim if succeeds { lab.follows(old lab) and result.is_sound(lab, line_count) }
   claim if succeeds {
     result is :example(example) and example.effect is :suppressed(_)
@@ -90,6 +96,7 @@ fn suppression(edit lab: Lab, line_count: Size, take producers: Subset) -> Findi
 
 fn is_in_whole_output(edit lab: Lab, line_count: Size) -> Bool {
   require lab.trials_left > 0
+  claim lab.has_paid_since(old lab)
   claim if succeeds {
     lab.follows(old lab) and lab.saw(all_lines(line_count), if result { :present } else { :absent })
   }

@@ -39,6 +39,13 @@ test "a line that nothing produces was dropped, if its source is known"
   expect why_missing("a\nb\n") fails NoExample.no_source
 }
 
+test "a search that finds nothing keeps to its budget too"
+    with Trials = FakeTrials { rule: always(_, :absent) } {
+  budget = each(1, 2, 7, 100)
+  expect why_missing("a\n".repeat(1000), none, budget, jobs: each(1, 4)) fails NoExample.no_source
+  expect Trials.tried.size <= budget
+}
+
 test "a line that's there isn't missing" with Trials = FakeTrials { rule: always(_, :present) } {
   expect why_missing("x\n") fails NoExample.in_output
 }
@@ -83,6 +90,7 @@ test "whatever the pipeline does, a missing line's example is all that it's said
   budget = spare_trials + 1
   with Trials = FakeTrials { rule: look_up(_, answers) } {
     finding = why_missing("a\nb\nx\nc\nd\n", none, budget, jobs) catch NoExample(cause) {
+      expect Trials.tried.size <= budget
       expect cause == :no_source and (budget == 1 or look_up([2], answers) == :timed_out)
       return
     }

@@ -40,6 +40,7 @@ spec fn is_needed(lab: Lab, effect: Effect, lines: [Size], at: Int) -> Bool {
 
 pub fn shrink(edit lab: Lab, effect: Effect, take start: Subset) -> Example {
   proved require effect.has_known_sources(lab) and effect.was_shown(lab, start)
+  claim lab.has_paid_since(old lab)
   claim if succeeds {
     lab.follows(old lab) and result.effect == effect and result.is_borne_out(lab)
   }
@@ -52,6 +53,7 @@ pub fn shrink(edit lab: Lab, effect: Effect, take start: Subset) -> Example {
 
   var lines = start
   for width in reverse cut_widths(lines.size) {
+    invariant lab.has_paid_since(old lab)
     invariant lab.follows(old lab)
       and effect.has_known_sources(lab)
       and effect.was_shown(lab, lines)
@@ -62,6 +64,8 @@ pub fn shrink(edit lab: Lab, effect: Effect, take start: Subset) -> Example {
   // Removing one line can make another unnecessary, so only a sweep that removes nothing shows that
   // they're all needed.
   loop {
+    invariant lab.has_paid_since(old lab)
+
     size_before = lines.size
     undecided = sweep(edit lab, effect, edit lines, 1)
       else return Example { effect, lines, minimality: :out_of_trials }
@@ -89,6 +93,7 @@ fn cut_widths(line_count: Size) -> List<Size> {
 fn sweep(edit lab: Lab, effect: Effect, edit lines: Subset, width: Size) -> Subset? {
   require width >= 1
   proved require effect.has_known_sources(lab) and effect.was_shown(lab, lines)
+  claim lab.has_paid_since(old lab)
   claim if succeeds { lab.follows(old lab) and effect.was_shown(lab, lines) }
   claim if succeeds {
     every count: Int {
@@ -103,6 +108,7 @@ fn sweep(edit lab: Lab, effect: Effect, edit lines: Subset, width: Size) -> Subs
 
   var at = 0, undecided = Subset()
   while at < lines.size {
+    invariant lab.has_paid_since(old lab)
     invariant lab.follows(old lab)
       and effect.has_known_sources(lab)
       and effect.was_shown(lab, lines)

@@ -82,6 +82,17 @@ expect_text err 'If the first stage names a file'
 expect_exit 3 --trials 3 --line 7 'wc -l' fruit
 expect_text out 'The trial budget ran out'
 
+# The pipeline counts its own runs: the budget, and then two for each run that's shown.
+expect_runs() {
+  [ "$(wc -l < runs)" = "$1" ] || { echo "expected $1 runs, but got $(wc -l < runs)"; exit 1; }
+  rm runs
+}
+
+expect_exit 3 --trials 6 --line 7 '{ echo >> runs; wc -l; }' fruit
+expect_runs 8
+expect_exit 3 --trials 6 --missing plum '{ echo >> runs; sort -u; } | head -n 2' fruit
+expect_runs 10
+
 expect_exit 1 --line kiwi sort fruit
 expect_text err "isn't in the pipeline's output"
 
