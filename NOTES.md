@@ -3,6 +3,7 @@
 ## Open questions about the spec
 - **What does it mean to "suppress" a line?** Empty input lacks almost any line, so mere absence would always give an empty example. We take it to mean that some of the example's lines produce the line on their own, and that it's gone once the others are added. The effect is both halves together. If no lines are found that produce it, the example is the one input line that should have, and shows where that's lost.
 - **What if removing a line makes the pipeline time out?** The spec promises that every line is needed unless the budget ran out, and also that a timeout is never evidence. Here both can't hold. The second wins: the line stays, and the walkthrough and the exit code say that it may not be needed.
+- **Which exit code goes with a walkthrough that only follows one lost line?** If no lines are found that produce a missing line, nothing is shrunk, and there's no trial without the line that's followed. We exit with 0, since no line is in doubt, and the walkthrough doesn't say that it's needed. That's so even if more trials would have found lines that produce it. A script can't tell this from a minimal example by the code alone.
 
 ## Rules that must always hold
 1. My example has only lines of my input, unchanged and in their original order.

@@ -32,7 +32,7 @@ The pipeline has to read its standard input, so leave off a leading `cat FILE |`
 
 | Exit code | |
 |-|-|
-| 0 | It printed a walkthrough, and every line of the example is needed |
+| 0 | It printed a walkthrough, and every line of the example is needed. Or `--missing` found no lines that produce the line, and the walkthrough follows the one that should have |
 | 1 | It found no example, or couldn't confirm one |
 | 2 | The command line is wrong, or it couldn't read the input, run the pipeline or write the output |
 | 3 | It printed a walkthrough, but some lines may not be needed, as the budget ran out or trials timed out |

@@ -77,6 +77,12 @@ fn Rig.demonstrate(self, lines: [Size], expected: Outcome) -> Demo {
   }
 
   claim if succeeds { result.ends_with_target() == (expected is :present) }
+  claim if succeeds {
+    last Rig.tap(_, tapped) returned some(stages)
+      and tapped == lines
+      and identical(stages, result.stages)
+  }
+
   claim trials_run() <= 1 and taps.run.calls.size <= 1
 
   var lab = Lab(budget: 1, jobs: 1)
@@ -89,6 +95,10 @@ fn Rig.demonstrate(self, lines: [Size], expected: Outcome) -> Demo {
 
 // Returns none if the run times out.
 pub fn Rig.tap(self, lines: [Size]) -> List<StageRun>? {
+  claim before taps.run(_, commands, input, _) {
+    commands == @pipeline.stages and input == @sample.joined(lines)
+  }
+
   taps.run(@shell, @pipeline.stages, @sample.input_of(lines), @blank)
 }
 

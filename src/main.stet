@@ -63,6 +63,17 @@ fn explain(options: Options, sample: Sample) -> Ending {
   claim find.calls.size <= 1 and Rig.confirm.calls.size <= 1
   claim never uses Lab.run except [find, Rig.confirm]
 
+  // The exit code says what the search found, once its walkthrough has been written in full.
+  claim before Rig.confirm(_, finding) { last find returned found and found == finding }
+  claim before io.write_stdout(bytes) {
+    last walkthrough.render returned page and bytes == system.raw_name_bytes(page)
+  }
+
+  claim (succeeds and result.code is 0 | 3) == io.write_stdout returned _
+  claim if succeeds and result.code is 0 | 3 {
+    last find returned finding and (result.code == 0) == finding.leaves_no_doubt()
+  }
+
   pipeline = Pipeline.parse(options.pipeline)
   line = options.line else options.missing else panic("Options has one of the two")
   if line.text().has('\n') {
@@ -105,6 +116,15 @@ fn explain(options: Options, sample: Sample) -> Ending {
 fn find(options: Options, sample: Sample, target: Target) -> Finding {
   // Whether or not the search finds anything, it runs no more trials than the user allowed.
   claim trials_run() <= options.trials
+  claim if succeeds {
+    if options.missing is none {
+      any search.explain_line(lab, _) returned _ { result.is_sound(lab, sample.line_count()) }
+    } else {
+      any search.explain_absence(lab, _, _, _) returned _ {
+        result.is_sound(lab, sample.line_count())
+      }
+    }
+  }
 
   var lab = Lab(options.trials, options.jobs)
   if options.missing is none { return search.explain_line(edit lab, sample.line_count()) }
@@ -155,6 +175,16 @@ fn explain_or_complain(options: Options, sample: Sample) -> Ending {
 }
 
 fn main() -> u8 {
+  // Apart from --help, the codes for a walkthrough only ever come from `explain`.
+  claim if result is 0 | 3 {
+    cli.report called or (last explain returned ending and result == ending.code)
+  }
+
+  // The sample is all of the input.
+  claim before explain(_, sample) {
+    last io.Reader.read_all returned input and sample.bytes == input
+  }
+
   options = cli.read<Options>("whyline") catch e { return cli.report(e) }
   input = io.reader_or_stdin(options.file?.path()).read_all() catch e {
     return complain(:trouble, "{e}").code

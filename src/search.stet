@@ -12,20 +12,42 @@ pub type Finding =
   | dropped(Size)
 
 // Whether this finding is made of the sample's lines, and the lab's trials bear it out.
-spec fn Finding.is_sound(self, lab: Lab, line_count: Int) -> Bool {
+pub spec fn Finding.is_sound(self, lab: Lab, line_count: Int) -> Bool {
   match self {
     :example(example) => is_in_order(example.lines, line_count) and example.is_borne_out(lab)
-    :dropped(line) => lab.saw([line], :absent)
+    :dropped(line) => line < line_count and lab.saw([line], :absent)
+  }
+}
+
+// A dropped line is a single line to follow through the pipes, so there's none to do without.
+pub spec fn Finding.leaves_no_doubt(self) -> Bool {
+  match self {
+    :example(example) => example.minimality is :minimal
+    :dropped(_) => true
   }
 }
 
 pub type NoExample = not_in_output | in_output | no_source | timed_out | killed(Int)
+
+// Whether the trial of the whole input bears out this reason for giving up.
+spec fn NoExample.is_sound(self, lab: Lab, line_count: Size) -> Bool {
+  lab.saw(all_lines(line_count), match self {
+    :not_in_output | :no_source => :absent
+    :in_output => :present
+    :timed_out => :timed_out
+    :killed(signal) => :killed(signal)
+  })
+}
 
 // Finds a few lines that still produce the target line.
 pub fn explain_line(edit lab: Lab, line_count: Size) -> Finding {
   claim lab.has_paid_since(old lab)
   claim if succeeds { lab.follows(old lab) and result.is_sound(lab, line_count) }
   claim if succeeds { result is :example(example) and example.effect is :appears }
+  claim if fails NoExample(cause) {
+    cause.is_sound(lab, line_count) and cause is not :in_output | :no_source
+  }
+
   claim Lab.new never called  // A second Lab would have a budget of its own.
 
   if not is_in_whole_output(edit lab, line_count) { fail NoExample.not_in_output }
@@ -42,6 +64,10 @@ pub fn explain_absence(edit lab: Lab, sample: Sample, target: Target, from: Size
   }
 
   claim if succeeds and result is :example(example) { example.effect is :suppressed(_) }
+  claim if fails NoExample(cause) {
+    cause.is_sound(lab, sample.line_count()) and cause is not :not_in_output
+  }
+
   claim Lab.new never called
 
   if is_in_whole_output(edit lab, sample.line_count()) { fail NoExample.in_output }
@@ -99,6 +125,10 @@ fn is_in_whole_output(edit lab: Lab, line_count: Size) -> Bool {
   claim lab.has_paid_since(old lab)
   claim if succeeds {
     lab.follows(old lab) and lab.saw(all_lines(line_count), if result { :present } else { :absent })
+  }
+
+  claim if fails NoExample(cause) {
+    cause.is_sound(lab, line_count) and cause is :timed_out | :killed(_)
   }
 
   match lab.run_one(all_lines(line_count)) {

@@ -54,6 +54,19 @@ fn hangs_unless_whole(lines: [Size]) -> Outcome {
   if lines.size == 2 { :absent } else { :timed_out }
 }
 
+test "a line is only said not to come out if the whole input was run to its end" {
+  (outcome, cause) = each(
+    (Outcome.absent, NoExample.not_in_output),
+    (Outcome.timed_out, NoExample.timed_out),
+    (Outcome.killed(9), NoExample.killed(9)),
+  )
+  with Trials = FakeTrials { rule: always(_, outcome) } {
+    var lab = Lab(budget: 10, jobs: 1)
+    expect explain_line(edit lab, 3) fails NoExample(found) and found == cause
+    expect Trials.tried == [[0, 1, 2]]
+  }
+}
+
 test "a timeout doesn't show that a line is missing" {
   with Trials = FakeTrials { rule: always(_, :timed_out) } {
     expect why_missing("x\n") fails NoExample.timed_out

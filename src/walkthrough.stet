@@ -10,6 +10,9 @@ import ./spelling
 import ./taps { StageRun }
 import ./target { Target }
 
+const escapes_note =
+  " What can't be seen is shown as an escape, such as `\\t`, `\\r` or `\\x20` for a space."
+
 // `locale` is the variable that sets the order of text, as in "LANG=C", if there is one.
 pub data Subject {
   pipeline: read Pipeline,
@@ -20,17 +23,20 @@ pub data Subject {
 }
 
 pub fn render(subject: Subject, story: Story) -> Text {
+  // The page ends with what `how_minimal` says of this story, and then at most a note on escapes.
+  claim result.ends_with("to confirm it.{how_minimal(story)}\n")
+    or result.ends_with("to confirm it.{how_minimal(story)}{escapes_note}\n")
+
   var page = Page { subject, uses_escapes: not is_plain(subject.target, story) }
   page.add("## Why this line {if story is :appears(_, _) { "came" } else { "didn't come" }} out")
   page.add_lines([subject.target.line])
 
   match story {
-    :appears(demo, minimality) => {
+    :appears(demo, _) => {
       page.add(what_produces_it(demo.lines))
       page.add_demo(demo)
-      page.add_footnote(how_minimal(minimality, demo.lines.size, "loses the effect"))
     }
-    :suppressed(alone, together, minimality) => {
+    :suppressed(alone, together, _) => {
       sources = Set.of(alone.lines)
       suppressors = together.lines.filter(line => not sources.has(line))
       page.add("### First it comes out")
@@ -39,17 +45,14 @@ pub fn render(subject: Subject, story: Story) -> Text {
       page.add("### Then it's suppressed")
       page.add("Add {line_numbers(suppressors)} of the input, and it's gone:")
       page.add_demo(together)
-      loss = "from both runs loses the difference between them"
-      page.add_footnote(how_minimal(minimality, together.lines.size, loss))
     }
     :dropped(demo) => {
       page.add("It doesn't come out of {line_numbers(demo.lines)} of the input, even on its own:")
       page.add_demo(demo)
-      page.add_footnote(none)
     }
   }
 
-  page.paragraphs.join("\n\n") + "\n"
+  "{page.paragraphs.join("\n\n")}\n\n---\n\n{page.footnote(story)}\n"
 }
 
 fn is_plain(target: Target, story: Story) -> Bool {
@@ -83,6 +86,10 @@ fn Page.add_lines(edit self, lines: [[u8]]) {
 
 // Adds a command that repeats the run, and then what each stage wrote.
 fn Page.add_demo(edit self, demo: Demo) {
+  // The posted command is made from the bytes that the demo was run on.
+  claim spelling.printf_command.calls.size == 1
+  claim before spelling.printf_command(bytes) { bytes == (old @subject).sample.joined(demo.lines) }
+
   input = @subject.sample.input_of(demo.lines)
   @add(code_block("sh", "{spelling.printf_command(input)} |\n  {@subject.pipeline.text}"))
 
@@ -139,31 +146,50 @@ fn odd_ending(stage: StageRun) -> Text? {
   }
 }
 
-// `loss` says what comes of removing a line that's needed.
-fn how_minimal(minimality: Minimality, line_count: Size, loss: Str) -> Text? {
-  match minimality {
-    :minimal if line_count == 0 => none
-    :minimal => "Removing any one input line {loss}."
-    :out_of_trials => "The trial budget ran out, so there may be lines that it doesn't need."
-    :undecided(lines) => {
-      doubt = "It may not need {line_numbers(lines)} of the input, whose removal made a trial time out or get killed."
-      if lines.size == line_count { doubt } else { "{doubt} Removing any other line {loss}." }
+fn Page.footnote(self, story: Story) -> Text {
+  locale = if @subject.locale is some(setting) { " with {inline_code(setting)}" } else { "" }
+  note = if @uses_escapes { escapes_note } else { "" }
+  "This example was run in {inline_code(@subject.shell)}{locale} to confirm it.{how_minimal(story)}{note}"
+}
+
+// The sentences on whether the example's lines are needed, each with a space before it.
+fn how_minimal(story: Story) -> Text {
+  // It says that every line is needed exactly if the search showed that, and otherwise says why
+  // not.
+  claim match story {
+    :dropped(_) => result == ""
+    :appears(demo, minimality) | :suppressed(_, demo, minimality) => match minimality {
+      :minimal => if demo.lines.is_empty() {
+        result == ""
+      } else {
+        result.starts_with(" Removing any one input line ")
+      }
+      :out_of_trials =>
+        result == " The trial budget ran out, so there may be lines that it doesn't need."
+      :undecided(lines) =>
+        result.starts_with(" It may not need {line_numbers(lines)} of the input, ")
     }
+  }
+
+  match story {
+    :appears(demo, minimality) => remark(minimality, demo.lines.size, "loses the effect")
+    :suppressed(_, together, minimality) =>
+      remark(minimality, together.lines.size, "from both runs loses the difference between them")
+    :dropped(_) => ""
   }
 }
 
-fn Page.add_footnote(edit self, remark: Text?) {
-  locale = if @subject.locale is some(setting) { " with {inline_code(setting)}" } else { "" }
-  var text = "This example was run in {inline_code(@subject.shell)}{locale} to confirm it."
-  if remark is some(sentence) { text.add(" {sentence}") }
-  if @uses_escapes {
-    text.add(
-      " What can't be seen is shown as an escape, such as `\\t`, `\\r` or `\\x20` for a space."
-    )
+// `loss` says what comes of removing a line that's needed.
+fn remark(minimality: Minimality, line_count: Size, loss: Str) -> Text {
+  match minimality {
+    :minimal if line_count == 0 => ""
+    :minimal => " Removing any one input line {loss}."
+    :out_of_trials => " The trial budget ran out, so there may be lines that it doesn't need."
+    :undecided(lines) => {
+      doubt = " It may not need {line_numbers(lines)} of the input, whose removal made a trial time out or get killed."
+      if lines.size == line_count { doubt } else { "{doubt} Removing any other line {loss}." }
+    }
   }
-
-  @add("---")
-  @add(text)
 }
 
 // Counts from 1, as in "lines 1-3, 7".

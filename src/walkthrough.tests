@@ -77,6 +77,15 @@ test "only a minimal example is called minimal" {
   expect not (out_of_trials + undecided).contains("any one")
 }
 
+test "a line in doubt is never said to be needed" {
+  stages = [stage("cat", "x\n")]
+  expect page(appears([0, 1], stages, :undecided([1])))
+    .ends_with("time out or get killed. Removing any other line loses the effect.\n")
+  expect page(appears([0, 1], stages, :undecided([0, 1]))).ends_with(
+    "It may not need lines 1-2 of the input, whose removal made a trial time out or get killed.\n"
+  )
+}
+
 test "if one block needs escapes, they all get them" {
   text = page(appears([0], [stage("one", "a\\b\n"), stage("two", "x\na\tb\n")]))
   expect text.contains(`a\\b`) and text.contains(`a\tb`) and text.contains("shown as an escape")

@@ -18,6 +18,10 @@ expect_text() {
   grep -qF -- "$2" "$1" || { echo "expected '$2' in $1, but got:"; cat "$1"; exit 1; }
 }
 
+expect_no_text() {
+  ! grep -qF -- "$2" "$1" || { echo "didn't expect '$2' in $1:"; cat "$1"; exit 1; }
+}
+
 # Prints the last command in the walkthrough that begins with printf.
 posted_command() {
   awk '/^```/ { keep = 0 } /^printf/ { keep = 1; text = "" } keep { text = text $0 "\n" }
@@ -70,6 +74,7 @@ expect_example 'apple\napple\napple\n' '      3 apple\n'
 printf 'a\nb' | expect_exit 0 --missing b 'while read x; do echo $x | cat; done | sort'
 expect_example 'b' ''
 expect_text out 'The line is lost here.'
+expect_no_text out 'Removing any'
 
 expect_exit 1 --missing kiwi sort fruit
 expect_text err "couldn't find input lines"
@@ -81,6 +86,7 @@ expect_text err 'If the first stage names a file'
 
 expect_exit 3 --trials 3 --line 7 'wc -l' fruit
 expect_text out 'The trial budget ran out'
+expect_no_text out 'Removing any'
 
 # The pipeline counts its own runs: the budget, and then two for each run that's shown.
 expect_runs() {
@@ -92,6 +98,11 @@ expect_exit 3 --trials 6 --line 7 '{ echo >> runs; wc -l; }' fruit
 expect_runs 8
 expect_exit 3 --trials 6 --missing plum '{ echo >> runs; sort -u; } | head -n 2' fruit
 expect_runs 10
+
+# Exit code 0 means that the walkthrough was written.
+code=0
+"$PROGRAM" --line fig sort fruit > /dev/full 2> err || code=$?
+[ "$code" = 2 ] || { echo "a lost walkthrough gave exit code $code"; exit 1; }
 
 expect_exit 1 --line kiwi sort fruit
 expect_text err "isn't in the pipeline's output"

@@ -47,20 +47,38 @@ third="{ echo x; echo >> runs; [ \$(wc -l < runs) -lt 3 ] || $linger; }"
 [ "$code" = 1 ] && grep -q 'run again, it timed out' err || fail "a timeout confirmed the example"
 expect_none_left
 
+# Nor does it count if it only leaves a process in the background.
+code=0
+rm runs
+leaver="{ echo x; echo >> runs; [ \$(wc -l < runs) -lt 3 ] || { $linger > /dev/null 2>&1 & }; }"
+"$PROGRAM" --timeout 2s --line x "$leaver | cat" /dev/null > out 2> err || code=$?
+[ "$code" = 1 ] && grep -q 'run again, it timed out' err || fail "an unfinished run confirmed it"
+expect_none_left
+
 # Each trial on part of the input waits for a second one, so this needs them to run at once.
 seq 4 > four
 meet='{ n=$(wc -l); echo $n; [ $n = 3 ] || exit; echo >> met
   until [ $(wc -l < met) -ge 2 ]; do sleep 0.05; done; }'
 "$PROGRAM" --jobs 2 --line 4 "$meet" four > out 2> err || fail "trials didn't run at the same time"
 
-for signal_and_code in TERM:143 HUP:129 INT:130 KILL:137; do
-  # A shell would have its background job ignore SIGINT.
-  env --default-signal=INT "$PROGRAM" --timeout 1m --line x "cat | $linger" in > out 2> err &
-  until [ -s pids ]; do sleep 0.05; done
-  kill -s "${signal_and_code%:*}" $!
-  code=0
-  wait $! 2> /dev/null || code=$?
-  [ "$code" = "${signal_and_code#*:}" ] || fail "$signal_and_code gave exit code $code"
-  [ ! -s out ] || fail "an interrupted search printed an example"
-  expect_none_left
-done
+# Sends each signal to a run of the pipeline $2 on the file $3, once $1 processes are lingering.
+interrupt() {
+  for signal_and_code in TERM:143 HUP:129 INT:130 KILL:137; do
+    : > runs
+    : > pids
+    # A shell would have its background job ignore SIGINT.
+    env --default-signal=INT "$PROGRAM" --timeout 1m --line x "$2" "$3" > out 2> err &
+    until [ "$(wc -l < pids)" -ge "$1" ]; do sleep 0.05; done
+    kill -s "${signal_and_code%:*}" $!
+    code=0
+    wait $! 2> /dev/null || code=$?
+    [ "$code" = "${signal_and_code#*:}" ] || fail "$signal_and_code gave exit code $code"
+    [ ! -s out ] || fail "an interrupted search printed an example"
+    expect_none_left
+  done
+}
+
+# In the first trial, in two trials at once, and in the run with taps.
+interrupt 1 "cat | $linger" in
+interrupt 2 "{ [ \$(wc -l) = 2 ] || setsid $linger; echo x; }" in
+interrupt 1 "$third | cat" /dev/null

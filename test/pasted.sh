@@ -1,0 +1,73 @@
+#!/bin/sh
+# Checks walkthroughs as a reader would: pastes the posted command into a real shell, and compares
+# what it prints with what was posted. Nothing here knows which example the program should find.
+set -eu
+export LC_ALL=C
+
+fail() { echo "$1"; cat out; exit 1; }
+
+# Prints the last command in the walkthrough that begins with printf.
+posted_command() {
+  awk '/^```/ { keep = 0 } /^printf/ { keep = 1; text = "" } keep { text = text $0 "\n" }
+    END { printf "%s", text }' out
+}
+
+# Prints the bytes that the posted command gives the pipeline, in the shell $1.
+posted_input() { posted_command | sed '/ |$/ { s/ |$//; q; }' | "$1"; }
+
+# Prints what the walkthrough's last stage $1 is said to write.
+posted_output() {
+  awk -v stage="**Stage $1:" '/^\*\*Stage/ { is_wanted = index($0, stage) == 1; if (is_wanted) text = "" }
+    /^```$/ { keep = 0 } keep { text = text $0 "\n" } is_wanted && /^```text$/ { keep = 1 }
+    END { printf "%s", text }' out
+}
+
+# Asks why the line $1 comes out of the pipeline that's made of the other arguments.
+check_walkthrough() {
+  line=$1
+  shift
+  pipeline=$(printf ' | %s' "$@")
+  pipeline=${pipeline# | }
+  "$PROGRAM" --line "$line" "$pipeline" in > out || fail "$pipeline: exit code $?"
+
+  # The lines of the input are all different, so this says that they're unchanged and in order.
+  posted_input sh > example
+  grep -xFf example in | cmp - example || fail "$pipeline: the example isn't lines of the input"
+
+  posted_command | sh > pasted
+  grep -qxF -- "$line" pasted || fail "$pipeline: the pasted command doesn't give the line"
+  posted_output $# | cmp - pasted || fail "$pipeline: the pasted command prints something else"
+
+  cp example pipe
+  number=0
+  for stage in "$@"; do
+    number=$((number + 1))
+    sh -c "$stage" < pipe > next_pipe
+    mv next_pipe pipe
+    posted_output $number | cmp - pipe || fail "$pipeline: stage $number writes something else"
+  done
+
+  for removed in $(seq "$(wc -l < example)"); do
+    if sed "${removed}d" example | sh -c "$pipeline" | grep -qxF -- "$line"; then
+      fail "$pipeline: line $removed of the example isn't needed"
+    fi
+  done
+}
+
+printf '%s\n' 'bob 10' "o'neil 3" 'ann 7' '-n 1' 'bob 5' '%s\n 2' '$(exit) 4' 'ann 1' 'bob 20' > in
+check_walkthrough 'bob' 'cut -d" " -f1' 'sort' 'uniq -d'
+check_walkthrough 'bob=35' "awk '{ sum[\$1] += \$2 } END { for (k in sum) print k \"=\" sum[k] }'" sort
+check_walkthrough "o'neil 3" 'sort -k2n' 'sed -n 4p'
+check_walkthrough 'bob 5,%s\n 2' 'cat' 'paste -d, - -'
+check_walkthrough '$(exit) 4' 'tac' 'head -n 3' 'tail -n 1'
+check_walkthrough '-n 1' 'grep -B1 "bob 5"' 'head -n 1'
+
+# Every byte, each before a digit that a short octal escape would swallow, and then a character that
+# stands for a raw byte in the program's own arguments. The checksum makes each line needed.
+for byte in $(seq 0 255); do printf "\\$(printf %03o "$byte")7"; done > bytes
+printf '\\c\\0101 \364\217\272\200 \n \\' >> bytes
+"$PROGRAM" --line "$(cksum < bytes)" cksum bytes > out || fail "every byte: exit code $?"
+for shell in sh bash; do
+  command -v $shell > /dev/null || continue
+  posted_input $shell | cmp - bytes || fail "$shell doesn't print the input's bytes"
+done
