@@ -40,7 +40,6 @@ pub fn Recording.add(edit self, bytes: [u8]) {
     invariant @kept.is_prefix_of(earlier + bytes[..at])
     invariant @kept.size == earlier.size + at or not has_room(@max_lines, @newlines, @kept.size)
     invariant @newlines == earlier.count_of('\n') + bytes[..at].count_of('\n')
-    invariant @ends_mid_line == if at > 0 { bytes[at - 1] != '\n' } else { old @ends_mid_line }
 
     if has_room(@max_lines, @newlines, @kept.size) { @kept.push(byte) }
     if byte == '\n' { @newlines += 1 }

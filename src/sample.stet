@@ -20,9 +20,10 @@ pub fn Sample.new(take bytes: List<u8>) -> Sample {
   var starts: List<Size> = [0]
   for at, byte in bytes {
     invariant starts.size >= 1 and starts[0] == 0 and starts[starts.size - 1] <= at
+
+    // Each line that has ended is whole, and the one after them has no newline yet.
     invariant every nth in 1..starts.size { is_line_at(bytes, starts[nth - 1], starts[nth]) }
     invariant every unended in starts[starts.size - 1]..at { bytes[unended] != '\n' }
-    invariant if at == bytes.size { starts[starts.size - 1] == at }
 
     if byte == '\n' or at == bytes.size - 1 { starts.push(at + 1) }
   }

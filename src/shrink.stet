@@ -53,8 +53,9 @@ pub fn shrink(edit lab: Lab, effect: Effect, take start: Subset) -> Example {
 
   var lines = start
   for width in reverse cut_widths(lines.size) {
+    // The lines always have the effect, so there's an example whenever the budget runs out.
     invariant lab.has_paid_since(old lab)
-    invariant lab.follows(old lab)
+      and lab.follows(old lab)
       and effect.has_known_sources(lab)
       and effect.was_shown(lab, lines)
 
@@ -108,8 +109,9 @@ fn sweep(edit lab: Lab, effect: Effect, edit lines: Subset, width: Size) -> Subs
 
   var at = 0, undecided = Subset()
   while at < lines.size {
+    // A cut is only kept once a trial has shown the effect without those lines.
     invariant lab.has_paid_since(old lab)
-    invariant lab.follows(old lab)
+      and lab.follows(old lab)
       and effect.has_known_sources(lab)
       and effect.was_shown(lab, lines)
     invariant 0 <= at and lines.size <= (old lines).size

@@ -66,7 +66,6 @@ pub fn Watcher.add(edit self, bytes: [u8]) {
     proof one_more_byte(@stream + bytes[..at], byte)
     proof advance_is_right(@target, last_part(@stream + bytes[..at]), byte)
     proof whole_match_is_equal(@target, last_part(@stream + bytes[..at]))
-    prove @stream + bytes[..at + 1] == @stream + bytes[..at] + [byte]
     if byte == '\n' {
       if @progress.matched_size() == @target.line.size { @has_found = true }
       @progress = :line_start

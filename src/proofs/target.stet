@@ -14,6 +14,7 @@ spec fn last_part(stream: [u8]) -> [u8] {
   parts[parts.size - 1]
 }
 
+// Whether `progress` says how much of the target is in a line that starts like this.
 spec fn Target.has_matched(self, start: [u8], progress: Progress) -> Bool {
   match progress.matched_size() {
     some(size) => @could_match(start) and size == min(@after_padding(start).size, @line.size)
@@ -33,6 +34,7 @@ spec fn Target.after_padding(self, start: [u8]) -> [u8] {
   if @ignores_padding { start.trim_start_chars(blanks) } else { start }
 }
 
+// A newline starts a part, and any other byte extends the last one.
 proof fn one_more_byte(stream: [u8], byte: u8) {
   spec parts = stream.parts('\n')
   claim (stream + [byte]).parts('\n')
@@ -43,13 +45,10 @@ proof fn one_more_byte(stream: [u8], byte: u8) {
     }
 
   end = stream.find_or_end('\n')
-  if end < stream.size {
-    one_more_byte(stream[end + 1..], byte)
-    prove (stream + [byte]).find_or_end('\n') == end
-    prove (stream + [byte])[end + 1..] == stream[end + 1..] + [byte]
-  }
+  if end < stream.size { one_more_byte(stream[end + 1..], byte) }
 }
 
+// `advance` keeps up with the line, and a line that has stopped matching never starts again.
 proof fn advance_is_right(target: Target, start: [u8], byte: u8) {
   claim if target.could_match(start) {
     size = min(target.after_padding(start).size, target.line.size)
@@ -57,15 +56,9 @@ proof fn advance_is_right(target: Target, start: [u8], byte: u8) {
   } else {
     not target.could_match(start + [byte])
   }
-
-  prove target.after_padding(start + [byte])
-    == if target.after_padding(start).size == 0 and target.ignores_padding and blanks.has(byte) {
-      []
-    } else {
-      target.after_padding(start) + [byte]
-    }
 }
 
+// A line is the target exactly if it could still match, and nothing is left to match.
 proof fn whole_match_is_equal(target: Target, line: [u8]) {
   claim (target.unpadded(line) == target.line)
     == (target.could_match(line) and target.after_padding(line).size >= target.line.size)
