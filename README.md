@@ -40,20 +40,37 @@ The pipeline has to read its standard input, so leave off a leading `cat FILE |`
 The example is one that no single line can be removed from, which isn't always the smallest there is. `--missing` has to guess which lines would produce the missing one, and may not find any even though some exist.
 
 ## What's proved
-These hold whatever the trials return, even for a pipeline that acts at random.
-- The example's line numbers are within the input, in order and without repeats.
-- A trial of exactly those lines showed the effect. For a suppressed line, one trial showed it coming out, and another showed it gone.
-- If the search calls an example minimal, then for each of its lines, a trial without that line lost the effect. If it says that the budget ran out, no trials were left.
-- A trial's result only counts for or against an effect if it says that the pipeline exited, and that all of its output was read. A timeout never counts.
-- A search that finds something has run no more trials than its budget.
+These hold whatever the trials return, even for a pipeline that acts at random. They don't cover a run in which the program itself crashes.
 
-It's checked on every run that the example shows the effect twice more, and it's proved that no walkthrough is made without that check.
+**The example's lines**
+- The input is cut after each newline and nowhere else, and its lines together are exactly the input.
+- The example's line numbers are within the input, in order and without repeats.
+- A trial starts the shell once, and gives it the bytes of its lines, unchanged. The tapped run and the posted `printf` are also made from the bytes of the example's lines.
+
+**What counts as evidence**
+- A trial counts for or against an effect exactly if the system says that its shell exited, and that all of its output was read. One that times out or is killed never counts. Each subset gets the outcome of a trial of that subset.
+- However the output is cut into pieces, the line is spotted exactly if splitting the whole output into lines would find it, with or without `--trim`.
+- A trial of exactly the example's lines showed the effect. For a suppressed line, one trial showed it coming out, and another showed it gone.
+- If the search gives up because the line is or isn't in the output, or the whole input timed out, that's what a trial of the whole input showed.
+
+**Whether every line is needed**
+- If the search calls an example minimal, then for each of its lines, a trial without that line lost the effect.
+- Otherwise either no trials were left, or each line in doubt is one whose removal made a trial time out or get killed, and every other line was shown to be needed.
+- The walkthrough's last paragraph says "Removing any one input line…" of a minimal example that has any lines. Of one that isn't minimal, it says instead that the budget ran out, or which lines may not be needed.
+- Apart from `--help`, exit code 0 means that the walkthrough was written in full, and that its example is minimal or it only follows one lost line. Exit code 3 means that it was written, and its example isn't known to be minimal.
+
+**The budget**
+- There's one search, and it runs no more trials than `--trials`, whether or not it finds anything. Confirming an example takes at most four more runs.
+
+It's checked on every run that the example shows the effect twice more, and it's proved that no walkthrough is made without that check. What's kept of a pipe is proved to be the start of what its tap recorded, and is only called whole if it is.
 
 ## What's only tested
-- Running a trial: turning line numbers into its input, noticing a timeout, spotting the line in its output, and handing its result back.
-- That the search finds an example at all, and that a line is only left in doubt when its trial timed out or was killed.
-- Splitting the pipeline into stages, recording the pipes, and the walkthrough's text, including that its command reproduces the input byte for byte.
-- Time limits, parallel trials, exit codes, and leaving no process behind after a timeout or a signal. The scripts in test/ try these on real processes, and on a million lines.
+- That the search finds a small example, and that `--missing` guesses well.
+- That main hands the trials the user's pipeline, input, line and time limit, and that the command is `SHELL -c PIPELINE`.
+- Splitting the pipeline into stages, and carrying the bytes between them in the tapped run.
+- The rest of the walkthrough's text, including how it writes line numbers and how its `printf` spells the input. test/pasted.sh pastes the commands into a real shell, and checks each pipe and that each line is needed. That a pipeline gives the same output every time isn't checked, beyond the line itself.
+- Which failures give exit code 1, and which 2.
+- Time limits, parallel trials, and leaving no process behind after a timeout or a signal. The scripts in test/ try these on real processes, and on a million lines.
 
 ## The code
-src/search.stet answers the question, using src/guesses.stet and src/shrink.stet. They ask src/effect.stet for verdicts, which runs trials through src/lab.stet and src/runner.stet. Then src/confirm.stet reruns the example with src/taps.stet on its pipes, and src/walkthrough.stet writes it up.
+src/search.stet answers the question, using src/guesses.stet and src/shrink.stet. They ask src/effect.stet for verdicts, which runs trials through src/lab.stet and src/runner.stet. Then src/confirm.stet reruns the example with src/taps.stet on its pipes, and src/walkthrough.stet writes it up. src/proofs/ has the lemmas about spotting a line, and proofs/found/ has proofs that `stet prove` saved.

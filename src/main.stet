@@ -59,6 +59,10 @@ fn explain(options: Options, sample: Sample) -> Ending {
     last Rig.confirm returned confirmed and identical(confirmed, story)
   }
 
+  // The tapped runs and the walkthrough take their lines from this sample.
+  claim before Rig.confirm(rig, _) { rig.sample == sample }
+  claim before walkthrough.render(subject, _) { subject.sample == sample }
+
   // There's one search, and no trial but its own and those that confirm what it found.
   claim find.calls.size <= 1 and Rig.confirm.calls.size <= 1
   claim never uses Lab.run except [find, Rig.confirm]

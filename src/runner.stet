@@ -26,7 +26,7 @@ pub Runner is Trials {
 
 fn Runner.run_trial(self, subset: [Size]) -> Outcome {
   // The pipeline is run once, on those lines' bytes and nothing else.
-  claim exec.run_streaming.calls.size <= 1
+  claim exec.run_streaming.calls.size == 1
   claim before exec.run_streaming(input: input) {
     input is some(bytes) and bytes == @sample.joined(subset)
   }

@@ -27,6 +27,14 @@ pub fn render(subject: Subject, story: Story) -> Text {
   claim result.ends_with("to confirm it.{how_minimal(story)}\n")
     or result.ends_with("to confirm it.{how_minimal(story)}{escapes_note}\n")
 
+  // Each run that it shows is one of the story's.
+  claim before Page.add_demo(page, shown) {
+    page.subject.sample == subject.sample and match story {
+      :appears(demo, _) | :dropped(demo) => shown.lines == demo.lines
+      :suppressed(alone, together, _) => shown.lines == alone.lines or shown.lines == together.lines
+    }
+  }
+
   var page = Page { subject, uses_escapes: not is_plain(subject.target, story) }
   page.add("## Why this line {if story is :appears(_, _) { "came" } else { "didn't come" }} out")
   page.add_lines([subject.target.line])
@@ -166,8 +174,10 @@ fn how_minimal(story: Story) -> Text {
       }
       :out_of_trials =>
         result == " The trial budget ran out, so there may be lines that it doesn't need."
-      :undecided(lines) =>
-        result.starts_with(" It may not need {line_numbers(lines)} of the input, ")
+      :undecided(lines) => {
+        doubt = " It may not need {line_numbers(lines)} of the input, whose removal made a trial time out or get killed."
+        result == doubt or result.starts_with("{doubt} Removing any other line ")
+      }
     }
   }
 
