@@ -97,6 +97,13 @@ test "a stage that's cut off, and too long to show" {
     .contains("3 lines, of which only the start is shown. The next stage stops reading early.")
 }
 
+test "a stage that's cut off before it gets to the line isn't said to lose it" {
+  stopped = StageRun { ..stage("cat", "a\nb\n", status: :killed(13)), was_cut_off: true }
+  text = page(:dropped(Demo { lines: [3], stages: [stopped, stage("head", "a\n")] }))
+  expect not text.contains("lost here")
+  expect text.contains("**The next stage stops reading before this one has written the line.**")
+}
+
 test "a suppressed line is shown coming out, and then being lost" {
   alone = Demo { lines: [3], stages: [stage("sort", "x\n"), stage("join", "x\n")] }
   together = Demo { lines: [0, 1, 3], stages: [stage("sort", "a\nb\nx\n"), stage("join", "")] }
