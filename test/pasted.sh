@@ -22,13 +22,20 @@ posted_output() {
     END { printf "%s", text }' out
 }
 
+# Asks about $line with the options $1, of the pipeline that's made of the other arguments.
+explain() {
+  options=$1
+  shift
+  pipeline=$(printf ' | %s' "$@")
+  pipeline=${pipeline# | }
+  "$PROGRAM" $options "$line" "$pipeline" in > out || fail "$pipeline: exit code $?"
+}
+
 # Asks why the line $1 comes out of the pipeline that's made of the other arguments.
 check_walkthrough() {
   line=$1
   shift
-  pipeline=$(printf ' | %s' "$@")
-  pipeline=${pipeline# | }
-  "$PROGRAM" --line "$line" "$pipeline" in > out || fail "$pipeline: exit code $?"
+  explain --line "$@"
 
   # The lines of the input are all different, so this says that they're unchanged and in order.
   posted_input sh > example
@@ -61,6 +68,38 @@ check_walkthrough "o'neil 3" 'sort -k2n' 'sed -n 4p'
 check_walkthrough 'bob 5,%s\n 2' 'cat' 'paste -d, - -'
 check_walkthrough '$(exit) 4' 'tac' 'head -n 3' 'tail -n 1'
 check_walkthrough '-n 1' 'grep -B1 "bob 5"' 'head -n 1'
+
+# Asks why input line 3, which is $1, doesn't come out of the pipeline of the other arguments. A
+# stage that's said to lose it has to be given it, and not write it even when it's left to finish.
+check_blame() {
+  line=$1
+  shift
+  explain '--from 3 --missing' "$@"
+  posted_input sh > pipe
+  blamed=$(awk '/^```sh$/ { blamed = "" } /^\*\*Stage/ { stage = $2 + 0 }
+    /The line is lost here/ { blamed = blamed " " stage } END { print blamed " " }' out)
+  number=0
+  for stage in "$@"; do
+    number=$((number + 1))
+    sh -c "$stage" < pipe > next_pipe || true
+    case $blamed in *" $number "*)
+      grep -qxF -- "$line" pipe && ! grep -qxF -- "$line" next_pipe ||
+        fail "$pipeline: stage $number is blamed, but doesn't lose the line"
+    esac
+    mv next_pipe pipe
+  done
+  grep -q -e 'The line is lost here' -e 'before this one has written the line' out ||
+    fail "$pipeline: it doesn't say what became of the line"
+}
+
+# The long stage writes more than a pipe holds before each line.
+for first in cat 'grep -v 7' "awk '{ for (i = 0; i < 200000; i++) print \"pad\"; print }'"; do
+  for second in cat sort 'tail -n 1'; do
+    for third in 'head -n 1' 'sed -n "/7/!p"' true; do
+      check_blame 'ann 7' "$first" "$second" "$third"
+    done
+  done
+done
 
 # Every byte, each before a digit that a short octal escape would swallow, and then a character that
 # stands for a raw byte in the program's own arguments. The checksum makes each line needed.
