@@ -21,6 +21,7 @@
 - The pipeline has to be a single one. Commands joined by `;`, `&`, `&&`, `||` or a newline go in `{ …; }`, and then count as one stage. `|&` and a leading `!` are refused, and so is a syntax error, before any trial.
 - If the whole input times out, there's no search. If it doesn't give the line, or nothing produces a missing line, it's run once more, outside the budget, to show each stage's first error.
 - Without `--from`, guessing at a missing line's sources gets up to half of the budget. The line that "should have" produced it is then an identical input line, or else the first that has all of its words. With `--from`, only that line is tried.
+- A stage is only said to lose the line if it got to write all of its output. If the next stage stopped reading first, the walkthrough says that instead.
 - A pipe shows at most 1 KiB for each line that `--show` allows, and the walkthrough says when it's cut short.
 - If any pipe has characters that can't be seen, every pipe is shown with escapes.
 - The walkthrough names the shell, and the first of LC_ALL, LC_COLLATE and LANG that's set.

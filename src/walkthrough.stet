@@ -118,8 +118,7 @@ fn Page.add_stage(edit self, number: Int, stage: StageRun, had_target: Bool) {
 
   var summary = "It writes {amount(stage.output)}."
   if stage.output.has_target() and not had_target { summary.add(" **The line appears here.**") }
-  if had_target and not stage.output.has_target() { summary.add(" **The line is lost here.**") }
-  if stage.was_cut_off { summary.add(" The next stage stops reading early.") }
+  summary.add(losses(had_target and not stage.output.has_target(), stage.was_cut_off))
   if odd_ending(stage) is some(sentence) { summary.add(" {sentence}") }
   @add(summary)
   @add_recording(stage.output)
@@ -128,6 +127,15 @@ fn Page.add_stage(edit self, number: Int, stage: StageRun, had_target: Bool) {
     @add("On standard error, it writes {amount(stage.errors)}.")
     @add_recording(stage.errors)
   }
+}
+
+// `lacks_line` means that the stage was given the line and didn't write it. If it was cut off, it
+// might yet have done so.
+table losses(lacks_line: Bool, was_cut_off: Bool) -> Str {
+  true  | false => " **The line is lost here.**"
+  true  | true  => " **The next stage stops reading before this one has written the line.**"
+  false | true  => " The next stage stops reading early."
+  false | false => ""
 }
 
 fn Page.add_recording(edit self, recording: Recording) {
