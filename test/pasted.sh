@@ -6,10 +6,12 @@ export LC_ALL=C
 
 fail() { echo "$1"; cat out; exit 1; }
 
-# Prints the last command in the walkthrough that begins with printf.
+# Prints the last command in the walkthrough that begins with printf, as a forum would show it. In
+# Markdown a carriage return ends a line, and some forums turn tabs into spaces.
 posted_command() {
-  awk '/^```/ { keep = 0 } /^printf/ { keep = 1; text = "" } keep { text = text $0 "\n" }
-    END { printf "%s", text }' out
+  tr '\r' '\n' < out | expand |
+    awk '/^```/ { keep = 0 } /^printf/ { keep = 1; text = "" } keep { text = text $0 "\n" }
+      END { printf "%s", text }'
 }
 
 # Prints the bytes that the posted command gives the pipeline, in the shell $1.
@@ -68,6 +70,11 @@ check_walkthrough "o'neil 3" 'sort -k2n' 'sed -n 4p'
 check_walkthrough 'bob 5,%s\n 2' 'cat' 'paste -d, - -'
 check_walkthrough '$(exit) 4' 'tac' 'head -n 3' 'tail -n 1'
 check_walkthrough '-n 1' 'grep -B1 "bob 5"' 'head -n 1'
+
+# A tab and a carriage return that are typed into the pipeline.
+tab=$(printf '\t')
+cr=$(printf '\r')
+check_walkthrough '7' "tr -d $cr" "sed 's/ /$tab/; s/.*\\t//'"
 
 # Asks why input line 3, which is $1, doesn't come out of the pipeline of the other arguments. A
 # stage that's said to lose it has to be given it, and not write it even when it's left to finish.
