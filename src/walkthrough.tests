@@ -1,3 +1,4 @@
+import system
 import ./taps { Status }
 
 fn recorded(text: Str) -> Recording {
@@ -89,6 +90,23 @@ test "a line in doubt is never said to be needed" {
 test "if one block needs escapes, they all get them" {
   text = page(appears([0], [stage("one", "a\\b\n"), stage("two", "x\na\tb\n")]))
   expect text.contains(`a\\b`) and text.contains(`a\tb`) and text.contains("shown as an escape")
+}
+
+test "whatever bytes it's about, a walkthrough has none that a forum would change" (
+  word: List<u8>,
+  line: List<u8>,
+) {
+  command = "grep '{system.decode_file_name(word).replace("'", "")}'"
+  pipeline = Pipeline.parse(command)
+  sample = Sample(concat([line, "\n"]))
+  target = Target(line.cut('\n').0)
+  var output = Recording(target, max_lines: 2)
+  output.add(sample.bytes)
+  stages = [StageRun { command, output, errors: output, status: :exited(0) }]
+
+  subject = Subject { pipeline, sample, target, shell: "sh", locale: none }
+  text = render(subject, appears([0], stages))
+  expect text.chars.all(char => char == '\n' or not char.is_unsafe_to_print())
 }
 
 test "a stage that's cut off, and too long to show" {
