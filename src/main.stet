@@ -107,7 +107,7 @@ fn explain(options: Options, sample: Sample) -> Ending {
 
     subject = Subject { pipeline, sample, target, shell: options.shell, locale: locale() }
 
-    // The pipeline is posted as it was typed, even if that isn't UTF-8.
+    // The shell and the locale are named as they were typed, even if that isn't UTF-8.
     io.write_stdout(system.raw_name_bytes(walkthrough.render(subject, story)))
     if finding is :example(example) and example.minimality is not :minimal {
       :not_minimal

@@ -1,9 +1,12 @@
 // Writes bytes as text that survives being posted. A forum drops or changes tabs, carriage returns
 // and invisible characters, and those are often what the puzzle is about.
 
-// Whether every byte can be seen as it is in a block of code.
+// Whether a block of code keeps every byte as it is.
+pub fn can_be_posted(bytes: [u8]) -> Bool { bytes.split('\n').all(line => is_printable(line)) }
+
+// Whether every byte can also be seen there.
 pub fn is_plain(bytes: [u8]) -> Bool {
-  bytes.split('\n').all(line => is_printable(line) and not line.ends_with(" "))
+  can_be_posted(bytes) and not bytes.split('\n').any(line => line.ends_with(" "))
 }
 
 // For people to read: one line, with escapes such as \t and \xff. A space at its end is \x20.
@@ -15,11 +18,22 @@ pub fn escaped(line: [u8]) -> Text {
 // A shell command that prints exactly these bytes, with one argument for each line.
 pub fn printf_command(bytes: [u8]) -> Text {
   if bytes.is_empty() { return "printf ''" }
-  lines = lines_of(bytes)
-  if bytes.ends_with("\n") and lines.all(line => is_printable(line)) {
-    return printf(`%s\n`, lines.map(line => line.utf8_lossy()))
+  if bytes.ends_with("\n") and can_be_posted(bytes) {
+    return printf(`%s\n`, lines_of(bytes).map(line => line.utf8_lossy()))
   }
 
+  printf_with_escapes(bytes)
+}
+
+// A shell command that does what `script` does, and can be posted whatever bytes that has.
+pub fn eval_command(script: [u8]) -> Text {
+  // $(…) drops a newline at the end, which would leave the backslash of a continued line bare.
+  padded = concat([script, if script.ends_with("\n") { " " } else { "" }])
+  "eval \"$({printf_with_escapes(padded)})\""
+}
+
+fn printf_with_escapes(bytes: [u8]) -> Text {
+  lines = lines_of(bytes)
   var arguments = lines.map(line => escape(line, :octal) + `\n`)
   if not bytes.ends_with("\n") {
     arguments[lines.size - 1] = escape(lines[lines.size - 1], :octal)

@@ -1,4 +1,5 @@
 // The Markdown that the user posts.
+import system
 import unix
 import ./confirm { Demo, Story }
 import ./markdown { code_block, inline_code }
@@ -99,7 +100,7 @@ fn Page.add_demo(edit self, demo: Demo) {
   claim before spelling.printf_command(bytes) { bytes == (old @subject).sample.joined(demo.lines) }
 
   input = @subject.sample.input_of(demo.lines)
-  @add(code_block("sh", "{spelling.printf_command(input)} |\n  {@subject.pipeline.text}"))
+  @add(code_block("sh", "{spelling.printf_command(input)} |\n  {as_pasted(@subject.pipeline)}"))
 
   var had_target = @subject.target.is_in(input)
   for at, stage in demo.stages {
@@ -108,13 +109,30 @@ fn Page.add_demo(edit self, demo: Demo) {
   }
 }
 
-fn Page.add_stage(edit self, number: Int, stage: StageRun, had_target: Bool) {
-  if stage.command.has('\n') {
-    @add("**Stage {number}**")
-    @add(code_block("sh", stage.command))
+// The pipeline, for a reader to paste after the pipe that brings its input.
+fn as_pasted(pipeline: Pipeline) -> Text {
+  typed = system.raw_name_bytes(pipeline.text)
+  if spelling.can_be_posted(typed) { pipeline.text } else { spelling.eval_command(typed) }
+}
+
+fn Page.add_heading(edit self, number: Int, command: Str) {
+  typed = system.raw_name_bytes(command)
+  (shown, note): (Text, Str) = if spelling.can_be_posted(typed) {
+    (command, "")
   } else {
-    @add("**Stage {number}:** {inline_code(stage.command)}")
+    (spelling.lines_of(typed).map(line => spelling.escaped(line)).join("\n"), " (with escapes)")
   }
+
+  if shown.has('\n') {
+    @add("**Stage {number}**{note}")
+    @add(code_block("sh", shown))
+  } else {
+    @add("**Stage {number}:** {inline_code(shown)}{note}")
+  }
+}
+
+fn Page.add_stage(edit self, number: Int, stage: StageRun, had_target: Bool) {
+  @add_heading(number, stage.command)
 
   var summary = "It writes {amount(stage.output)}."
   if stage.output.has_target() and not had_target { summary.add(" **The line appears here.**") }

@@ -92,6 +92,12 @@ test "if one block needs escapes, they all get them" {
   expect text.contains(`a\\b`) and text.contains(`a\tb`) and text.contains("shown as an escape")
 }
 
+test "only a stage that needs escapes is shown with them, and says so" {
+  text = page(appears([0], [stage(`cut -d'\t'`, "a\n"), stage("cut -d'\t'", "x\n")]))
+  expect text.contains("**Stage 1:** `cut -d'\\t'`\n")
+  expect text.contains("**Stage 2:** `cut -d'\\t'` (with escapes)\n")
+}
+
 test "whatever bytes it's about, a walkthrough has none that a forum would change" (
   word: List<u8>,
   line: List<u8>,

@@ -120,7 +120,7 @@ done
 
 # Every byte that can be typed in a pipeline, which also ends with a continued line.
 word=$(tr -d '\000\047' < bytes)
-"$PROGRAM" --line "$(printf %s "$word" | cksum)" "printf %s '$word' | cksum \\
+"$PROGRAM" --line "$(printf %s "$word" | cksum)" "command printf %s '$word' | cksum \\
 " /dev/null > out 2> err || fail "every byte in a pipeline: exit code $?"
 for shell in sh bash; do
   command -v $shell > /dev/null || continue
