@@ -57,7 +57,8 @@ test "anything but one whole pipeline is refused" {
     expect Pipeline.parse(text) fails :unbalanced
   }
 
-  expect Pipeline.parse("! a | b") fails :negated
+  expect Pipeline.parse(each("! a | b", "!\ta", "!(a)", "!\\\n a")) fails :negated
+  expect Pipeline.parse("!a | b").stages == ["!a", "b"]
 }
 
 const pieces: List<Text> = [

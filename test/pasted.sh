@@ -126,3 +126,9 @@ for shell in sh bash; do
   command -v $shell > /dev/null || continue
   [ "$(posted_command | $shell)" = "$(printf %s "$word" | cksum)" ] || fail "$shell runs another pipeline"
 done
+
+# The rest is about bash's own syntax.
+command -v bash > /dev/null || exit 0
+
+"$PROGRAM" --shell bash --line 'ann 7' 'time (sort) | uniq' in > out || fail "time: exit code $?"
+[ "$(posted_command | bash 2> /dev/null)" = 'ann 7' ] || fail "a timed pipeline can't be pasted"
