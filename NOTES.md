@@ -24,6 +24,6 @@
 - A stage is only said to lose the line if it got to write all of its output. If the next stage stopped reading first, the walkthrough says that instead.
 - A pipe shows at most 1 KiB for each line that `--show` allows, and the walkthrough says when it's cut short.
 - If any pipe has characters that can't be seen, every pipe is shown with escapes.
-- A pipeline that has such characters, even a tab that only indents, is posted as `eval "$(printf '%b' …)"`, and those of its stages are shown with escapes.
+- A pipeline that has such characters, even a tab that only indents, is posted as `eval "$(printf '%b' …)"`, and those of its stages are shown with escapes. One that begins with `time` is posted in that way too.
 - The walkthrough names the shell, and the first of LC_ALL, LC_COLLATE and LANG that's set.
 - After SIGINT, SIGTERM or SIGHUP it stops the trials, prints no walkthrough and ends by that signal.

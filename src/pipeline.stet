@@ -23,6 +23,13 @@ pub fn Pipeline.parse(text: Str) -> Pipeline {
   }
 }
 
+// In bash, `time` is only a reserved word at the start of a pipeline.
+pub fn Pipeline.can_follow_a_pipe(self) -> Bool {
+  var scanner = Scanner { bytes: @text.bytes }
+  scanner.skip_blank_lines()
+  scanner.next_word() != "time".bytes
+}
+
 // To the shell, any other space is part of a word, as a carriage return is in `tr -d ^M`.
 const shell_spaces = ascii_set(" \t\n")
 
@@ -58,7 +65,7 @@ fn Scanner.skip_stage(edit self) {
   @place = :command_start
   @skip_blank_lines()
   start = @at
-  if @is_at("! ") { fail Problem.negated }
+  if @next_word() == "!".bytes { fail Problem.negated }
 
   while @at < @bytes.size {
     if @open.is_empty() {
@@ -119,7 +126,7 @@ fn Scanner.close_parenthesis(edit self) {
 
 fn Scanner.skip_reserved_word(edit self) -> Bool {
   rest = @bytes[@at..]
-  word = rest[..rest.find_in(word_ends) else rest.size]
+  word = @next_word()
   if @open.last()?.closer.bytes == word {
     _ = @open.pop()
   } else if compound_opened_by(word) is some(compound) and not is_pattern(rest[word.size..]) {
@@ -131,6 +138,13 @@ fn Scanner.skip_reserved_word(edit self) -> Bool {
 
   @at += word.size
   true
+}
+
+// Quotes mean nothing here, since a reserved word has none.
+fn Scanner.next_word(self) -> [u8] {
+  rest = @bytes[@at..]
+  end = rest.find_in(word_ends) else return rest
+  if rest[end] == '\n' { rest[..end].strip_suffix("\\") else rest[..end] } else { rest[..end] }
 }
 
 fn compound_opened_by(word: [u8]) -> Nesting? {

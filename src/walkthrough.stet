@@ -112,7 +112,8 @@ fn Page.add_demo(edit self, demo: Demo) {
 // The pipeline, for a reader to paste after the pipe that brings its input.
 fn as_pasted(pipeline: Pipeline) -> Text {
   typed = system.raw_name_bytes(pipeline.text)
-  if spelling.can_be_posted(typed) { pipeline.text } else { spelling.eval_command(typed) }
+  if spelling.can_be_posted(typed) and pipeline.can_follow_a_pipe() { return pipeline.text }
+  spelling.eval_command(typed)
 }
 
 fn Page.add_heading(edit self, number: Int, command: Str) {

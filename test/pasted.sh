@@ -133,7 +133,8 @@ command -v bash > /dev/null || exit 0
 "$PROGRAM" --shell bash --line 'ann 7' 'time (sort) | uniq' in > out || fail "time: exit code $?"
 [ "$(posted_command | bash 2> /dev/null)" = 'ann 7' ] || fail "a timed pipeline can't be pasted"
 
-# Whichever reserved word a pipeline begins with, it's refused or it can be pasted.
+# Whichever reserved word a pipeline begins with, there's no walkthrough or it can be pasted. The
+# time limit is short because coproc never ends.
 set -f
 for word in $(bash -c 'compgen -k'); do
   for rest in ' (sort)' "$tab{ sort; }" '(sort)' '\
@@ -141,7 +142,8 @@ for word in $(bash -c 'compgen -k'); do
     for start in '' '# why?
 '; do
       code=0
-      "$PROGRAM" --shell bash --line 'ann 7' "$start$word$rest | cat" in > out 2> err || code=$?
+      "$PROGRAM" --shell bash --timeout 1s --line 'ann 7' "$start$word$rest | cat" in \
+        > out 2> err || code=$?
       [ "$code" = 1 ] || [ "$code" = 2 ] || [ "$(posted_command | bash 2> err)" = 'ann 7' ] ||
         fail "$start$word$rest: the pasted command doesn't give the line"
     done
