@@ -44,6 +44,11 @@ test "a carriage return or a form feed is part of a word, even at the end of a s
   expect pipeline.text == "tr -d {word} | grep {word}"
 }
 
+test "a script in a here-document isn't read as shell" {
+  stage = "\{ python3 /dev/fd/3 3<<'EOF'\nfor line in open(0): print(line)  # it's Python\nEOF\n}"
+  expect Pipeline.parse("{stage} | sort").stages == [stage, "sort"]
+}
+
 test "anything but one whole pipeline is refused" {
   for text in ["a; b | c", "a && b", "a || b", "a &", "a\nb", "a |& b"] {
     expect Pipeline.parse(text) fails :several_commands
