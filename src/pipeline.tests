@@ -17,6 +17,7 @@ const stages: List<Text> = [
   "if a | b; then \{ c; }; elif d; then e; else if f; then g; fi; fi",
   "case $x in a|b) c | d;; (e) f;; if|for) \{ g; };; esac",
   "echo $(case a in a) b | c;; esac)",
+  "\{ echo $((1 << 2)) $((a<<b)); cat <<< b\n c; }",
   "xargs -I \{} echo \{} if \{ while",
   "\{ a # it's | not\n b; }",
   "# it's | not\nsort",
@@ -86,6 +87,19 @@ const pieces: List<Text> = [
   "fi",
   "`",
 ]
+
+test "any text at all can be in a here-document" (choices: List<u8>) {
+  body = choices.map(choice => pieces[Int(choice) % pieces.size]).join("")
+  (opening, closing) = each(
+    ("<<END", "END"),
+    ("3<< 'E ND' 2>&1", "E ND"),
+    ("<<-\"END\" # it's", "\t\tEND"),
+    ("<<\\END; b <<TWO | c", "END\n'\nTWO"),
+  )
+  (before, after) = each(("\{ a ", "}"), ("a \"$(cat ", ")\""), ("while a; do b ", "done"))
+  stage = "{before}{opening}\n{body}\n{closing}\n{after}"
+  expect Pipeline.parse("{stage} | {stage}").stages == [stage, stage]
+}
 
 test "any text is refused, or split with nothing lost" (choices: List<u8>) {
   text = choices.map(choice => pieces[Int(choice) % pieces.size]).join("")
