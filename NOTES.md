@@ -18,7 +18,7 @@
 - A line is compared byte for byte, as a whole line of the last stage's standard output. A last line counts even with no newline. Input lines keep their own endings.
 - A run that ends by itself is evidence whatever its exit code, since grep fails when it selects nothing, and a stage that crashes may be the explanation. A trial whose shell is killed by a signal is treated like a timeout.
 - A run lasts until every process that it started has ended, so a pipeline that leaves one in the background times out.
-- The pipeline has to be a single one. Commands joined by `;`, `&`, `&&`, `||` or a newline go in `{ …; }`, and then count as one stage. `|&` and a leading `!` are refused, and so is a syntax error, before any trial.
+- The pipeline has to be a single one. Commands joined by `;`, `&`, `&&`, `||` or a newline go in `{ …; }`, and then count as one stage. So does a command with a here-document. `|&` and a leading `!` are refused, and so is a syntax error, before any trial.
 - If the whole input times out, there's no search. If it doesn't give the line, or nothing produces a missing line, it's run once more, outside the budget, to show each stage's first error.
 - Without `--from`, guessing at a missing line's sources gets up to half of the budget. The line that "should have" produced it is then an identical input line, or else the first that has all of its words. With `--from`, only that line is tried.
 - A stage is only said to lose the line if it got to write all of its output. If the next stage stopped reading first, the walkthrough says that instead.

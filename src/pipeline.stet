@@ -27,7 +27,7 @@ pub fn Pipeline.parse(text: Str) -> Pipeline {
 pub fn Pipeline.can_follow_a_pipe(self) -> Bool {
   var scanner = Scanner { bytes: @text.bytes }
   scanner.skip_blank_lines()
-  scanner.next_word() != "time".bytes
+  first_word(@text.bytes[scanner.at..]) != "time".bytes
 }
 
 // To the shell, any other space is part of a word, as a carriage return is in `tr -d ^M`.
@@ -58,14 +58,24 @@ type Place = command_start | between_words | in_word
 
 const word_ends = ascii_set(" \t\n;&|()<>")
 
-type Scanner { bytes: [u8], at: Size = 0, open: List<Nesting> = [], place: Place = :command_start }
+// Its text begins on the next line, and ends with a line that's just `delimiter`.
+type HereDocument { delimiter: List<u8>, strips_tabs: Bool }
+
+type Scanner {
+  bytes: [u8],
+  at: Size = 0,
+  open: List<Nesting> = [],
+  place: Place = :command_start,
+  here_documents: List<HereDocument> = [],  // those that were opened on this line of the stage
+}
 
 // Moves to the pipe that ends this stage, or to the end of the text.
 fn Scanner.skip_stage(edit self) {
   @place = :command_start
+  @here_documents.clear()
   @skip_blank_lines()
   start = @at
-  if @next_word() == "!".bytes { fail Problem.negated }
+  if first_word(@bytes[@at..]) == "!".bytes { fail Problem.negated }
 
   while @at < @bytes.size {
     if @open.is_empty() {
@@ -101,9 +111,14 @@ fn Scanner.step(edit self) {
     if @place is :in_word { @place = :between_words }
   } else if @is_at("#") and @place is not :in_word {
     @skip_comment()
-  } else if [">|", ">&", "<&", "<", ">"].any(redirection => @skip(redirection)) {
+  } else if @is_at("<<") and not @is_at("<<<") {
+    @open_here_document()
+  } else if ["<<<", ">|", ">&", "<&", "<", ">"].any(redirection => @skip(redirection)) {
     @place = :between_words
-  } else if [";", "&", "|", "\n"].any(separator => @skip(separator)) {
+  } else if @skip("\n") {
+    for document in replace(edit @here_documents, []) { @skip_here_document(document) }
+    @place = :command_start
+  } else if [";", "&", "|"].any(separator => @skip(separator)) {
     @place = :command_start
   } else if @skip("(") {
     @open.push(:subshell)
@@ -113,6 +128,49 @@ fn Scanner.step(edit self) {
   } else if not (@place is :command_start and @skip_reserved_word()) {
     @place = :in_word
     @step_in_word()
+  }
+}
+
+// Moves past `<<` or `<<-`. The delimiter is left to be read like any other word.
+fn Scanner.open_here_document(edit self) {
+  @at += 2
+  strips_tabs = @skip("-")
+  delimiter = unquoted_word(@bytes[@at..].trim_start_chars(shell_spaces))
+  if not delimiter.is_empty() {
+    @here_documents.push(HereDocument { delimiter, strips_tabs })
+  }
+
+  @place = :between_words
+}
+
+// The word that `text` begins with, without its quotes and backslashes.
+fn unquoted_word(text: [u8]) -> List<u8> {
+  var word = List<u8>(), quote: u8? = none
+  for byte in text {
+    if quote is some(closer) {
+      if byte == closer { quote = none } else { word.push(byte) }
+    } else if byte is '\'' | '"' {
+      quote = byte
+    } else if word_ends.has(byte) {
+      break
+    } else if byte != '\\' {
+      word.push(byte)
+    }
+  }
+
+  word
+}
+
+// Stays put if no line ends the document, since that `<<` was then a shift, as in $((1 << 2)).
+fn Scanner.skip_here_document(edit self, document: HereDocument) {
+  var end = @at
+  for line in @bytes[@at..].split('\n') {
+    end = min(end + line.size + 1, @bytes.size)
+    unindented = if document.strips_tabs { line.trim_start_chars("\t") } else { line }
+    if unindented == document.delimiter {
+      @at = end
+      return
+    }
   }
 }
 
@@ -126,7 +184,7 @@ fn Scanner.close_parenthesis(edit self) {
 
 fn Scanner.skip_reserved_word(edit self) -> Bool {
   rest = @bytes[@at..]
-  word = @next_word()
+  word = first_word(rest)
   if @open.last()?.closer.bytes == word {
     _ = @open.pop()
   } else if compound_opened_by(word) is some(compound) and not is_pattern(rest[word.size..]) {
@@ -141,10 +199,9 @@ fn Scanner.skip_reserved_word(edit self) -> Bool {
 }
 
 // Quotes mean nothing here, since a reserved word has none.
-fn Scanner.next_word(self) -> [u8] {
-  rest = @bytes[@at..]
-  end = rest.find_in(word_ends) else return rest
-  if rest[end] == '\n' { rest[..end].strip_suffix("\\") else rest[..end] } else { rest[..end] }
+fn first_word(text: [u8]) -> [u8] {
+  end = text.find_in(word_ends) else return text
+  if text[..end + 1].ends_with("\\\n") { text[..end - 1] } else { text[..end] }
 }
 
 fn compound_opened_by(word: [u8]) -> Nesting? {

@@ -18,6 +18,7 @@ const stages: List<Text> = [
   "case $x in a|b) c | d;; (e) f;; if|for) \{ g; };; esac",
   "echo $(case a in a) b | c;; esac)",
   "\{ echo $((1 << 2)) $((a<<b)); cat <<< b\n c; }",
+  "\{ while a $((1 << (b))); do\n c; done\n\n}",
   "xargs -I \{} echo \{} if \{ while",
   "\{ a # it's | not\n b; }",
   "# it's | not\nsort",

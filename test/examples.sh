@@ -62,6 +62,15 @@ cr=$(printf '\r')
 printf 'a\r\nb\r\n' | expect_exit 0 --line a "tr -d $cr | sort | tr -d $cr"
 expect_example 'a\r\n' 'a\n'
 
+# A script in a here-document.
+expect_exit 0 --line "it's fig" "sort | { awk -f /dev/fd/3 3<<'EOF'
+{
+if (seen[\$0]++) print \"it's\", \$0
+}
+EOF
+} | tail -n 1" fruit
+expect_example 'fig\nfig\n' "it's fig\n"
+
 # Lines that suppress another.
 expect_exit 0 --missing plum 'sort -u | head -n 2' fruit
 expect_example 'fig\nplum\napple\n' 'apple\nfig\n'
