@@ -55,6 +55,15 @@ leaver="{ echo x; echo >> runs; [ \$(wc -l < runs) -lt 3 ] || { $linger > /dev/n
 [ "$code" = 1 ] && grep -q 'run again, it timed out' err || fail "an unfinished run confirmed it"
 expect_none_left
 
+# The same, when the later stages take so long to start that the process is killed before the time
+# limit of the whole run.
+code=0
+rm runs
+many=$(printf ' | cat%.0s' $(seq 40))
+"$PROGRAM" --timeout 2s --line x "$leaver$many" /dev/null > out 2> err || code=$?
+[ "$code" = 1 ] && grep -q 'run again, it timed out' err || fail "a killed process confirmed it"
+expect_none_left
+
 # Each trial on part of the input waits for a second one, so this needs them to run at once.
 seq 4 > four
 meet='{ n=$(wc -l); echo $n; [ $n = 3 ] || exit; echo >> met
