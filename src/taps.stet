@@ -73,6 +73,10 @@ fn feed(pipe: net.ConnId, input: [u8]) {
 fn watch(stage: Stage, next_input: net.ConnId?, blank: Recording) -> StageRun {
   ((output, was_cut_off), (errors, _)) =
     tasks.all(() => relay(stage.output, next_input, blank), () => relay(stage.errors, none, blank))
+
+  // A process that had to be killed outlasted the time limit, even if the run's own timer is later.
+  if exec.wait_and_kill_leftovers(stage.child) is not some(false) { fail NoAnswer {} }
+
   status: Status = match exec.wait_for_end(stage.child) {
     :exited(code) => :exited(code)
     :killed(signal) => :killed(signal)
