@@ -6,6 +6,12 @@ test "only text that can be seen is plain" {
   expect not is_plain([0xff])
 }
 
+test "a character that looks like nothing is shown as an escape" {
+  unseen = each("\u{fe0f}", "\u{34f}", "\u{180e}", "\u{206a}", "\u{3164}", "\u{fff9}", "\u{e0041}")
+  expect not is_plain("ok{unseen}\n") and escaped("ok{unseen}").bytes.is_ascii()
+  expect is_plain("e\u{301} 日本語 हिन्दी ❤\n")
+}
+
 test "escapes show what can't be seen" {
   expect escaped("a\t\\é\r") == `a\t\\é\r`
   expect escaped("a b  ") == `a b \x20`
