@@ -1,5 +1,6 @@
 // Writes bytes as text that survives being posted. A forum drops or changes tabs, carriage returns
 // and invisible characters, and those are often what the puzzle is about.
+import unicode
 
 // Whether a block of code keeps every byte as it is.
 pub fn can_be_posted(bytes: [u8]) -> Bool { bytes.split('\n').all(line => is_printable(line)) }
@@ -60,10 +61,10 @@ fn is_printable(line: [u8]) -> Bool {
   text.chars.all(char => is_visible(char))
 }
 
-// Leaves out control characters, spaces other than ASCII's, and characters of no width.
+// Leaves out control characters, spaces other than ASCII's, characters of no width, and those for
+// private use, some of which stand for raw bytes when the page is written.
 fn is_visible(char: Char) -> Bool {
-  not char.is_unsafe_to_print()
-    and Int(char) is not 0xa0 | 0xad | 0x2000..=0x200f | 0x202f | 0x205f..=0x2064 | 0x3000 | 0xfeff
+  unicode.is_printable(char) and not unicode.is_default_ignorable(char)
 }
 
 // Hex is easier to read, but POSIX's printf only knows octal.
