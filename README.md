@@ -40,7 +40,7 @@ The pipeline has to read its standard input, so leave off a leading `cat FILE |`
 The example is one that no single line can be removed from, which isn't always the smallest there is. `--missing` has to guess which lines would produce the missing one, and may not find any even though some exist.
 
 ## What's proved
-These hold whatever the trials return, even for a pipeline that acts at random. They don't cover a run in which the program itself crashes.
+These hold whatever the trials return, even for a pipeline that acts at random. They don't cover a run in which the program itself crashes, and they don't promise that there's a walkthrough at all.
 
 **The example's lines**
 - The input is cut after each newline and nowhere else, and its lines together are exactly the input.
@@ -54,7 +54,7 @@ These hold whatever the trials return, even for a pipeline that acts at random. 
 - If the search gives up because the line is or isn't in the output, or the whole input timed out, that's what a trial of the whole input showed.
 
 **Whether every line is needed**
-- If the search calls an example minimal, then for each of its lines, a trial without that line lost the effect.
+- If the search calls an example minimal, then for each of its lines, a trial without that line lost the effect. For a suppressed line, that means that it's no longer gone, or that what's left of the lines shown producing it no longer does. Other lines of the example still might.
 - Otherwise either no trials were left, or each line in doubt is one whose removal made a trial time out or get killed, and every other line was shown to be needed.
 - The walkthrough's last paragraph says "Removing any one input line…" of a minimal example that has any lines. Of one that isn't minimal, it says instead that the budget ran out, or which lines may not be needed.
 - Apart from `--help`, exit code 0 means that the walkthrough was written in full, and that its example is minimal or it only follows one lost line. Exit code 3 means that it was written, and its example isn't known to be minimal.
@@ -62,13 +62,13 @@ These hold whatever the trials return, even for a pipeline that acts at random. 
 **The budget**
 - There's one search, and it runs no more trials than `--trials`, whether or not it finds anything. Confirming an example takes at most four more runs.
 
-It's checked on every run that the example shows the effect twice more, and it's proved that no walkthrough is made without that check. What's kept of a pipe is proved to be the start of what its tap recorded, and is only called whole if it is.
+It's checked on every run that the example shows the effect twice more, and it's proved that no walkthrough is made without that check. What's kept of a pipe is proved to be the start of what its tap recorded.
 
 ## What's only tested
 - That the search finds a small example, and that `--missing` guesses well.
-- That main hands the trials the user's pipeline, input, line and time limit, and that the command is `SHELL -c PIPELINE`.
-- Splitting the pipeline into stages, and carrying the bytes between them in the tapped run.
-- The rest of the walkthrough's text, including how it writes line numbers and how its `printf` spells the input. test/pasted.sh pastes the commands into a real shell, and checks each pipe and that each line is needed. That a pipeline gives the same output every time isn't checked, beyond the line itself.
+- That main hands the trials the user's pipeline, input, line, `--trim` and time limit, and that the command is `SHELL -c PIPELINE`.
+- Splitting the pipeline into stages, and carrying the bytes between them in the tapped run. That a tapped run which times out confirms nothing.
+- The rest of the walkthrough's text, including which stage it says loses the line, whether it says that a pipe is cut short, how it writes line numbers, and how it spells the input and the pipeline. test/pasted.sh pastes the commands into a real shell, and checks each pipe, the stage that's blamed and that each line is needed. That a pipeline gives the same output every time isn't checked, beyond the line itself.
 - Which failures give exit code 1, and which 2.
 - Time limits, parallel trials, and leaving no process behind after a timeout or a signal. The scripts in test/ try these on real processes, and on a million lines.
 
