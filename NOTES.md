@@ -1,14 +1,9 @@
 # Notes
 
 ## Open questions about the spec
-- **What does it mean to "suppress" a line?** Empty input lacks almost any line, so mere absence would always give an empty example. We take it to mean that some of the example's lines produce the line on their own, and that it's gone once the others are added. The effect is both halves together. If no lines are found that produce it, the example is the one input line that should have, and shows where that's lost.
-- **May a smaller example suppress the line in another way?** The lines that produce it are chosen first, and kept. So `--missing c 'sed -n 2p'` on c, a, c, c posts all four as needed: lines 3 and 4 produce it. Without line 4, lines 1 and 3 would. Ruling that out means trying every subset of the example.
-- **What if removing a line makes the pipeline time out?** The spec promises that every line is needed unless the budget ran out, and also that a timeout is never evidence. Here both can't hold. The second wins: the line stays, and the walkthrough and the exit code say that it may not be needed.
 - **Which exit code goes with a walkthrough that only follows one lost line?** If no lines are found that produce a missing line, nothing is shrunk, and there's no trial without the line that's followed. We exit with 0, since no line is in doubt, and the walkthrough doesn't say that it's needed. That's so even if more trials would have found lines that produce it. A script can't tell this from a minimal example by the code alone.
 - **Should that walkthrough warn that the whole input may lose the line elsewhere?** With README.md's fruit, `--missing fig --from 3 'sort | uniq -d | head -n 1'` shows `uniq -d` losing the one fig. In the whole input it's `head`. The same happens with `--trials 2` in place of `--from`. We only say what becomes of that line alone.
-- **Should it stop guessing sooner?** Before it follows one lost line, it spends up to half of the budget looking for lines that produce it. For a line that grep drops from a million, that took over a minute. `--from` skips it.
 - **What about a pipeline whose output changes between runs?** Only the line itself is confirmed, so with `date` or `shuf` a reader may get other output around it, against rule 6. Comparing whole runs would allow a warning or a refusal. Trials that share a file are also only caught if the example fails when it's run again.
-- **Is a crash evidence when the pipeline is one command?** Some shells, such as bash, replace themselves with that command, so its crash counts as a killed shell and is no evidence. Under dash, or with `| cat` added, it's evidence.
 
 ## Rules that must always hold
 1. My example has only lines of my input, unchanged and in their original order.
@@ -21,12 +16,16 @@
 
 ## Other rules
 - A line is compared byte for byte, as a whole line of the last stage's standard output. A last line counts even with no newline. Input lines keep their own endings.
-- A run that ends by itself is evidence whatever its exit code, since grep fails when it selects nothing, and a stage that crashes may be the explanation. A trial whose shell is killed by a signal is treated like a timeout.
+- A line is "suppressed" if some of the example's lines produce it on their own, and it's gone once the others are added. The effect is both halves together. If no lines are found that produce it, the walkthrough only follows the one input line that should have.
+- The lines that produce a suppressed line are chosen first, and kept. So `--missing c 'sed -n 2p'` on c, a, c, c posts all four as needed: lines 3 and 4 produce it, though without line 4, lines 1 and 3 would.
+- A line stays in the example if removing it makes the pipeline time out. The walkthrough and the exit code then say that it may not be needed.
+- A run that ends by itself is evidence whatever its exit code, since grep fails when it selects nothing, and a stage that crashes may be the explanation.
+- A trial whose shell is killed by a signal is no evidence, like a timeout. Some shells, such as bash, replace themselves with a pipeline of one command, so its crash counts as a killed shell. Under dash, or with `| cat` added, it's evidence.
 - A run lasts until every process that it started has ended, so a pipeline that leaves one in the background times out.
 - The pipeline has to be a single one. Commands joined by `;`, `&`, `&&`, `||` or a newline go in `{ …; }`, and then count as one stage. So does a command with a here-document. `|&` and a leading `!` are refused, and so is a syntax error, before any trial.
 - In the tapped run, a stage only learns that the next has ended when it next writes. So one that waits for that without writing, as `tail -f` does, times out.
 - If the whole input times out, there's no search. If it doesn't give the line, or nothing produces a missing line, it's run once more, outside the budget, to show each stage's first error.
-- Without `--from`, guessing at a missing line's sources gets up to half of the budget. The line that "should have" produced it is then an identical input line, or else the first that has all of its words. With `--from`, only that line is tried.
+- Without `--from`, guessing at a missing line's sources gets up to half of the budget, even if that takes minutes. The line that "should have" produced it is then an identical input line, or else the first that has all of its words. With `--from`, only that line is tried.
 - A stage is only said to lose the line if it got to write all of its output. If the next stage stopped reading first, the walkthrough says that instead.
 - A pipe shows at most 1 KiB for each line that `--show` allows, and the walkthrough says when it's cut short.
 - If any pipe has characters that can't be seen, every pipe is shown with escapes.
