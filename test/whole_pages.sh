@@ -1,0 +1,116 @@
+#!/bin/sh
+# Compares whole walkthroughs of real pipelines with the ones that the owner wrote out.
+set -eu
+unset LC_ALL LC_COLLATE
+export LANG=C.UTF-8
+
+# Runs the program on the other arguments, with the file in as its standard input. It has to exit
+# with $1, and print what this function is given.
+expect_page() {
+  expected_code=$1
+  shift
+  code=0
+  "$PROGRAM" "$@" < in > out || code=$?
+  diff - out || { echo "$*: the walkthrough is different"; exit 1; }
+  [ "$code" = "$expected_code" ] || { echo "$*: expected exit code $expected_code, but got $code"; exit 1; }
+}
+
+printf '%s\n' pear apple fig apple plum apple fig > fruit
+: > in
+
+# On its own the line is lost at uniq, but with the whole input it's lost at head.
+for option in '--from 3' '--trials 2'; do
+  expect_page 4 --missing fig $option 'sort | uniq -d | head -n 1' fruit <<'EOF'
+## Why this line didn't come out
+
+```text
+fig
+```
+
+It doesn't come out of line 3 of the input, even on its own:
+
+```sh
+printf '%s\n' \
+  'fig' |
+  sort | uniq -d | head -n 1
+```
+
+**Stage 1:** `sort`
+
+It writes 1 line.
+
+```text
+fig
+```
+
+**Stage 2:** `uniq -d`
+
+It writes nothing. **The line is lost here.**
+
+**Stage 3:** `head -n 1`
+
+It writes nothing.
+
+---
+
+This example was run in `sh` with `LANG=C.UTF-8` to confirm it. It only follows that one line. With the whole input, the line is lost at stage 3.
+EOF
+done
+
+# Both lose it at the same stage.
+expect_page 4 --missing pear 'grep -v r | sort' fruit <<'EOF'
+## Why this line didn't come out
+
+```text
+pear
+```
+
+It doesn't come out of line 1 of the input, even on its own:
+
+```sh
+printf '%s\n' \
+  'pear' |
+  grep -v r | sort
+```
+
+**Stage 1:** `grep -v r`
+
+It writes nothing. **The line is lost here.** It exits with status 1.
+
+**Stage 2:** `sort`
+
+It writes nothing.
+
+---
+
+This example was run in `sh` with `LANG=C.UTF-8` to confirm it. It only follows that one line. With the whole input, the line is lost at stage 1.
+EOF
+
+# No stage is ever given the line.
+expect_page 4 --missing PEAR --from 1 'grep -v r | tr a-z A-Z' fruit <<'EOF'
+## Why this line didn't come out
+
+```text
+PEAR
+```
+
+It doesn't come out of line 1 of the input, even on its own:
+
+```sh
+printf '%s\n' \
+  'pear' |
+  grep -v r | tr a-z A-Z
+```
+
+**Stage 1:** `grep -v r`
+
+It writes nothing. It exits with status 1.
+
+**Stage 2:** `tr a-z A-Z`
+
+It writes nothing.
+
+---
+
+This example was run in `sh` with `LANG=C.UTF-8` to confirm it. It only follows that one line. The whole input may lose it elsewhere.
+EOF
