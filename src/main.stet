@@ -75,7 +75,7 @@ fn explain(options: Options, sample: Sample) -> Ending {
 
   claim (succeeds and result.code is 0 | 3) == io.write_stdout returned _
   claim if succeeds and result.code is 0 | 3 {
-    last find returned finding and (result.code == 0) == finding.leaves_no_doubt()
+    last find returned finding and (result.code == 0) == finding.is_minimal()
   }
 
   pipeline = Pipeline.parse(options.pipeline)

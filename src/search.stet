@@ -19,12 +19,9 @@ pub spec fn Finding.is_sound(self, lab: Lab, line_count: Int) -> Bool {
   }
 }
 
-// A dropped line is a single line to follow through the pipes, so there's none to do without.
-pub spec fn Finding.leaves_no_doubt(self) -> Bool {
-  match self {
-    :example(example) => example.minimality is :minimal
-    :dropped(_) => true
-  }
+// Whether every line was shown to be needed. No trial is ever run without a dropped line.
+pub spec fn Finding.is_minimal(self) -> Bool {
+  self is :example(example) and example.minimality is :minimal
 }
 
 pub type NoExample = not_in_output | in_output | no_source | timed_out | killed(Int)

@@ -24,13 +24,15 @@ posted_output() {
     END { printf "%s", text }' out
 }
 
-# Asks about $line with the options $1, of the pipeline that's made of the other arguments.
+# Asks about $line with the options $1, of the pipeline that's made of the other arguments. Leaves
+# the exit code in $code.
 explain() {
   options=$1
   shift
   pipeline=$(printf ' | %s' "$@")
   pipeline=${pipeline# | }
-  "$PROGRAM" $options "$line" "$pipeline" in > out || fail "$pipeline: exit code $?"
+  code=0
+  "$PROGRAM" $options "$line" "$pipeline" in > out || code=$?
 }
 
 # Asks why the line $1 comes out of the pipeline that's made of the other arguments.
@@ -38,6 +40,7 @@ check_walkthrough() {
   line=$1
   shift
   explain --line "$@"
+  [ "$code" = 0 ] || fail "$pipeline: exit code $code"
 
   # The lines of the input are all different, so this says that they're unchanged and in order.
   posted_input sh > example
@@ -76,6 +79,24 @@ tab=$(printf '\t')
 cr=$(printf '\r')
 check_walkthrough '7' "tr -d $cr" "sed 's/ /$tab/; s/.*\\t//'"
 
+# Checks what's said of the whole input, by running each of these stages on it to its end.
+check_whole_input() {
+  cp in pipe
+  ending='The whole input may lose it elsewhere.'
+  # A stage that stops reading may cut off the one that was given the line.
+  case $pipeline in *head* | *true*) ! grep -qF "$ending" out || return 0 ;; esac
+  number=0
+  for stage in "$@"; do
+    number=$((number + 1))
+    sh -c "$stage" < pipe > next_pipe || true
+    if grep -qxF -- "$line" pipe && ! grep -qxF -- "$line" next_pipe; then
+      ending="With the whole input, the line is lost at stage $number."
+    fi
+    mv next_pipe pipe
+  done
+  grep -qF "It only follows that one line. $ending" out || fail "$pipeline: expected '$ending'"
+}
+
 # Asks why input line 3, which is $1, doesn't come out of the pipeline of the other arguments. A
 # stage that's said to lose it has to be given it, and not write it even when it's left to finish.
 check_blame() {
@@ -97,6 +118,14 @@ check_blame() {
   done
   grep -q -e 'The line is lost here' -e 'before this one has written the line' out ||
     fail "$pipeline: it doesn't say what became of the line"
+
+  # There's only a minimal example if that line produces it on its own.
+  if sed -n 3p in | sh -c "$pipeline" | grep -qxF -- "$line"; then
+    [ "$code" = 0 ] || fail "$pipeline: exit code $code"
+  else
+    check_whole_input "$@"
+    [ "$code" = 4 ] || fail "$pipeline: exit code $code"
+  fi
 }
 
 # The long stage writes more than a pipe holds before each line.
@@ -105,6 +134,14 @@ for first in cat 'grep -v 7' "awk '{ for (i = 0; i < 200000; i++) print \"pad\";
     for third in 'head -n 1' 'sed -n "/7/!p"' true; do
       check_blame 'ann 7' "$first" "$second" "$third"
     done
+  done
+done
+
+# Stages that lose the line only when it's alone or only when it isn't, or that bring it back.
+for first in 'sed 1d' 'sed s/7/8/' 'grep -B1 -e -n'; do
+  for second in 'sed s/8/7/' 'sed 1d' 'sed "\$d"' 'tail -n 1'; do
+    check_blame 'ann 7' "$first" "$second" 'grep -v 7'
+    check_blame 'ann 7' "$first" "$second" 'tail -n 1' cat
   done
 done
 

@@ -64,20 +64,53 @@ many=$(printf ' | cat%.0s' $(seq 40))
 [ "$code" = 1 ] && grep -q 'run again, it timed out' err || fail "a killed process confirmed it"
 expect_none_left
 
+# With --from, the fifth run is the one that asks where the whole input loses the line.
+fifth() { echo "{ echo >> runs; [ \$(wc -l < runs) -lt 5 ] || $1; }"; }
+
+# Expects a walkthrough of the pipeline $1 that ends with $2.
+expect_whole_input() {
+  code=0
+  : > runs
+  "$PROGRAM" --timeout 2s --missing x --from 2 "$1" in > out 2> err || code=$?
+  [ "$code" = 4 ] && grep -qF "$2" out || fail "$1: exit code $code, and expected '$2'"
+  [ "$(wc -l < runs)" = 5 ] || fail "$1: it ran $(wc -l < runs) times"
+}
+
+# A stage is only named if that run finished, and lacked the line. Under dash, a stage whose command
+# is killed exits with 128 plus the signal.
+expect_whole_input "grep -v x | { cat; $(fifth 'exit 2'); }" 'the line is lost at stage 1.'
+expect_whole_input "$(fifth yes) | { head -n 1; echo x; } | grep -v x" 'lost at stage 3.'
+for mishap in "$linger" 'kill -9 $$' 'kill -PIPE $$' "sh -c 'kill -9 \$\$'"; do
+  expect_whole_input "{ grep -v x; $(fifth "$mishap"); } | cat" 'may lose it elsewhere.'
+  expect_whole_input "grep -v x | { cat; $(fifth "$mishap"); }" 'may lose it elsewhere.'
+done
+expect_whole_input "grep -v x | { cat; $(fifth 'echo x'); }" 'may lose it elsewhere.'
+expect_none_left
+
+# Nor is one that's cut off, since it might yet have written the line.
+expect_whole_input "{ grep -v x; $(fifth yes); } | head -n 1" 'may lose it elsewhere.'
+
+# Nor is the stage after it, when what's cut off is a longer line that begins like the missing one.
+longer='{ echo a; until [ -e closed ]; do sleep 0.05; done; printf x; sleep 0.5; echo y; }'
+expect_whole_input "{ grep -v x > /dev/null; $(fifth "$longer"); } |
+  { ! read line || { exec <&-; : > closed; }; }" 'may lose it elsewhere.'
+
 # Each trial on part of the input waits for a second one, so this needs them to run at once.
 seq 4 > four
 meet='{ n=$(wc -l); echo $n; [ $n = 3 ] || exit; echo >> met
   until [ $(wc -l < met) -ge 2 ]; do sleep 0.05; done; }'
 "$PROGRAM" --jobs 2 --line 4 "$meet" four > out 2> err || fail "trials didn't run at the same time"
 
-# Sends each signal to a run of the pipeline $2 on the file $3, once $1 processes are lingering.
+# Sends each signal to a run with the other arguments, once $1 processes are lingering.
 interrupt() {
+  count=$1
+  shift
   for signal_and_code in TERM:143 HUP:129 INT:130 KILL:137; do
     : > runs
     : > pids
     # A shell would have its background job ignore SIGINT.
-    env --default-signal=INT "$PROGRAM" --timeout 1m --line x "$2" "$3" > out 2> err &
-    until [ "$(wc -l < pids)" -ge "$1" ]; do sleep 0.05; done
+    env --default-signal=INT "$PROGRAM" --timeout 1m "$@" > out 2> err &
+    until [ "$(wc -l < pids)" -ge "$count" ]; do sleep 0.05; done
     kill -s "${signal_and_code%:*}" $!
     code=0
     wait $! 2> /dev/null || code=$?
@@ -87,7 +120,8 @@ interrupt() {
   done
 }
 
-# In the first trial, in two trials at once, and in the run with taps.
-interrupt 1 "cat | $linger" in
-interrupt 2 "{ [ \$(wc -l) = 2 ] || setsid $linger; echo x; }" in
-interrupt 1 "$third | cat" /dev/null
+# In the first trial, in two trials at once, in the run with taps, and in that of the whole input.
+interrupt 1 --line x "cat | $linger" in
+interrupt 2 --line x "{ [ \$(wc -l) = 2 ] || setsid $linger; echo x; }" in
+interrupt 1 --line x "$third | cat" /dev/null
+interrupt 1 --missing x --from 2 "grep -v x | $(fifth "$linger")" in
