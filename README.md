@@ -16,15 +16,15 @@ whyline --missing plum 'sort -u | head -n 2' fruit
 # --trim ignores the padding that uniq -c adds.
 whyline --trim --missing '2 apple' 'sort | uniq -c' < fruit
 
-# Where is input line 1 lost? (At grep.)
-whyline --missing PEAR --from 1 'grep -v r | tr a-z A-Z' fruit
+# Where is input line 3 lost? (On its own at uniq, but with the whole input at head.)
+whyline --missing fig --from 3 'sort | uniq -d | head -n 1' fruit
 ```
 
 The pipeline has to read its standard input, so leave off a leading `cat FILE |`. **It runs up to thousands of times, several at once, in the current folder and with all of your rights.** Use only commands that you trust and that are safe to repeat, and pass `--jobs 1` if they write to a file.
 
 | Option | Default | |
 |-|-|-|
-| `--trials N` | 2000 | The budget for the search. Up to four more runs confirm the example |
+| `--trials N` | 2000 | The budget for the search. Up to four more runs confirm the example, and see where the whole input loses a line |
 | `--timeout TIME` | 10s | The time limit for each run |
 | `--jobs N` | 4 | How many trials run at once |
 | `--show N` | 40 | The most lines to show from each pipe. The example's input is always given in full |
@@ -32,10 +32,11 @@ The pipeline has to read its standard input, so leave off a leading `cat FILE |`
 
 | Exit code | |
 |-|-|
-| 0 | It printed a walkthrough, and every line of the example is needed. Or `--missing` found no lines that produce the line, and the walkthrough follows the one that should have |
+| 0 | It printed a walkthrough, and every line of the example is needed |
 | 1 | It found no example, or couldn't confirm one |
 | 2 | The command line is wrong, or it couldn't read the input, run the pipeline or write the output |
 | 3 | It printed a walkthrough, but some lines may not be needed, as the budget ran out or trials timed out |
+| 4 | It printed a walkthrough that only follows one lost line. `--missing` found no lines that produce the line, so it shows the one that should have, and says where the whole input loses it if a run shows that |
 
 The example is one that no single line can be removed from, which isn't always the smallest there is. `--missing` has to guess which lines would produce the missing one, and may not find any even though some exist.
 
@@ -57,10 +58,13 @@ These hold whatever the trials return, even for a pipeline that acts at random. 
 - If the search calls an example minimal, then for each of its lines, a trial without that line lost the effect. For a suppressed line, that means that it's no longer gone, or that what's left of the lines shown producing it no longer does. Other lines of the example still might.
 - Otherwise either no trials were left, or each line in doubt is one whose removal made a trial time out or get killed, and every other line was shown to be needed.
 - The walkthrough's last paragraph says "Removing any one input line…" of a minimal example that has any lines. Of one that isn't minimal, it says instead that the budget ran out, or which lines may not be needed.
-- Apart from `--help`, exit code 0 means that the walkthrough was written in full, and that its example is minimal or it only follows one lost line. Exit code 3 means that it was written, and its example isn't known to be minimal.
+- Apart from `--help`, exit code 0 means that the walkthrough was written in full, and that its example is minimal. Exit code 3 means that it was written, and its example isn't known to be minimal. Exit code 4 means that it was written, and only follows one lost line.
+
+**Where the whole input loses a line**
+- A walkthrough that only follows one lost line says so. It names stage N exactly if, in the record of a tapped run of the whole input, that stage was given the line and wasn't cut off, neither it nor a later stage wrote the line, and no stage counts as killed. If that run gave no record, it names none. Telling that a run timed out, or that a stage was cut off or killed, is only tested.
 
 **The budget**
-- There's one search, and it runs no more trials than `--trials`, whether or not it finds anything. Confirming an example takes at most four more runs.
+- There's one search, and it runs no more trials than `--trials`, whether or not it finds anything. Confirming an example, with any run of the whole input for it, takes at most four more runs.
 
 It's checked on every run that the example shows the effect twice more, and it's proved that no walkthrough is made without that check. What's kept of a pipe is proved to be the start of what its tap recorded.
 
@@ -68,9 +72,9 @@ It's checked on every run that the example shows the effect twice more, and it's
 - That the search finds a small example, and that `--missing` guesses well.
 - That main hands the trials the user's pipeline, input, line, `--trim` and time limit, and that the command is `SHELL -c PIPELINE`.
 - Splitting the pipeline into stages, and carrying the bytes between them in the tapped run. That a tapped run which times out confirms nothing.
-- The rest of the walkthrough's text, including which stage it says loses the line, whether it says that a pipe is cut short, how it writes line numbers, and how it spells the input and the pipeline. test/pasted.sh pastes the commands into a real shell, and checks each pipe, the stage that's blamed and that each line is needed. That a pipeline gives the same output every time isn't checked, beyond the line itself.
+- The rest of the walkthrough's text, including which of the example's own stages it says loses the line, whether it says that a pipe is cut short, how it writes line numbers, and how it spells the input and the pipeline. test/pasted.sh pastes the commands into a real shell, and checks each pipe, the stage that's blamed and that each line is needed. That a pipeline gives the same output every time isn't checked, beyond the line itself.
 - Which failures give exit code 1, and which 2.
 - Time limits, parallel trials, and leaving no process behind after a timeout or a signal. The scripts in test/ try these on real processes, and on a million lines.
 
 ## The code
-src/search.stet answers the question, using src/guesses.stet and src/shrink.stet. They ask src/effect.stet for verdicts, which runs trials through src/lab.stet and src/runner.stet. Then src/confirm.stet reruns the example with src/taps.stet on its pipes, and src/walkthrough.stet writes it up. src/proofs/ has the lemmas about spotting a line, and proofs/found/ has proofs that `stet prove` saved.
+src/search.stet answers the question, using src/guesses.stet and src/shrink.stet. They ask src/effect.stet for verdicts, which runs trials through src/lab.stet and src/runner.stet. Then src/confirm.stet reruns the example with src/taps.stet on its pipes, src/blame.stet finds the stage that loses a line in the whole input, and src/walkthrough.stet writes it up. src/proofs/ has the lemmas about spotting a line, and proofs/found/ has proofs that `stet prove` saved.

@@ -1,13 +1,16 @@
 // The last runs of an example, which confirm its effect and record what the walkthrough shows.
+import tasks
+import ./blame { is_lost_at, losing_stage }
 import ./effect { among, sources_in }
 import ./lab { Lab, Outcome, trials_run }
 import ./pipeline { Pipeline }
 import ./recording { Recording }
-import ./sample { Sample, Subset }
+import ./sample { Sample, Subset, all_lines }
 import ./search { Finding }
 import ./shell { Shell }
 import ./shrink { Example, Minimality }
 import ./taps { StageRun }
+import ./target { Target }
 
 pub table NotConfirmed | message: Str {
   no_answer            | "it timed out or was killed (try a longer --timeout)"
@@ -22,7 +25,8 @@ pub data Demo { lines: Subset, stages: List<StageRun> }
 pub type Story =
   | appears(Demo, Minimality)
   | suppressed(alone: Demo, together: Demo, Minimality)
-  | dropped(Demo)
+  // `lost_at` is the stage that loses the line with the whole input, if a run showed that.
+  | dropped(Demo, lost_at: Size?)
 
 spec fn Story.shows(self, finding: Finding) -> Bool {
   match self {
@@ -38,7 +42,7 @@ spec fn Story.shows(self, finding: Finding) -> Bool {
       and alone.ends_with_target()
       and together.lines == example.lines
       and not together.ends_with_target()
-    :dropped(demo) =>
+    :dropped(demo, _) =>
       finding is :dropped(line) and demo.lines == [line] and not demo.ends_with_target()
   }
 }
@@ -47,17 +51,27 @@ spec fn Demo.ends_with_target(self) -> Bool {
   @stages.last() is some(stage) and stage.output.has_target()
 }
 
-pub data Rig { shell: Shell, pipeline: read Pipeline, sample: read Sample, blank: Recording }
+pub data Rig {
+  shell: Shell,
+  pipeline: read Pipeline,
+  sample: read Sample,
+  target: read Target,
+  blank: Recording,
+}
 
 pub fn Rig.confirm(self, finding: Finding) -> Story {
   // The runs that the walkthrough shows are of the lines that were found, and have the effect.
   claim if succeeds { result.shows(finding) }
 
+  claim if succeeds and result is :dropped(_, lost_at) {
+    last Rig.find_loss returned found and found == lost_at
+  }
+
   // These are the four runs that README.md allows beyond the budget.
   claim trials_run() <= 2 and taps.run.calls.size <= 2
 
   match finding {
-    :dropped(line) => :dropped(@demonstrate([line], :absent))
+    :dropped(line) => :dropped(@demonstrate([line], :absent), @find_loss())
     :example(Example { effect, lines, minimality }) => match effect {
       :appears => :appears(@demonstrate(lines, :present), minimality)
       :suppressed(sources) => {
@@ -93,7 +107,29 @@ fn Rig.demonstrate(self, lines: [Size], expected: Outcome) -> Demo {
   Demo { lines, stages }
 }
 
-// Returns none if the run times out.
+// Runs the whole input, to see which stage loses the line.
+fn Rig.find_loss(self) -> Size? {
+  // A stage is named exactly if a run of all the lines finished, and lost it there.
+  claim before Rig.tap(_, lines) { lines == all_lines(@sample.line_count()) }
+  claim if succeeds {
+    last Rig.tap returned run and match run {
+      some(stages) => every at: Size {
+        (result == at) == is_lost_at(@target.is_a_line_of(@sample.bytes), stages, at)
+      }
+      none => result is none
+    }
+  }
+
+  claim trials_run() == 0 and taps.run.calls.size <= 1
+
+  run = @tap(all_lines(@sample.line_count()))
+
+  // After a timeout there's still a walkthrough, but not after Ctrl-C.
+  if tasks.is_canceled() { fail NoAnswer {} }
+  losing_stage(@target.is_in(@sample.bytes), try run)
+}
+
+// Returns none if the run times out or is canceled.
 pub fn Rig.tap(self, lines: [Size]) -> List<StageRun>? {
   claim before taps.run(_, commands, input, _) {
     commands == @pipeline.stages and input == @sample.joined(lines)

@@ -52,6 +52,7 @@ table Ending  | code: u8 {
   no_example  | 1
   trouble     | 2
   not_minimal | 3
+  one_line    | 4
 }
 
 fn explain(options: Options, sample: Sample) -> Ending {
@@ -73,9 +74,11 @@ fn explain(options: Options, sample: Sample) -> Ending {
     last walkthrough.render returned page and bytes == system.raw_name_bytes(page)
   }
 
-  claim (succeeds and result.code is 0 | 3) == io.write_stdout returned _
-  claim if succeeds and result.code is 0 | 3 {
-    last find returned finding and (result.code == 0) == finding.is_minimal()
+  claim (succeeds and result.code is 0 | 3 | 4) == io.write_stdout returned _
+  claim if succeeds and result.code is 0 | 3 | 4 {
+    last find returned finding
+      and (result.code == 0) == finding.is_minimal()
+      and (result.code == 4) == (finding is :dropped(_))
   }
 
   pipeline = Pipeline.parse(options.pipeline)
@@ -92,7 +95,7 @@ fn explain(options: Options, sample: Sample) -> Ending {
   for script in Set.of([pipeline.text] + pipeline.stages) { shell.check_syntax(script) }
 
   target = Target(system.raw_name_bytes(line.text()), ignores_padding: options.trim)
-  rig = Rig { shell, pipeline, sample, blank: Recording(target, options.show) }
+  rig = Rig { shell, pipeline, sample, target, blank: Recording(target, options.show) }
   with Trials = Runner { shell, pipeline: pipeline.text, sample, target } {
     finding = find(options, sample, target) catch NoExample(cause) {
       return report_no_example(rig, cause)
@@ -109,10 +112,9 @@ fn explain(options: Options, sample: Sample) -> Ending {
 
     // The shell and the locale are named as they were typed, even if that isn't UTF-8.
     io.write_stdout(system.raw_name_bytes(walkthrough.render(subject, story)))
-    if finding is :example(example) and example.minimality is not :minimal {
-      :not_minimal
-    } else {
-      :minimal
+    match finding {
+      :example(example) => if example.minimality is :minimal { :minimal } else { :not_minimal }
+      :dropped(_) => :one_line
     }
   }
 }
@@ -180,7 +182,7 @@ fn explain_or_complain(options: Options, sample: Sample) -> Ending {
 
 fn main() -> u8 {
   // Apart from --help, the codes for a walkthrough only ever come from `explain`.
-  claim if result is 0 | 3 {
+  claim if result is 0 | 3 | 4 {
     cli.report called or (last explain returned ending and result == ending.code)
   }
 

@@ -3,11 +3,13 @@
 import exec
 import net
 import tasks
+import unix
 import ./lab { CannotRun }
 import ./recording { Recording }
 import ./shell { Shell, grace }
 
 const chunk_bytes = 64 << 10
+const last_signal = 64
 
 pub type Status = exited(Int) | killed(Int)
 
@@ -18,6 +20,35 @@ pub data StageRun {
   errors: Recording,
   status: Status,
   was_cut_off: Bool = false,
+}
+
+// A stage that's cut off may be in the middle of a longer line, which begins like the target.
+pub fn StageRun.wrote_target(self) -> Bool {
+  spec watcher = @output.watcher
+  claim result
+    == if @was_cut_off {
+      watcher.target.is_an_ended_line_of(watcher.stream)
+    } else {
+      watcher.target.is_a_line_of(watcher.stream)
+    }
+
+  if @was_cut_off { @output.watcher.has_seen_ended_line() } else { @output.has_target() }
+}
+
+// Whether it ended by the SIGPIPE that's usual in a stage that's cut off.
+pub fn StageRun.has_broken_pipe(self) -> Bool {
+  @was_cut_off and @status.signal() == unix.SignalKind.pipe.number
+}
+
+// Whether it was killed other than by being cut off.
+pub fn StageRun.was_killed(self) -> Bool { @status.signal() is not none and not @has_broken_pipe() }
+
+// The signal that killed the stage's shell, or its command, which a shell reports by adding 128.
+fn Status.signal(self) -> Int? {
+  match self {
+    :killed(signal) => signal
+    :exited(code) => if 128 < code <= 128 + last_signal { code - 128 } else { none }
+  }
 }
 
 type Stage {

@@ -29,6 +29,12 @@ pub spec fn Target.is_a_line_of(self, output: [u8]) -> Bool {
   }
 }
 
+// The same, but only of the lines that have a newline.
+pub spec fn Target.is_an_ended_line_of(self, output: [u8]) -> Bool {
+  parts = output.parts('\n')
+  any at in 0..parts.size - 1 { @unpadded(parts[at]) == @line }
+}
+
 // Whether one of the lines of `bytes` is this one.
 pub fn Target.is_in(self, bytes: [u8]) -> Bool {
   claim result == @is_a_line_of(bytes)
@@ -83,6 +89,13 @@ pub fn Watcher.has_seen_line(self) -> Bool {
 
   proof whole_match_is_equal(@target, last_part(@stream))
   @has_found or (@progress is :matched(size) and size == @target.line.size)
+}
+
+// For a stream that was cut off, whose last part may only be the start of a line.
+pub fn Watcher.has_seen_ended_line(self) -> Bool {
+  claim result == @target.is_an_ended_line_of(@stream)
+
+  @has_found
 }
 
 fn Progress.matched_size(self) -> Size? {

@@ -1,6 +1,5 @@
 // The Markdown that the user posts.
 import system
-import unix
 import ./confirm { Demo, Story }
 import ./markdown { code_block, inline_code }
 import ./pipeline { Pipeline }
@@ -24,14 +23,14 @@ pub data Subject {
 }
 
 pub fn render(subject: Subject, story: Story) -> Text {
-  // The page ends with what `how_minimal` says of this story, and then at most a note on escapes.
-  claim result.ends_with("to confirm it.{how_minimal(story)}\n")
-    or result.ends_with("to confirm it.{how_minimal(story)}{escapes_note}\n")
+  // The page ends with what `what_it_shows` says of this story, and then at most a note on escapes.
+  claim result.ends_with("to confirm it.{what_it_shows(story)}\n")
+    or result.ends_with("to confirm it.{what_it_shows(story)}{escapes_note}\n")
 
   // Each run that it shows is one of the story's.
   claim before Page.add_demo(page, shown) {
     page.subject.sample == subject.sample and match story {
-      :appears(demo, _) | :dropped(demo) => shown.lines == demo.lines
+      :appears(demo, _) | :dropped(demo, _) => shown.lines == demo.lines
       :suppressed(alone, together, _) => shown.lines == alone.lines or shown.lines == together.lines
     }
   }
@@ -55,7 +54,7 @@ pub fn render(subject: Subject, story: Story) -> Text {
       page.add("Add {line_numbers(suppressors)} of the input, and it's gone:")
       page.add_demo(together)
     }
-    :dropped(demo) => {
+    :dropped(demo, _) => {
       page.add("It doesn't come out of {line_numbers(demo.lines)} of the input, even on its own:")
       page.add_demo(demo)
     }
@@ -66,7 +65,7 @@ pub fn render(subject: Subject, story: Story) -> Text {
 
 fn is_plain(target: Target, story: Story) -> Bool {
   spelling.is_plain(target.line) and match story {
-    :appears(demo, _) | :dropped(demo) => is_plain_demo(demo)
+    :appears(demo, _) | :dropped(demo, _) => is_plain_demo(demo)
     :suppressed(alone, together, _) => is_plain_demo(alone) and is_plain_demo(together)
   }
 }
@@ -170,12 +169,9 @@ fn amount(recording: Recording) -> Text {
 
 // Returns none for a success, and for the SIGPIPE that's usual in a stage that's cut off.
 fn odd_ending(stage: StageRun) -> Text? {
-  sigpipe = unix.SignalKind.pipe.number
+  if stage.has_broken_pipe() { return none }
   match stage.status {
     :exited(0) => none
-    :killed(signal) if stage.was_cut_off and signal == sigpipe => none
-    // This is how a shell reports that for a command of its own.
-    :exited(code) if stage.was_cut_off and code == 128 + sigpipe => none
     :exited(code) => "It exits with status {code}."
     :killed(signal) => "It's killed by signal {signal}."
   }
@@ -184,15 +180,18 @@ fn odd_ending(stage: StageRun) -> Text? {
 fn Page.footnote(self, story: Story) -> Text {
   locale = if @subject.locale is some(setting) { " with {inline_code(setting)}" } else { "" }
   note = if @uses_escapes { escapes_note } else { "" }
-  "This example was run in {inline_code(@subject.shell)}{locale} to confirm it.{how_minimal(story)}{note}"
+  "This example was run in {inline_code(@subject.shell)}{locale} to confirm it.{what_it_shows(story)}{note}"
 }
 
-// The sentences on whether the example's lines are needed, each with a space before it.
-fn how_minimal(story: Story) -> Text {
+// The sentences on how much the example shows, each with a space before it.
+fn what_it_shows(story: Story) -> Text {
   // It says that every line is needed exactly if the search showed that, and otherwise says why
   // not.
   claim match story {
-    :dropped(_) => result == ""
+    :dropped(_, some(at)) => result
+      == " It only follows that one line. With the whole input, the line is lost at stage {at + 1}."
+    :dropped(_, none) =>
+      result == " It only follows that one line. The whole input may lose it elsewhere."
     :appears(demo, minimality) | :suppressed(_, demo, minimality) => match minimality {
       :minimal => if demo.lines.is_empty() {
         result == ""
@@ -212,8 +211,13 @@ fn how_minimal(story: Story) -> Text {
     :appears(demo, minimality) => remark(minimality, demo.lines.size, "loses the effect")
     :suppressed(_, together, minimality) =>
       remark(minimality, together.lines.size, "from both runs loses the difference between them")
-    :dropped(_) => ""
+    :dropped(_, lost_at) => " It only follows that one line. {whole_input_remark(lost_at)}"
   }
+}
+
+fn whole_input_remark(lost_at: Size?) -> Text {
+  at = lost_at else return "The whole input may lose it elsewhere."
+  "With the whole input, the line is lost at stage {at + 1}."
 }
 
 // `loss` says what comes of removing a line that's needed.

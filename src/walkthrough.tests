@@ -123,7 +123,7 @@ test "a stage that's cut off, and too long to show" {
 
 test "a stage that's cut off before it gets to the line isn't said to lose it" {
   stopped = StageRun { ..stage("cat", "a\nb\n", status: :killed(13)), was_cut_off: true }
-  text = page(:dropped(Demo { lines: [3], stages: [stopped, stage("head", "a\n")] }))
+  text = page(:dropped(Demo { lines: [3], stages: [stopped, stage("head", "a\n")] }, none))
   expect not text.contains("lost here")
   expect text.contains("**The next stage stops reading before this one has written the line.**")
 }

@@ -80,7 +80,7 @@ expect_exit 0 --trim --missing '2 apple' 'sort | uniq -c' fruit
 expect_example 'apple\napple\napple\n' '      3 apple\n'
 
 # A last line that's lost with no help from the others.
-printf 'a\nb' | expect_exit 0 --missing b 'while read x; do echo $x | cat; done | sort'
+printf 'a\nb' | expect_exit 4 --missing b 'while read x; do echo $x | cat; done | sort'
 expect_example 'b' ''
 expect_text out 'The line is lost here.'
 expect_no_text out 'Removing any'

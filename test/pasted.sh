@@ -138,7 +138,7 @@ for first in cat 'grep -v 7' "awk '{ for (i = 0; i < 200000; i++) print \"pad\";
 done
 
 # Stages that lose the line only when it's alone or only when it isn't, or that bring it back.
-for first in 'sed 1d' 'sed s/7/8/' 'grep -B1 -e -n'; do
+for first in 'sed 1d' 'sed s/7/8/' 'grep -C1 -e -n'; do
   for second in 'sed s/8/7/' 'sed 1d' 'sed "\$d"' 'tail -n 1'; do
     check_blame 'ann 7' "$first" "$second" 'grep -v 7'
     check_blame 'ann 7' "$first" "$second" 'tail -n 1' cat

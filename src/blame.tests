@@ -1,0 +1,42 @@
+import ./recording { Recording }
+import ./taps { Status }
+import ./target { Target }
+
+fn wrote(text: Str, status: Status = :exited(0), was_cut_off: Bool = false) -> StageRun {
+  errors = Recording(Target("x"), max_lines: 1)
+  var output = errors
+  output.add(text)
+  StageRun { command: "", output, errors, status, was_cut_off }
+}
+
+test "the last stage that loses the line is blamed" {
+  expect losing_stage(true, [wrote("a\n"), wrote("")]) == 0
+  expect losing_stage(each(true, false), [wrote(""), wrote("a\nx"), wrote("a\n"), wrote("")]) == 2
+}
+
+test "none is if the line is never seen, or comes out" {
+  expect losing_stage(false, [wrote("a\n"), wrote("")]) is none
+  expect losing_stage(true, [wrote("a\n"), wrote("x\n")]) is none
+}
+
+test "a stage that's cut off isn't blamed, but another can be" {
+  status: Status = each(Status.exited(0), Status.killed(13), Status.exited(141))
+  expect losing_stage(true, [wrote("a\n", status, was_cut_off: true), wrote("")]) is none
+  expect losing_stage(true, [wrote("x\n", status, was_cut_off: true), wrote("")]) == 1
+}
+
+test "the start of a longer line isn't the line" {
+  expect losing_stage(true, [wrote("a\nx", :killed(13), was_cut_off: true), wrote("")]) is none
+}
+
+test "none is blamed if any was killed, though one may fail" {
+  killed = each(
+    wrote("", :killed(9)),
+    wrote("", :killed(13)),
+    wrote("", :exited(137)),
+    wrote("", :exited(141)),
+    wrote("", :killed(9), was_cut_off: true),
+  )
+  expect losing_stage(true, [wrote(""), killed, wrote("")]) is none
+  expect losing_stage(true, [wrote("", :exited(each(1, 2, 127, 128, 255)))]) == 0
+}
