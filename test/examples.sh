@@ -88,6 +88,10 @@ expect_no_text out 'Removing any'
 expect_exit 1 --missing kiwi sort fruit
 expect_text err "couldn't find input lines"
 
+# Output that no reader will get.
+expect_exit 0 --line fig 'sort | uniq -d | { cat; date +%N; }' fruit
+expect_text out 'loses the effect. Its output changed from one run to the next, so yours may differ.'
+
 # A pipeline that ignores its input.
 expect_exit 0 --line pear 'cat fruit | head -n 1' fruit
 expect_example '' 'pear\n'

@@ -114,3 +114,40 @@ It writes nothing.
 
 This example was run in `sh` with `LANG=C.UTF-8` to confirm it. It only follows that one line. The whole input may lose it elsewhere.
 EOF
+
+# The shell's process id is different in each run, though it isn't shown.
+expect_page 0 --show 1 --line fig 'grep plum | { sed s/plum/fig/; echo $$; }' fruit <<'EOF'
+## Why this line came out
+
+```text
+fig
+```
+
+This is enough to produce it (line 5 of the input):
+
+```sh
+printf '%s\n' \
+  'plum' |
+  grep plum | { sed s/plum/fig/; echo $$; }
+```
+
+**Stage 1:** `grep plum`
+
+It writes 1 line.
+
+```text
+plum
+```
+
+**Stage 2:** `{ sed s/plum/fig/; echo $$; }`
+
+It writes 2 lines, of which only the start is shown. **The line appears here.**
+
+```text
+fig
+```
+
+---
+
+This example was run in `sh` with `LANG=C.UTF-8` to confirm it. Removing any one input line loses the effect. Its output changed from one run to the next, so yours may differ.
+EOF
