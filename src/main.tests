@@ -1,6 +1,6 @@
 // These tests run the real main on a simulated machine, whose shell only plays a script. The
 // scripts in test/ use real pipelines.
-import exec { Script }
+import exec { Script, ScriptStep }
 import server/scenarios { CommandResult, run_command }
 
 fn with_tool(scene: fn()) {
@@ -68,5 +68,77 @@ test "a wrong command line or a missing file runs nothing" with scenarios {
     }
 
     expect Exec.calls.is_empty()
+  })
+}
+
+const changed_note = " Its output changed from one run to the next, so yours may differ."
+
+// `search` is what each trial of the search prints, and `demos` how each shown run's output starts.
+table Kind   | options: Str                      | search: [Str] | demos: [Str]   | code: Int {
+  appears    | "--line x --trials 1"             | ["x\n"]       | ["x\n"]        | 3
+  suppressed | "--missing x --from 1 --trials 2" | ["", "x\n"]   | ["x\n", "a\n"] | 3
+  dropped    | "--missing x --from 1"            | ["", ""]      | ["a\n"]        | 4
+}
+
+type Piece = letter | space | tab | newline | long
+type Pieces = List<Piece> where it.size <= 6
+
+fn Piece.text(self) -> Text {
+  match self {
+    :letter => "a"
+    :space => " "
+    :tab => "\t"
+    :newline => "\n"
+    :long => "b".repeat(1500)
+  }
+}
+
+// How the second of two runs differs from the first.
+type Change = nothing | reversed | one_less | one_more(Piece)
+
+fn Change.apply(self, pieces: [Piece]) -> List<Piece> {
+  match self {
+    :nothing => pieces
+    :reversed => pieces.reversed()
+    :one_less => pieces.first_items(max(pieces.size - 1, 0))
+    :one_more(piece) => pieces + [piece]
+  }
+}
+
+fn printing(pieces: [Text], errors: Str = "") -> Script {
+  Script { steps: pieces.map(piece => ScriptStep.stdout(piece)) + [ScriptStep.stderr(errors)] }
+}
+
+test "a walkthrough says that the output changed exactly if two runs of the same lines differed" (
+  kind: Kind,
+  outputs: [(Pieces, Change); 2],
+) with scenarios {
+  with_tool(() => {
+    Exec.register_once("sh", Script {}, ["-n"])
+    for output in kind.search { Exec.register_once("sh", printing([output])) }
+
+    // The same bytes arrive in other pieces, and with other errors.
+    var has_changed = false
+    for at, start in kind.demos {
+      (pieces, change) = outputs[at]
+      first = pieces.map(piece => piece.text())
+      second = change.apply(pieces).map(piece => piece.text()).join("")
+      Exec.register_once("sh", printing([copy start] + first))
+      Exec.register_once("sh", printing([start + second], errors: "oops\n"))
+      if first.join("") != second { has_changed = true }
+    }
+
+    if kind is :dropped {
+      Exec.register_once("sh", printing(["the whole input's output\n"]))
+    }
+
+    result = run_command("{kind.options} --show 1 cat in")
+    expect result.exit_code == kind.code
+    expect result.stdout.count(changed_note) == if has_changed { 1 } else { 0 }
+    expect result.stdout.ends_with("{changed_note}\n") == has_changed
+
+    // That's the check of its syntax, the search, and no more runs than it takes to confirm.
+    expect Exec.calls.size
+      == 1 + kind.search.size + 2 * kind.demos.size + if kind is :dropped { 1 } else { 0 }
   })
 }
