@@ -2,7 +2,6 @@
 
 ## Open questions about the spec
 - **Is a stage "killed" if it exits with 129 to 192?** That's how dash, the usual `sh`, reports a command that was killed, and it can't be told from `exit 137`. In the run of the whole input we count it as killed, so the walkthrough says "The whole input may lose it elsewhere", and names no stage.
-- **What about a pipeline whose output changes between runs?** Only the line itself is confirmed, so with `date` or `shuf` a reader may get other output around it, against rule 6. Comparing whole runs would allow a warning or a refusal. Trials that share a file are also only caught if the example fails when it's run again.
 
 ## Rules that must always hold
 1. My example has only lines of my input, unchanged and in their original order.
@@ -10,10 +9,11 @@
 3. If I'm told that every line is needed, the example was run without each one, and lost the effect. If I'm not, the budget ran out or such a trial gave no answer.
 4. A trial that times out counts neither for an effect nor against it.
 5. The search never runs more trials than I allowed.
-6. Someone who pastes the posted command gets the posted output.
+6. Someone who pastes the posted command gets the posted output, unless the pipeline's output changes from run to run.
 7. No process that a trial started is left running, even after Ctrl-C.
 8. If I'm told where the whole input loses my line, a finished run of the whole input lost it there.
 9. Apart from `--help`, exit code 0 means that every line of the example was shown to be needed.
+10. If the confirming runs gave different output, the walkthrough tells me, and otherwise it doesn't.
 
 ## Other rules
 - A line is compared byte for byte, as a whole line of the last stage's standard output. A last line counts even with no newline. Input lines keep their own endings.
@@ -29,6 +29,7 @@
 - Without `--from`, guessing at a missing line's sources gets up to half of the budget, even if that takes minutes. The line that "should have" produced it is then an identical input line, or else the first that has all of its words. With `--from`, only that line is tried.
 - A stage is only said to lose the line if it got to write all of its output. If the next stage stopped reading first, the walkthrough says that instead.
 - A walkthrough that only follows one lost line says so. The whole input is then run once more, and it names the last stage that's given the line and doesn't write it. It says instead that the whole input may lose it elsewhere if there's no such stage, or that stage was cut off, or the run times out, has a stage killed other than by being cut off, or gives the line after all. In that run, what a stage was in the middle of writing when it was cut off isn't a line.
+- Each set of lines that's shown is confirmed by two runs. If their last stage's standard output differs in any byte, shown or not, the last paragraph ends by saying so, once. The exit code stays. The run that sees where the whole input loses a line isn't compared, even if the input is that one line.
 - A pipe shows at most 1 KiB for each line that `--show` allows, and the walkthrough says when it's cut short.
 - If any pipe has characters that can't be seen, every pipe is shown with escapes.
 - A pipeline that has such characters, even a tab that only indents, is posted as `eval "$(printf '%b' …)"`, and those of its stages are shown with escapes. One that begins with `time` is posted in that way too.

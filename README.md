@@ -40,6 +40,8 @@ The pipeline has to read its standard input, so leave off a leading `cat FILE |`
 
 The example is one that no single line can be removed from, which isn't always the smallest there is. `--missing` has to guess which lines would produce the missing one, and may not find any even though some exist.
 
+Each example is run twice more to confirm it. If those runs print different bytes, as with `date` or `shuf`, the walkthrough ends by warning that a reader's output may differ. A change that those runs don't show goes unnoticed, such as a date that only changes tomorrow. Trials that share a file are also only caught if it shows in those runs.
+
 ## What's proved
 These hold whatever the trials return, even for a pipeline that acts at random. They don't cover a run in which the program itself crashes, and they don't promise that there's a walkthrough at all.
 
@@ -66,13 +68,14 @@ These hold whatever the trials return, even for a pipeline that acts at random. 
 **The budget**
 - There's one search, and it runs no more trials than `--trials`, whether or not it finds anything. Confirming an example, with any run of the whole input for it, takes at most four more runs.
 
-It's checked on every run that the example shows the effect twice more, and it's proved that no walkthrough is made without that check. What's kept of a pipe is proved to be the start of what its tap recorded.
+It's checked on every run that the example shows the effect twice more, and it's proved that no walkthrough is made without that check. What's kept of a pipe is proved to be the start of what its tap recorded, and its checksum to be of all of that.
 
 ## What's only tested
 - That the search finds a small example, and that `--missing` guesses well.
 - That main hands the trials the user's pipeline, input, line, `--trim` and time limit, and that the command is `SHELL -c PIPELINE`.
 - Splitting the pipeline into stages, and carrying the bytes between them in the tapped run. That a tapped run which times out confirms nothing.
-- The rest of the walkthrough's text, including which of the example's own stages it says loses the line, whether it says that a pipe is cut short, how it writes line numbers, and how it spells the input and the pipeline. test/pasted.sh pastes the commands into a real shell, and checks each pipe, the stage that's blamed and that each line is needed. That a pipeline gives the same output every time isn't checked, beyond the line itself.
+- The rest of the walkthrough's text, including which of the example's own stages it says loses the line, whether it says that a pipe is cut short, how it writes line numbers, and how it spells the input and the pipeline. test/pasted.sh pastes the commands into a real shell, and checks each pipe, the stage that's blamed and that each line is needed.
+- That the walkthrough warns exactly if the two confirming runs printed different bytes. They're compared by a 64-bit checksum, as the output may be too long to keep.
 - Which failures give exit code 1, and which 2.
 - Time limits, parallel trials, and leaving no process behind after a timeout or a signal. The scripts in test/ try these on real processes, and on a million lines.
 

@@ -6,3 +6,4 @@ limits src/main.stet
   may run anything
   only src/shell may use exec.any_program
   only src/lab may use src/lab.Trials.run
+  only src/confirm may use src/runner.Runner.run_trial

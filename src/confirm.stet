@@ -1,10 +1,12 @@
 // The last runs of an example, which confirm its effect and record what the walkthrough shows.
 import tasks
+import xxh { Xxh64 }
 import ./blame { is_lost_at, losing_stage }
 import ./effect { among, sources_in }
-import ./lab { Lab, Outcome, trials_run }
+import ./lab { Outcome }
 import ./pipeline { Pipeline }
 import ./recording { Recording }
+import ./runner { Runner }
 import ./sample { Sample, Subset, all_lines }
 import ./search { Finding }
 import ./shell { Shell }
@@ -18,8 +20,9 @@ pub table NotConfirmed | message: Str {
     | "it gave a different result. The pipeline may be random, or its trials may share a file (try --jobs 1)"
 }
 
-// A run of the pipeline on these lines.
-pub data Demo { lines: Subset, stages: List<StageRun> }
+// A run of the pipeline on these lines. `output_changed` means that the other run that confirmed it
+// wrote different bytes.
+pub data Demo { lines: Subset, stages: List<StageRun>, output_changed: Bool = false }
 
 // A finding, with the runs that confirmed it.
 pub type Story =
@@ -27,6 +30,13 @@ pub type Story =
   | suppressed(alone: Demo, together: Demo, Minimality)
   // `lost_at` is the stage that loses the line with the whole input, if a run showed that.
   | dropped(Demo, lost_at: Size?)
+
+pub fn Story.output_changed(self) -> Bool {
+  match self {
+    :appears(demo, _) | :dropped(demo, _) => demo.output_changed
+    :suppressed(alone, together, _) => alone.output_changed or together.output_changed
+  }
+}
 
 spec fn Story.shows(self, finding: Finding) -> Bool {
   match self {
@@ -59,6 +69,10 @@ pub data Rig {
   blank: Recording,
 }
 
+pub fn Rig.runner(self) -> Runner {
+  Runner { shell: @shell, pipeline: @pipeline.text, sample: @sample, target: @target }
+}
+
 pub fn Rig.confirm(self, finding: Finding) -> Story {
   // The runs that the walkthrough shows are of the lines that were found, and have the effect.
   claim if succeeds { result.shows(finding) }
@@ -68,7 +82,7 @@ pub fn Rig.confirm(self, finding: Finding) -> Story {
   }
 
   // These are the four runs that README.md allows beyond the budget.
-  claim trials_run() <= 2 and taps.run.calls.size <= 2
+  claim Runner.run_trial.calls.size <= 2 and taps.run.calls.size <= 2
 
   match finding {
     :dropped(line) => :dropped(@demonstrate([line], :absent), @find_loss())
@@ -87,7 +101,7 @@ pub fn Rig.confirm(self, finding: Finding) -> Story {
 fn Rig.demonstrate(self, lines: [Size], expected: Outcome) -> Demo {
   claim if succeeds {
     result.lines == lines
-      and any Lab.run_one(_, tried) returned outcome { tried == lines and outcome == expected }
+      and any Runner.run_trial(_, tried) returned outcome { tried == lines and outcome == expected }
   }
 
   claim if succeeds { result.ends_with_target() == (expected is :present) }
@@ -97,14 +111,16 @@ fn Rig.demonstrate(self, lines: [Size], expected: Outcome) -> Demo {
       and identical(stages, result.stages)
   }
 
-  claim trials_run() <= 1 and taps.run.calls.size <= 1
+  claim Runner.run_trial.calls.size <= 1 and taps.run.calls.size <= 1
 
-  var lab = Lab(budget: 1, jobs: 1)
-  check(lab.run_one(lines), expected)
+  // The output may be too long to keep, so the runs are compared by their checksums.
+  var hash = Xxh64.new()
+  check(@runner().run_trial(lines, bytes => hash.add(bytes)), expected)
 
   stages = @tap(lines) else fail NotConfirmed.no_answer
-  check(if stages[stages.size - 1].output.has_target() { :present } else { :absent }, expected)
-  Demo { lines, stages }
+  output = stages[stages.size - 1].output
+  check(if output.has_target() { :present } else { :absent }, expected)
+  Demo { lines, stages, output_changed: output.checksum() != hash.digest() }
 }
 
 // Runs the whole input, to see which stage loses the line.
@@ -120,7 +136,7 @@ fn Rig.find_loss(self) -> Size? {
     }
   }
 
-  claim trials_run() == 0 and taps.run.calls.size <= 1
+  claim Runner.run_trial never called and taps.run.calls.size <= 1
 
   run = @tap(all_lines(@sample.line_count()))
 

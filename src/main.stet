@@ -66,7 +66,8 @@ fn explain(options: Options, sample: Sample) -> Ending {
 
   // There's one search, and no trial but its own and those that confirm what it found.
   claim find.calls.size <= 1 and Rig.confirm.calls.size <= 1
-  claim never uses Lab.run except [find, Rig.confirm]
+  claim never uses Lab.run except [find]
+  claim never uses Runner.run_trial except [find, Rig.confirm]
 
   // The exit code says what the search found, once its walkthrough has been written in full.
   claim before Rig.confirm(_, finding) { last find returned found and found == finding }
@@ -96,7 +97,7 @@ fn explain(options: Options, sample: Sample) -> Ending {
 
   target = Target(system.raw_name_bytes(line.text()), ignores_padding: options.trim)
   rig = Rig { shell, pipeline, sample, target, blank: Recording(target, options.show) }
-  with Trials = Runner { shell, pipeline: pipeline.text, sample, target } {
+  with Trials = rig.runner() {
     finding = find(options, sample, target) catch NoExample(cause) {
       return report_no_example(rig, cause)
     }

@@ -1,4 +1,5 @@
 // What went through one pipe. Only the start is kept, since a stage such as `yes` never stops.
+import xxh { Xxh64, xxh64_spec }
 import ./target { Target, Watcher }
 
 // Room for each line that's kept, on average.
@@ -10,12 +11,14 @@ pub type Recording {
   total_bytes: Size = 0,
   newlines: Size = 0,
   ends_mid_line: Bool = false,
+  hash: Xxh64 = Xxh64.new(),
   pub readonly watcher: Watcher,
 }
   // What's shown is the start of what went through, and the counts are of all of it.
   claim @kept.is_prefix_of(@watcher.stream) and @total_bytes == @watcher.stream.size
   claim @newlines == @watcher.stream.count_of('\n')
   claim @ends_mid_line == (@total_bytes > 0 and @watcher.stream[@total_bytes - 1] != '\n')
+  claim @hash.is_after_add(Xxh64.new(), @watcher.stream)
   // Nothing is left out while there's room for it.
   claim @kept.size == @total_bytes or not has_room(@max_lines, @newlines, @kept.size)
 
@@ -34,7 +37,11 @@ pub fn Recording.add(edit self, bytes: [u8]) {
   claim @watcher.stream == (old @watcher).stream + bytes
 
   spec earlier = @watcher.stream
+  spec earlier_hash = @hash
   @watcher.add(bytes)
+  @hash.add(bytes)
+  proof xxh.adds_join64(Xxh64.new(), earlier_hash, @hash, earlier, bytes)
+
   @total_bytes += bytes.size
   for at, byte in bytes {
     invariant @kept.is_prefix_of(earlier + bytes[..at])
@@ -53,7 +60,7 @@ pub fn Recording.is_whole(self) -> Bool {
   @kept.size == @total_bytes
 }
 
-// These two cover all that went through, and not just what was kept.
+// These three cover all that went through, and not just what was kept.
 pub fn Recording.line_count(self) -> Size {
   @newlines + if @ends_mid_line { 1 } else { 0 }
 }
@@ -62,4 +69,12 @@ pub fn Recording.has_target(self) -> Bool {
   claim result == @watcher.target.is_a_line_of(@watcher.stream)
 
   @watcher.has_seen_line()
+}
+
+pub fn Recording.checksum(self) -> u64 {
+  claim result == xxh64_spec(@watcher.stream, 0)
+
+  proof xxh.adds_concatenate64(Xxh64.new(), @hash, @watcher.stream, [])
+  proof xxh.new_matches_spec64(Xxh64.new(), 0, @watcher.stream)
+  @hash.digest()
 }

@@ -20,11 +20,12 @@ pub Runner is Trials {
       }
     }
 
-    :ok(tasks.map(subsets, subset => @run_trial(subset)) catch e { return :failed(e) })
+    :ok(tasks.map(subsets, subset => @run_trial(subset, _ => {})) catch e { return :failed(e) })
   }
 }
 
-fn Runner.run_trial(self, subset: [Size]) -> Outcome {
+// `on_output` is given each piece of the standard output.
+pub fn Runner.run_trial(self, subset: [Size], on_output: fn([u8])) -> Outcome {
   // The pipeline is run once, on those lines' bytes and nothing else.
   claim exec.run_streaming.calls.size == 1
   claim before exec.run_streaming(input: input) {
@@ -51,6 +52,7 @@ fn Runner.run_trial(self, subset: [Size]) -> Outcome {
       claim watcher.stream == (old watcher).stream + bytes
 
       watcher.add(bytes)
+      on_output(bytes)
     },
   ) catch e {
     return why_unfinished(e.result.status)

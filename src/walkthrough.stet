@@ -13,6 +13,8 @@ import ./target { Target }
 const escapes_note =
   " What can't be seen is shown as an escape, such as `\\t`, `\\r` or `\\x20` for a space."
 
+const changed_note = " Its output changed from one run to the next, so yours may differ."
+
 // `locale` is the variable that sets the order of text, as in "LANG=C", if there is one.
 pub data Subject {
   pipeline: read Pipeline,
@@ -23,9 +25,11 @@ pub data Subject {
 }
 
 pub fn render(subject: Subject, story: Story) -> Text {
-  // The page ends with what `what_it_shows` says of this story, and then at most a note on escapes.
-  claim result.ends_with("to confirm it.{what_it_shows(story)}\n")
-    or result.ends_with("to confirm it.{what_it_shows(story)}{escapes_note}\n")
+  // The page ends with what `what_it_shows` says of this story, then at most a note on escapes, and
+  // then the warning exactly if the output changed.
+  spec warning = if story.output_changed() { changed_note } else { "" }
+  claim result.ends_with("to confirm it.{what_it_shows(story)}{warning}\n")
+    or result.ends_with("to confirm it.{what_it_shows(story)}{escapes_note}{warning}\n")
 
   // Each run that it shows is one of the story's.
   claim before Page.add_demo(page, shown) {
@@ -180,7 +184,8 @@ fn odd_ending(stage: StageRun) -> Text? {
 fn Page.footnote(self, story: Story) -> Text {
   locale = if @subject.locale is some(setting) { " with {inline_code(setting)}" } else { "" }
   note = if @uses_escapes { escapes_note } else { "" }
-  "This example was run in {inline_code(@subject.shell)}{locale} to confirm it.{what_it_shows(story)}{note}"
+  warning = if story.output_changed() { changed_note } else { "" }
+  "This example was run in {inline_code(@subject.shell)}{locale} to confirm it.{what_it_shows(story)}{note}{warning}"
 }
 
 // The sentences on how much the example shows, each with a space before it.

@@ -33,6 +33,7 @@ explain() {
   pipeline=${pipeline# | }
   code=0
   "$PROGRAM" $options "$line" "$pipeline" in > out || code=$?
+  ! grep -q 'Its output changed' out || fail "$pipeline: its output is said to change"
 }
 
 # Asks why the line $1 comes out of the pipeline that's made of the other arguments.
