@@ -68,13 +68,13 @@ These hold whatever the trials return, even for a pipeline that acts at random. 
 **The budget**
 - There's one search, and it runs no more trials than `--trials`, whether or not it finds anything. Confirming an example, with any run of the whole input for it, takes at most four more runs.
 
-It's checked on every run that the example shows the effect twice more, and it's proved that no walkthrough is made without that check. What's kept of a pipe is proved to be the start of what its tap recorded, and its checksum to be of all of that.
+It's checked on every run that the example shows the effect twice more, and it's proved that no walkthrough is made without that check. What's kept of a pipe is proved to be the start of what its tap recorded, and its checksum to be of all of that. The words for a pipe's size are proved to say "only the start is shown" exactly if some of it wasn't kept.
 
 ## What's only tested
 - That the search finds a small example, and that `--missing` guesses well.
 - That main hands the trials the user's pipeline, input, line, `--trim` and time limit, and that the command is `SHELL -c PIPELINE`.
 - Splitting the pipeline into stages, and carrying the bytes between them in the tapped run. That a tapped run which times out confirms nothing.
-- The rest of the walkthrough's text, including which of the example's own stages it says loses the line, whether it says that a pipe is cut short, how it writes line numbers, and how it spells the input and the pipeline. test/pasted.sh pastes the commands into a real shell, and checks each pipe, the stage that's blamed and that each line is needed.
+- The rest of the walkthrough's text, including which of the example's own stages it says loses the line, that each pipe's size and lines are put under its stage, when it uses escapes, how it writes line numbers, and how it spells the input and the pipeline. test/pasted.sh pastes the commands into a real shell, and checks each pipe, the stage that's blamed and that each line is needed.
 - That the walkthrough warns exactly if the two confirming runs printed different bytes. They're compared by a 64-bit checksum, as the output may be too long to keep.
 - Which failures give exit code 1, and which 2.
 - Time limits, parallel trials, and leaving no process behind after a timeout or a signal. The scripts in test/ try these on real processes, and on a million lines.

@@ -165,6 +165,9 @@ fn Page.add_recording(edit self, recording: Recording) {
 }
 
 fn amount(recording: Recording) -> Text {
+  claim result.ends_with(", of which only the start is shown")
+    == (recording.kept != recording.watcher.stream)
+
   if recording.line_count() == 0 { return "nothing" }
   lines = recording.line_count().with_noun("line", "lines")
   if not recording.is_whole() { return "{lines}, of which only the start is shown" }

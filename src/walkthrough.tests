@@ -1,7 +1,7 @@
 import system
 import ./taps { Status }
 
-fn recorded(text: Str) -> Recording {
+fn recorded(text: [u8]) -> Recording {
   var recording = Recording(Target("x"), max_lines: 2)
   recording.add(text)
   recording
@@ -140,3 +140,44 @@ test "a suppressed line is shown coming out, and then being lost" {
 }
 
 expect line_numbers([4]) == "line 5" and line_numbers([0, 1, 2, 6, 8, 9]) == "lines 1-3, 7, 9-10"
+
+// Each run that a walkthrough can show.
+type Run = appears | dropped | alone | together
+type Stream = output | errors
+
+// A walkthrough in which one stream of one stage has `text`, and every other has the line `\`.
+fn page_with(text: [u8], run: Run, stage_at: Size, stream: Stream) -> Text {
+  plain = Demo { lines: [0], stages: List.filled(3, stage("cat", "\\\n", errors: "\\\n")) }
+  var odd = plain
+  match stream {
+    :output => odd.stages[stage_at].output = recorded(text)
+    :errors => odd.stages[stage_at].errors = recorded(text)
+  }
+
+  page(match run {
+    :appears => :appears(odd, :minimal)
+    :dropped => :dropped(odd, none)
+    :alone => :suppressed(odd, Demo { ..plain, lines: [0, 1] }, :minimal)
+    :together => :suppressed(plain, Demo { ..odd, lines: [0, 1] }, :minimal)
+  })
+}
+
+test "a stream is said to be cut short exactly if it isn't all shown" {
+  // There's room for 2 lines and 2,048 bytes.
+  long = "a".repeat(2047)
+  (text, summary, shown): (Text, Str, Text) = each(
+    ("a", "1 line, with no newline at the end", "a"),
+    ("a\nb\n", "2 lines", "a\nb"),
+    ("a\nb", "2 lines, with no newline at the end", "a\nb"),
+    ("a\nb\n\n", "3 lines, of which only the start is shown", "a\nb"),
+    ("a\nb\nc", "3 lines, of which only the start is shown", "a\nb"),
+    ("{long}\n", "1 line", long),
+    ("{long}b", "1 line, with no newline at the end", "{long}b"),
+    ("{long}b\n", "1 line, of which only the start is shown", "{long}b"),
+    ("{long}bc", "1 line, of which only the start is shown", "{long}b"),
+    ("{long}\nb\n", "2 lines, of which only the start is shown", long),
+  )
+  written = page_with(text, each(Run.all), each(0..3), each(Stream.all))
+  expect written.contains("writes {summary}.\n\n```text\n{shown}\n```")
+  expect written.count("only the start") == summary.count("only the start")
+}

@@ -151,3 +151,41 @@ fig
 
 This example was run in `sh` with `LANG=C.UTF-8` to confirm it. Removing any one input line loses the effect. Its output changed from one run to the next, so yours may differ.
 EOF
+
+# A pipe that's cut short in its only line.
+echo a > in
+expect_page 0 --show 1 --line ok "awk '{ printf \"%01100d\\n\", 0 }' | sed 's/.*/ok/'" <<'EOF'
+## Why this line came out
+
+```text
+ok
+```
+
+This is enough to produce it (line 1 of the input):
+
+```sh
+printf '%s\n' \
+  'a' |
+  awk '{ printf "%01100d\n", 0 }' | sed 's/.*/ok/'
+```
+
+**Stage 1:** `awk '{ printf "%01100d\n", 0 }'`
+
+It writes 1 line, of which only the start is shown.
+
+```text
+0000000000000000000000000000000000000000000000000000000000000000000000000000000000000000000000000000000000000000000000000000000000000000000000000000000000000000000000000000000000000000000000000000000000000000000000000000000000000000000000000000000000000000000000000000000000000000000000000000000000000000000000000000000000000000000000000000000000000000000000000000000000000000000000000000000000000000000000000000000000000000000000000000000000000000000000000000000000000000000000000000000000000000000000000000000000000000000000000000000000000000000000000000000000000000000000000000000000000000000000000000000000000000000000000000000000000000000000000000000000000000000000000000000000000000000000000000000000000000000000000000000000000000000000000000000000000000000000000000000000000000000000000000000000000000000000000000000000000000000000000000000000000000000000000000000000000000000000000000000000000000000000000000000000000000000000000000000000000000000000000000000000000000000000000000000000000000000000000000000000000000
+```
+
+**Stage 2:** `sed 's/.*/ok/'`
+
+It writes 1 line. **The line appears here.**
+
+```text
+ok
+```
+
+---
+
+This example was run in `sh` with `LANG=C.UTF-8` to confirm it. Removing any one input line loses the effect.
+EOF
