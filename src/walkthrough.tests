@@ -181,3 +181,31 @@ test "a stream is said to be cut short exactly if it isn't all shown" {
   expect written.contains("writes {summary}.\n\n```text\n{shown}\n```")
   expect written.count("only the start") == summary.count("only the start")
 }
+
+test "what can't be seen is escaped wherever it's shown, and then so is every other block" {
+  (text, shown): (List<u8>, Str) = each(
+    (concat(["a\tb\n"]), `a\tb`),
+    (concat(["a\nb\r"]), "a\nb\\r"),
+    (concat(["a \nb\n"]), "a\\x20\nb"),
+    (concat(["a", [0xff], "\n"]), `a\xff`),
+  )
+  written = page_with(text, each(Run.all), each(0..3), each(Stream.all))
+  expect written.contains("```text\n{shown}\n```") and written.ends_with("{escapes_note}\n")
+  expect written.contains("\n\\\\\n") and not written.contains("\n\\\n")
+}
+
+test "so is the line itself, even if no stage writes it" {
+  pipeline = Pipeline.parse("true")
+  sample = Sample("a\n".bytes)
+  target = Target("a\tb")
+  subject = Subject { pipeline, sample, target, shell: "sh", locale: none }
+  written = render(subject, :dropped(Demo { lines: [0], stages: [stage("true", "")] }, none))
+  expect written.contains("```text\na\\tb\n```")
+  expect written.ends_with("The whole input may lose it elsewhere.{escapes_note}\n")
+}
+
+test "nothing is escaped if all that's shown can be seen" {
+  // The third line isn't shown.
+  written = page_with("a b\nc\n\t\n", each(Run.all), each(0..3), each(Stream.all))
+  expect written.contains("\n\\\n") and not written.contains(escapes_note)
+}

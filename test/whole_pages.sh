@@ -189,3 +189,107 @@ ok
 
 This example was run in `sh` with `LANG=C.UTF-8` to confirm it. Removing any one input line loses the effect.
 EOF
+
+# Only the line that suppresses the other has a tab.
+printf 'b\na\t1\n' > in
+expect_page 0 --missing b 'sort | head -n 1' <<'EOF'
+## Why this line didn't come out
+
+```text
+b
+```
+
+### First it comes out
+
+This is enough to produce it (line 1 of the input):
+
+```sh
+printf '%s\n' \
+  'b' |
+  sort | head -n 1
+```
+
+**Stage 1:** `sort`
+
+It writes 1 line.
+
+```text
+b
+```
+
+**Stage 2:** `head -n 1`
+
+It writes 1 line.
+
+```text
+b
+```
+
+### Then it's suppressed
+
+Add line 2 of the input, and it's gone:
+
+```sh
+printf '%b' \
+  'b\n' \
+  'a\t1\n' |
+  sort | head -n 1
+```
+
+**Stage 1:** `sort`
+
+It writes 2 lines.
+
+```text
+a\t1
+b
+```
+
+**Stage 2:** `head -n 1`
+
+It writes 1 line. **The line is lost here.**
+
+```text
+a\t1
+```
+
+---
+
+This example was run in `sh` with `LANG=C.UTF-8` to confirm it. Removing any one input line from both runs loses the difference between them. What can't be seen is shown as an escape, such as `\t`, `\r` or `\x20` for a space.
+EOF
+
+# Only a stage's standard error has one.
+printf 'a\nb\n' > in
+expect_page 0 --line a "{ cat; printf 'x\\ty\\n' >&2; }" <<'EOF'
+## Why this line came out
+
+```text
+a
+```
+
+This is enough to produce it (line 1 of the input):
+
+```sh
+printf '%s\n' \
+  'a' |
+  { cat; printf 'x\ty\n' >&2; }
+```
+
+**Stage 1:** `{ cat; printf 'x\ty\n' >&2; }`
+
+It writes 1 line.
+
+```text
+a
+```
+
+On standard error, it writes 1 line.
+
+```text
+x\ty
+```
+
+---
+
+This example was run in `sh` with `LANG=C.UTF-8` to confirm it. Removing any one input line loses the effect. What can't be seen is shown as an escape, such as `\t`, `\r` or `\x20` for a space.
+EOF
