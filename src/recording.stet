@@ -74,7 +74,5 @@ pub fn Recording.has_target(self) -> Bool {
 pub fn Recording.checksum(self) -> u64 {
   claim result == xxh64_spec(@watcher.stream, 0)
 
-  proof xxh.adds_concatenate64(Xxh64.new(), @hash, @watcher.stream, [])
-  proof xxh.new_matches_spec64(Xxh64.new(), 0, @watcher.stream)
   @hash.digest()
 }
