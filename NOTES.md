@@ -1,9 +1,11 @@
 # Notes
 
 ## Open questions about the spec
-- **Is a stage "killed" if it exits with 129 to 192?** That's how dash, the usual `sh`, reports a command that was killed, and it can't be told from `exit 137`. In the run of the whole input we count it as killed, so the walkthrough says "The whole input may lose it elsewhere", and names no stage.
+- **May the posted command have one more line, if the pipeline uses `$dir`?** With `--file` it sets `dir`, which the runs never saw, so a reader would get other output. Rule 13 comes first, so if the pipeline has `$dir`, `${dir` or `${#dir`, we add `unset dir` after the `cd`.
 
 ## Rules that must always hold
+Every rule here about the input's lines covers the lines of the files that `--file` names, and "the whole input" includes the whole files.
+
 1. My example has only lines of my input, unchanged and in their original order.
 2. The example that I post has really been run, and showed the effect.
 3. If I'm told that every line is needed, the example was run without each one, and lost the effect. If I'm not, the budget ran out or such a trial gave no answer.
@@ -14,6 +16,9 @@
 8. If I'm told where the whole input loses my line, a finished run of the whole input lost it there.
 9. Apart from `--help`, exit code 0 means that every line of the example was shown to be needed.
 10. If the confirming runs gave different output, the walkthrough tells me, and otherwise it doesn't.
+11. With `--file`, neither a run nor pasting the posted command changes my files, unless the pipeline reaches outside its folder. No run sees what another wrote in its folder, and no run's folder is left behind.
+12. If I'm told that every line is needed, that goes for each line of each file too.
+13. With `--file`, someone who has none of my files can paste the posted command and get the posted output, unless the pipeline reaches outside its folder or its output changes from run to run.
 
 ## Other rules
 - A line is compared byte for byte, as a whole line of the last stage's standard output. A last line counts even with no newline. Input lines keep their own endings.
@@ -29,9 +34,22 @@
 - Without `--from`, guessing at a missing line's sources gets up to half of the budget, even if that takes minutes. The line that "should have" produced it is then an identical input line, or else the first that has all of its words. With `--from`, only that line is tried.
 - A stage is only said to lose the line if it got to write all of its output. If the next stage stopped reading first, the walkthrough says that instead.
 - A walkthrough that only follows one lost line says so. The whole input is then run once more, and it names the last stage that's given the line and doesn't write it. It says instead that the whole input may lose it elsewhere if there's no such stage, or that stage was cut off, or the run times out, has a stage killed other than by being cut off, or gives the line after all. In that run, what a stage was in the middle of writing when it was cut off isn't a line.
+- In that run, a stage that exits with 129 to 192 counts as killed, since that's how dash reports a command that was, and it can't be told from `exit 137`.
 - Each set of lines that's shown is confirmed by two runs. If their last stage's standard output differs in any byte, shown or not, the last paragraph ends by saying so, once. The exit code stays. The run that sees where the whole input loses a line isn't compared, even if the input is that one line.
 - A pipe shows at most 1 KiB for each line that `--show` allows, and the walkthrough says when it's cut short.
 - If any pipe has characters that can't be seen, every pipe is shown with escapes.
 - A pipeline that has such characters, even a tab that only indents, is posted as `eval "$(printf '%b' …)"`, and those of its stages are shown with escapes. One that begins with `time` is posted in that way too.
 - The walkthrough names the shell, and the first of LC_ALL, LC_COLLATE and LANG that's set.
 - After SIGINT, SIGTERM or SIGHUP it stops the trials, prints no walkthrough and ends by that signal.
+
+### With `--file`
+- A NAME is read once, at the start, and may be a link. It exits with 2, before any run, if a NAME has a slash or a character that can't be seen, is given twice or can't be read. A space can be seen, since names are quoted. A NAME that begins with a dash is joined to its option, as in `--file=-n`.
+- If there's no FILE and standard input is a terminal, the input is empty. A FILE of `-` still reads the terminal.
+- Every run starts in a new folder under `$TMPDIR`, or else /tmp, which its stages share. That holds only the named files, each with that run's lines, even if there are none. It exits with 2 if it can't make the folder or write them. A relative `--shell` is still found from the current folder.
+- The folder is removed afterwards, also after a timeout or Ctrl-C, and even if the pipeline made it read-only. Only killing the program outright, as a second Ctrl-C does, leaves one behind.
+- The input and the files shrink together, within one budget, and lines of one may suppress a line of another. A last line with no newline never runs into another file.
+- `--missing` finds a line that's joined from one line in each of two 5,000-line files, if no other line has their key.
+- `--from NAME:N` is line N of that file, split at the last colon, and `--from N` is always a line of the input. It exits with 2 if there's no such named file or line.
+- Wherever lines are numbered, the input comes first, then the files in the order given, leaving out any with no lines there.
+- Each posted command makes a temporary folder, and writes every named file there, in that order and spelled as the input is.
+- A stage is only "given" what comes through its pipe.
