@@ -130,7 +130,7 @@ fn Rig.find_loss(self) -> Size? {
   claim if succeeds {
     last Rig.tap returned run and match run {
       some(stages) => every at: Size {
-        (result == at) == is_lost_at(@target.is_a_line_of(@sample.bytes), stages, at)
+        (result == at) == is_lost_at(@target.is_a_line_of(@sample.input().bytes), stages, at)
       }
       none => result is none
     }
@@ -142,16 +142,16 @@ fn Rig.find_loss(self) -> Size? {
 
   // After a timeout there's still a walkthrough, but not after Ctrl-C.
   if tasks.is_canceled() { fail NoAnswer {} }
-  losing_stage(@target.is_in(@sample.bytes), try run)
+  losing_stage(@target.is_in(@sample.input().bytes), try run)
 }
 
 // Returns none if the run times out or is canceled.
 pub fn Rig.tap(self, lines: [Size]) -> List<StageRun>? {
   claim before taps.run(_, commands, input, _) {
-    commands == @pipeline.stages and input == @sample.joined(lines)
+    commands == @pipeline.stages and input == @sample.input().joined(lines)
   }
 
-  taps.run(@shell, @pipeline.stages, @sample.input_of(lines), @blank)
+  taps.run(@shell, @pipeline.stages, @sample.input().bytes_of(lines), @blank)
 }
 
 fn check(outcome: Outcome, expected: Outcome) {

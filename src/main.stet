@@ -189,7 +189,7 @@ fn main() -> u8 {
 
   // The sample is all of the input.
   claim before explain(_, sample) {
-    last io.Reader.read_all returned input and sample.bytes == input
+    last io.Reader.read_all returned input and sample.input().bytes == input
   }
 
   options = cli.read<Options>("whyline") catch e { return cli.report(e) }

@@ -29,7 +29,7 @@ pub fn Runner.run_trial(self, subset: [Size], on_output: fn([u8])) -> Outcome {
   // The pipeline is run once, on those lines' bytes and nothing else.
   claim exec.run_streaming.calls.size == 1
   claim before exec.run_streaming(input: input) {
-    input is some(bytes) and bytes == @sample.joined(subset)
+    input is some(bytes) and bytes == @sample.input().joined(subset)
   }
 
   // It's evidence exactly if it ended by itself, with all of its output read.
@@ -46,7 +46,7 @@ pub fn Runner.run_trial(self, subset: [Size], on_output: fn([u8])) -> Outcome {
     @shell.command(@pipeline),
     exec.Start { error: :discard, group: @shell.group() },
     timeout: @shell.timeout,
-    input: @sample.input_of(subset),
+    input: @sample.input().bytes_of(subset),
     stop: exec.StopOptions { grace },
     on_output: bytes => {
       claim watcher.stream == (old watcher).stream + bytes

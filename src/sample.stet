@@ -1,10 +1,54 @@
-// The sample input, as lines that can be picked by position.
+// The sample input and the named files, as lines that can be picked by position.
 
-// Positions of lines in the sample, counting from 0.
+// Positions of lines in the sample, counting from 0. The input's come first, and then each file's.
 pub type Subset = List<Size>
 
-// `starts` has the offset of each line, and then the size of `bytes`.
-pub type Sample { pub readonly bytes: List<u8>, starts: List<Size> }
+pub data NamedFile { name: Text, bytes: List<u8> }
+
+pub type Sample { pub readonly sections: List<Section> }
+  // The first is the input, and the rest are files.
+  claim @sections.size >= 1 and @sections[0].first == 0
+  claim every at in 0..@sections.size { (@sections[at].name is none) == (at == 0) }
+  // No position is skipped, or belongs to two of them.
+  claim every at in 1..@sections.size { @sections[at].first == @sections[at - 1].end() }
+
+pub fn Sample.new(take input: List<u8>, take files: List<NamedFile> = []) -> Sample {
+  claim result.is_made_of(old input, old files)
+
+  var sections: List<Section> = [Section(none, 0, input)]
+  for file in take files {
+    sections.push(Section(file.name, sections[sections.size - 1].end(), file.bytes))
+  }
+
+  Sample { sections }
+}
+
+pub spec fn Sample.is_made_of(self, input: [u8], files: [NamedFile]) -> Bool {
+  @input().bytes == input and @sections.size == files.size + 1 and every at in 0..files.size {
+    @sections[at + 1].name == files[at].name and @sections[at + 1].bytes == files[at].bytes
+  }
+}
+
+pub fn Sample.input(self) -> read Section { @sections[0] }
+
+pub fn Sample.has_files(self) -> Bool { @sections.size > 1 }
+
+pub fn Sample.line_count(self) -> Size { @sections[@sections.size - 1].end() }
+
+pub fn Sample.line(self, position: Size) -> [u8] {
+  section = @sections.first_where(section => section.has(position))
+    else panic("the position is in the sample")
+  section.line(position)
+}
+
+// The input, which has no name, or one file. `first` is the position of its first line. `starts`
+// has the offset of each line, and then the size of `bytes`.
+pub type Section {
+  pub readonly name: Text?,
+  pub readonly first: Size,
+  pub readonly bytes: List<u8>,
+  starts: List<Size>,
+}
   claim @starts.size >= 1 and @starts[0] == 0 and @starts[@starts.size - 1] == @bytes.size
   claim every at in 1..@starts.size { is_line_at(@bytes, @starts[at - 1], @starts[at]) }
 
@@ -14,8 +58,8 @@ spec fn is_line_at(bytes: [u8], from: Int, to: Int) -> Bool {
     and (bytes[to - 1] == '\n' or to == bytes.size)
 }
 
-pub fn Sample.new(take bytes: List<u8>) -> Sample {
-  claim result.bytes == old bytes
+fn Section.new(take name: Text?, first: Size, take bytes: List<u8>) -> Section {
+  claim result.name == old name and result.first == first and result.bytes == old bytes
 
   var starts: List<Size> = [0]
   for at, byte in bytes {
@@ -28,48 +72,68 @@ pub fn Sample.new(take bytes: List<u8>) -> Sample {
     if byte == '\n' or at == bytes.size - 1 { starts.push(at + 1) }
   }
 
-  Sample { bytes, starts }
+  Section { name, first, bytes, starts }
 }
 
-pub fn Sample.line_count(self) -> Size { @starts.size - 1 }
+pub fn Section.line_count(self) -> Size { @starts.size - 1 }
+
+// The position after its last line.
+pub fn Section.end(self) -> Int { @first + @line_count() }
+
+pub fn Section.has(self, position: Size) -> Bool { @first <= position < @end() }
 
 // A line keeps its own ending, since a carriage return or a missing newline is often the puzzle.
-pub fn Sample.line(self, position: Size) -> [u8] {
-  require position < @line_count()
+pub fn Section.line(self, position: Size) -> [u8] {
+  require @has(position)
 
   // It's one whole line, and only the last can lack a newline.
   claim result.size > 0 and not result[..result.size - 1].has('\n')
-  claim result[result.size - 1] == '\n' or position == @line_count() - 1
+  claim result[result.size - 1] == '\n' or position == @end() - 1
 
-  @bytes[@starts[position]..@starts[position + 1]]
+  @bytes[@starts[position - @first]..@starts[position - @first + 1]]
 }
 
-// The bytes of these lines, one after another.
-pub spec fn Sample.joined(self, lines: [Size]) -> [u8] {
-  lines.flat_map(position => if position < @line_count() { @line(position) } else { [] })
+// The bytes of those of these lines that are its own, one after another.
+pub spec fn Section.joined(self, lines: [Size]) -> [u8] {
+  lines.flat_map(position => if @has(position) { @line(position) } else { [] })
 }
 
-pub fn Sample.input_of(self, lines: [Size]) -> List<u8> {
+pub fn Section.bytes_of(self, lines: [Size]) -> List<u8> {
   claim result == @joined(lines)
 
-  var input = List<u8>()
-  for position in lines { input.extend(@line(position)) }
-  input
+  var bytes = List<u8>()
+  for position in lines {
+    if @has(position) { bytes.extend(@line(position)) }
+  }
+
+  bytes
 }
 
-// Together the lines are the user's input, with no byte lost, added or changed.
-pub proof fn lines_make_up_the_input(sample: Sample) {
-  claim sample.joined(all_lines(sample.line_count())) == sample.bytes
+// All of the lines give the user's input and each file, with no byte lost, added or changed.
+pub proof fn lines_make_up_each_section(sample: Sample, at: Size) {
+  require at < sample.sections.size
+  claim sample.sections[at].joined(all_lines(sample.line_count())) == sample.sections[at].bytes
 
-  first_lines_make_up_a_prefix(sample, all_lines(sample.line_count()))
+  ends_within_the_sample(sample, at)
+  first_lines_make_up_a_prefix(sample.sections[at], all_lines(sample.line_count()))
 }
 
-proof fn first_lines_make_up_a_prefix(sample: Sample, lines: [Size]) {
-  require lines.size <= sample.line_count(), every at in 0..lines.size { lines[at] == at }
-  claim sample.joined(lines) == sample.bytes[..sample.starts[lines.size]]
+proof fn ends_within_the_sample(sample: Sample, at: Size) {
+  require at < sample.sections.size
+  claim sample.sections[at].end() <= sample.line_count()
+  decreases sample.sections.size - at
+
+  if at + 1 < sample.sections.size { ends_within_the_sample(sample, at + 1) }
+}
+
+proof fn first_lines_make_up_a_prefix(section: Section, lines: [Size]) {
+  require every at in 0..lines.size { lines[at] == at }
+
+  spec count = min(max(lines.size - section.first, 0), section.line_count())
+  claim section.joined(lines) == section.bytes[..section.starts[count]]
 
   if lines.size > 0 {
-    first_lines_make_up_a_prefix(sample, lines[..lines.size - 1])
+    first_lines_make_up_a_prefix(section, lines[..lines.size - 1])
   }
 }
 

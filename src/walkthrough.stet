@@ -100,9 +100,11 @@ fn Page.add_lines(edit self, lines: [[u8]]) {
 fn Page.add_demo(edit self, demo: Demo) {
   // The posted command is made from the bytes that the demo was run on.
   claim spelling.printf_command.calls.size == 1
-  claim before spelling.printf_command(bytes) { bytes == (old @subject).sample.joined(demo.lines) }
+  claim before spelling.printf_command(bytes) {
+    bytes == (old @subject).sample.input().joined(demo.lines)
+  }
 
-  input = @subject.sample.input_of(demo.lines)
+  input = @subject.sample.input().bytes_of(demo.lines)
   @add(code_block("sh", "{spelling.printf_command(input)} |\n  {as_pasted(@subject.pipeline)}"))
 
   var had_target = @subject.target.is_in(input)

@@ -107,7 +107,7 @@ test "whatever bytes it's about, a walkthrough has none that a forum would chang
   sample = Sample(concat([line, "\n"]))
   target = Target(line.cut('\n').0)
   var output = Recording(target, max_lines: 2)
-  output.add(sample.bytes)
+  output.add(sample.input().bytes)
   stages = [StageRun { command, output, errors: output, status: :exited(0) }]
 
   subject = Subject { pipeline, sample, target, shell: "sh", locale: none }
