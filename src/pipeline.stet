@@ -30,6 +30,14 @@ pub fn Pipeline.can_follow_a_pipe(self) -> Bool {
   first_word(@text.bytes[scanner.at..]) != "time".bytes
 }
 
+// Whether it has `$name`, `${name…}` or `${#name}`, even where that's quoted.
+pub fn Pipeline.expands(self, name: Str) -> Bool {
+  @text.split('$').list()[1..].any(rest => {
+    after = rest.trim_prefix("\{").trim_prefix("#").strip_prefix(name) else return false
+    not (after.get(0) is some(byte) and (byte.is_letter() or byte.is_digit() or byte == '_'))
+  })
+}
+
 // To the shell, any other space is part of a word, as a carriage return is in `tr -d ^M`.
 const shell_spaces = ascii_set(" \t\n")
 

@@ -107,3 +107,9 @@ test "any text is refused, or split with nothing lost" (choices: List<u8>) {
   pipeline = Pipeline.parse(text) catch _ { return }
   expect pipeline.stages.join("|").words().list().join("") == text.words().list().join("")
 }
+
+test "a variable is only expanded by its whole name" {
+  expect Pipeline.parse(each(`echo $dir`, `a $b "$dir/c"`, `a ${dir:-b}`, `a ${#dir}`))
+    .expands("dir")
+  expect not Pipeline.parse(each("dir", "mkdir dir", `a $dirs $dir_ ${dir2} $`)).expands("dir")
+}

@@ -43,12 +43,14 @@ fn printf_with_escapes(bytes: [u8]) -> Text {
   printf("%b", arguments)
 }
 
-// shlex.quote would put each backslash outside the quotes, which makes escapes hard to read.
 fn printf(format: Str, arguments: [Text]) -> Text {
   var command = "printf '{format}'"
-  for argument in arguments { command.add(" \\\n  '{argument.replace("'", `'\''`)}'") }
+  for argument in arguments { command.add(" \\\n  {quoted(argument)}") }
   command
 }
+
+// shlex.quote would put each backslash outside the quotes, which makes escapes hard to read.
+pub fn quoted(word: Str) -> Text { "'{word.replace("'", `'\''`)}'" }
 
 // The lines without their newlines. Carriage returns stay.
 pub fn lines_of(bytes: [u8]) -> List<[u8]> {

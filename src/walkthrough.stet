@@ -28,8 +28,10 @@ pub fn render(subject: Subject, story: Story) -> Text {
   // The page ends with what `what_it_shows` says of this story, then at most a note on escapes, and
   // then the warning exactly if the output changed.
   spec warning = if story.output_changed() { changed_note } else { "" }
-  claim result.ends_with("to confirm it.{what_it_shows(story)}{warning}\n")
-    or result.ends_with("to confirm it.{what_it_shows(story)}{escapes_note}{warning}\n")
+  claim result.ends_with("to confirm it.{what_it_shows(subject.sample, story)}{warning}\n")
+    or result.ends_with(
+      "to confirm it.{what_it_shows(subject.sample, story)}{escapes_note}{warning}\n"
+    )
 
   // Each run that it shows is one of the story's.
   claim before Page.add_demo(page, shown) {
@@ -45,21 +47,21 @@ pub fn render(subject: Subject, story: Story) -> Text {
 
   match story {
     :appears(demo, _) => {
-      page.add(what_produces_it(demo.lines))
+      page.add(what_produces_it(subject.sample, demo.lines))
       page.add_demo(demo)
     }
     :suppressed(alone, together, _) => {
       sources = Set.of(alone.lines)
       suppressors = together.lines.filter(line => not sources.has(line))
       page.add("### First it comes out")
-      page.add(what_produces_it(alone.lines))
+      page.add(what_produces_it(subject.sample, alone.lines))
       page.add_demo(alone)
       page.add("### Then it's suppressed")
-      page.add("Add {line_numbers(suppressors)} of the input, and it's gone:")
+      page.add("Add {cite(subject.sample, suppressors)}, and it's gone:")
       page.add_demo(together)
     }
     :dropped(demo, _) => {
-      page.add("It doesn't come out of {line_numbers(demo.lines)} of the input, even on its own:")
+      page.add("It doesn't come out of {cite(subject.sample, demo.lines)}, even on its own:")
       page.add_demo(demo)
     }
   }
@@ -80,9 +82,9 @@ fn is_plain_demo(demo: Demo) -> Bool {
   )
 }
 
-fn what_produces_it(lines: [Size]) -> Text {
+fn what_produces_it(sample: Sample, lines: [Size]) -> Text {
   if lines.is_empty() { return "It comes out with no input at all:" }
-  "This is enough to produce it ({line_numbers(lines)} of the input):"
+  "This is enough to produce it ({cite(sample, lines)}):"
 }
 
 // If one block needs escapes, they all use them, so that a backslash means the same in each.
@@ -98,20 +100,43 @@ fn Page.add_lines(edit self, lines: [[u8]]) {
 
 // Adds a command that repeats the run, and then what each stage wrote.
 fn Page.add_demo(edit self, demo: Demo) {
-  // The posted command is made from the bytes that the demo was run on.
-  claim spelling.printf_command.calls.size == 1
-  claim before spelling.printf_command(bytes) {
-    bytes == (old @subject).sample.input().joined(demo.lines)
+  claim posted_command.calls.size == 1
+  claim before posted_command(sample, _, lines) {
+    sample == (old @subject).sample and lines == demo.lines
   }
 
-  input = @subject.sample.input().bytes_of(demo.lines)
-  @add(code_block("sh", "{spelling.printf_command(input)} |\n  {as_pasted(@subject.pipeline)}"))
+  @add(code_block("sh", posted_command(@subject.sample, @subject.pipeline, demo.lines)))
 
-  var had_target = @subject.target.is_in(input)
+  // Nothing shows which stage reads a file, so a stage is only given what comes through its pipe.
+  var had_target = @subject.target.is_in(@subject.sample.input().bytes_of(demo.lines))
   for at, stage in demo.stages {
     @add_stage(at + 1, stage, had_target)
     had_target = stage.output.has_target()
   }
+}
+
+// With files, it works in a new folder and a subshell, so it leaves the reader's own as they were.
+fn posted_command(sample: Sample, pipeline: Pipeline, lines: [Size]) -> Text {
+  // It's made from the bytes that the demo was run on, for the input and for each file.
+  claim spelling.printf_command.calls.size == sample.sections.size
+  claim every section in sample.sections {
+    any spelling.printf_command(bytes) returned _ { bytes == section.joined(lines) }
+  }
+
+  run = "{spelling.printf_command(sample.input().bytes_of(lines))} |\n  {as_pasted(pipeline)}"
+  if not sample.has_files() { return run }
+
+  var commands: List<Text> = [`dir=$(mktemp -d) && cd "$dir" || exit`]
+
+  // The runs didn't have that variable.
+  if pipeline.expands("dir") { commands.push("unset dir") }
+
+  for file in sample.sections[1..] {
+    name = file.name else panic("only the input has no name")
+    commands.push("{spelling.printf_command(file.bytes_of(lines))} > {spelling.quoted(name)}")
+  }
+
+  "(\n{commands.join("\n")}\n{run}\n)"
 }
 
 // The pipeline, for a reader to paste after the pipe that brings its input.
@@ -190,11 +215,11 @@ fn Page.footnote(self, story: Story) -> Text {
   locale = if @subject.locale is some(setting) { " with {inline_code(setting)}" } else { "" }
   note = if @uses_escapes { escapes_note } else { "" }
   warning = if story.output_changed() { changed_note } else { "" }
-  "This example was run in {inline_code(@subject.shell)}{locale} to confirm it.{what_it_shows(story)}{note}{warning}"
+  "This example was run in {inline_code(@subject.shell)}{locale} to confirm it.{what_it_shows(@subject.sample, story)}{note}{warning}"
 }
 
 // The sentences on how much the example shows, each with a space before it.
-fn what_it_shows(story: Story) -> Text {
+fn what_it_shows(sample: Sample, story: Story) -> Text {
   // It says that every line is needed exactly if the search showed that, and otherwise says why
   // not.
   claim match story {
@@ -211,16 +236,20 @@ fn what_it_shows(story: Story) -> Text {
       :out_of_trials =>
         result == " The trial budget ran out, so there may be lines that it doesn't need."
       :undecided(lines) => {
-        doubt = " It may not need {line_numbers(lines)} of the input, whose removal made a trial time out or get killed."
+        doubt = " It may not need {cite(sample, lines)}, whose removal made a trial time out or get killed."
         result == doubt or result.starts_with("{doubt} Removing any other line ")
       }
     }
   }
 
   match story {
-    :appears(demo, minimality) => remark(minimality, demo.lines.size, "loses the effect")
-    :suppressed(_, together, minimality) =>
-      remark(minimality, together.lines.size, "from both runs loses the difference between them")
+    :appears(demo, minimality) => remark(sample, minimality, demo.lines.size, "loses the effect")
+    :suppressed(_, together, minimality) => remark(
+      sample,
+      minimality,
+      together.lines.size,
+      "from both runs loses the difference between them",
+    )
     :dropped(_, lost_at) => " It only follows that one line. {whole_input_remark(lost_at)}"
   }
 }
@@ -231,16 +260,29 @@ fn whole_input_remark(lost_at: Size?) -> Text {
 }
 
 // `loss` says what comes of removing a line that's needed.
-fn remark(minimality: Minimality, line_count: Size, loss: Str) -> Text {
+fn remark(sample: Sample, minimality: Minimality, line_count: Size, loss: Str) -> Text {
   match minimality {
     :minimal if line_count == 0 => ""
     :minimal => " Removing any one input line {loss}."
     :out_of_trials => " The trial budget ran out, so there may be lines that it doesn't need."
     :undecided(lines) => {
-      doubt = " It may not need {line_numbers(lines)} of the input, whose removal made a trial time out or get killed."
+      doubt =
+        " It may not need {cite(sample, lines)}, whose removal made a trial time out or get killed."
       if lines.size == line_count { doubt } else { "{doubt} Removing any other line {loss}." }
     }
   }
+}
+
+// Says where these lines are, as in "lines 3, 7 of the input; line 2 of `users`".
+fn cite(sample: Sample, lines: [Size]) -> Text {
+  var places = List<Text>()
+  for section in sample.sections {
+    own = lines.filter(line => section.has(line)).map(line => Size(line - section.first))
+    place = if section.name is some(name) { inline_code(name) } else { "the input" }
+    if not own.is_empty() { places.push("{line_numbers(own)} of {place}") }
+  }
+
+  places.join("; ")
 }
 
 // Counts from 1, as in "lines 1-3, 7".

@@ -1,4 +1,5 @@
 import system
+import ./sample { NamedFile, all_lines }
 import ./taps { Status }
 
 fn recorded(text: [u8]) -> Recording {
@@ -208,4 +209,61 @@ test "nothing is escaped if all that's shown can be seen" {
   // The third line isn't shown.
   written = page_with("a b\nc\n\t\n", each(Run.all), each(0..3), each(Stream.all))
   expect written.contains("\n\\\n") and not written.contains(escapes_note)
+}
+
+// Lines 0 and 1 are the input's, 2 to 4 are in the first file, and 5 is in the last.
+fn page_with_files(story: Story, command: Str = "cat") -> Text {
+  pipeline = Pipeline.parse(command)
+  sample = Sample("a\nb\n".bytes, [
+    NamedFile { name: "it's", bytes: "c\nx\nd".bytes },
+    NamedFile { name: "empty", bytes: [] },
+    NamedFile { name: "a `b`", bytes: "e\n".bytes },
+  ])
+  target = Target("x")
+  render(Subject { pipeline, sample, target, shell: "sh", locale: none }, story)
+}
+
+test "the posted command writes every file, each spelled in its own way" {
+  expect page_with_files(appears([1, 4, 5], [stage("cat", "x\n")])).contains("""
+    ```sh
+    (
+    dir=$(mktemp -d) && cd "$dir" || exit
+    printf '%b' \\
+      'd' > 'it'\\''s'
+    printf '' > 'empty'
+    printf '%s\\n' \\
+      'e' > 'a `b`'
+    printf '%s\\n' \\
+      'b' |
+      cat
+    )
+    ```
+    """)
+}
+
+test "the posted command's variable doesn't reach the pipeline" {
+  expect page_with_files(appears([], [stage("echo", "x\n")]), "echo x$dir")
+    .contains("|| exit\nunset dir\n")
+}
+
+test "lines are numbered within the input and each file, wherever they're named" {
+  writes = [stage("cat", "x\n")]
+  expect page_with_files(appears(all_lines(6), writes))
+    .contains("it (lines 1-2 of the input; lines 1-3 of `it's`; line 1 of `` a `b` ``):")
+  expect page_with_files(appears([1, 2, 4], writes, :undecided([1, 4])))
+    .contains("It may not need line 2 of the input; line 3 of `it's`, whose removal")
+
+  alone = Demo { lines: [3], stages: writes }
+  together = Demo { lines: [0, 3, 5], stages: [stage("cat", "")] }
+  suppressed = page_with_files(:suppressed(alone, together, :minimal))
+  expect suppressed.contains("it (line 2 of `it's`):")
+  expect suppressed.contains("Add line 1 of the input; line 1 of `` a `b` ``, and it's gone:")
+  expect page_with_files(:dropped(Demo { ..together, lines: [3] }, none))
+    .contains("It doesn't come out of line 2 of `it's`, even on its own:")
+}
+
+test "a stage isn't given a line that's only in a file" {
+  expect page_with_files(appears([3], [stage("cat", "x\n")])).contains("appears here")
+  expect not page_with_files(:dropped(Demo { lines: [3], stages: [stage("cat", "")] }, none))
+    .contains("lost here")
 }
