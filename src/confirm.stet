@@ -3,6 +3,7 @@ import tasks
 import xxh { Xxh64 }
 import ./blame { is_lost_at, losing_stage }
 import ./effect { among, sources_in }
+import ./folder { with_folder }
 import ./lab { Outcome }
 import ./pipeline { Pipeline }
 import ./recording { Recording }
@@ -147,11 +148,12 @@ fn Rig.find_loss(self) -> Size? {
 
 // Returns none if the run times out or is canceled.
 pub fn Rig.tap(self, lines: [Size]) -> List<StageRun>? {
-  claim before taps.run(_, commands, input, _) {
+  claim before taps.run(_, _, commands, input, _) {
     commands == @pipeline.stages and input == @sample.input().joined(lines)
   }
 
-  taps.run(@shell, @pipeline.stages, @sample.input().bytes_of(lines), @blank)
+  input = @sample.input().bytes_of(lines)
+  with_folder(@sample, lines, folder => taps.run(@shell, folder, @pipeline.stages, input, @blank))
 }
 
 fn check(outcome: Outcome, expected: Outcome) {

@@ -1,5 +1,5 @@
-// whyline --line LINE PIPELINE [FILE]
-// whyline --missing LINE PIPELINE [FILE]
+// whyline --line LINE [--file NAME]... PIPELINE [FILE]
+// whyline --missing LINE [--file NAME]... PIPELINE [FILE]
 import cli
 import io
 import sockets
@@ -11,17 +11,20 @@ import ./lab { CannotRun, Jobs, Lab, Trials, trials_run }
 import ./pipeline { Pipeline, Problem }
 import ./recording { Recording }
 import ./runner { Runner }
-import ./sample { Sample, all_lines }
+import ./sample { NamedFile, Sample, all_lines }
 import ./search { Finding, NoExample }
 import ./shell { Shell }
+import ./spelling
 import ./target { Target }
 import ./walkthrough { Subject }
 
 // Explains one output line of a shell pipeline, by rerunning the pipeline on fewer and fewer lines
-// of FILE, or of standard input. It runs many times, so give it only commands that you trust.
+// of FILE, or of standard input, and of any files that --file names. It runs many times, so give it
+// only commands that you trust.
 data Options {
   pipeline: Text,
   file: cli.FileOrDash?,
+  names: List<cli.Setting>,  // a file in this folder that the pipeline reads, to shrink and post
   line: cli.AnyText?,  // explain why this line came out
   missing: cli.AnyText?,  // explain why this line didn't
   from: Count?,  // with --missing, the number of the input line that should have produced it
@@ -41,6 +44,7 @@ type TimeLimit = Duration where it > 0s, "has to be more than 0s"
 Options is cli.Cli {
   pipeline as "PIPELINE",
   file as "FILE",
+  names as "--file NAME",
   line as "-l --line LINE",
   missing as "-m --missing LINE",
   jobs as "-j --jobs",
@@ -88,7 +92,7 @@ fn explain(options: Options, sample: Sample) -> Ending {
     return complain(:trouble, "the line to explain can't contain a newline")
   }
 
-  if options.from is some(number) and number > sample.line_count() {
+  if options.from is some(number) and number > sample.input().line_count() {
     return complain(:trouble, "the input has no line {number}")
   }
 
@@ -105,7 +109,7 @@ fn explain(options: Options, sample: Sample) -> Ending {
     story = rig.confirm(finding)
     if story is :appears(demo, _) and demo.lines.is_empty() {
       io.print_error(
-        "whyline: no input is needed. If the first stage names a file, pass that as FILE instead"
+        "whyline: no input is needed. If the first stage names a file, pass that as FILE instead, or use --file"
       )
     }
 
@@ -181,23 +185,51 @@ fn explain_or_complain(options: Options, sample: Sample) -> Ending {
   }
 }
 
+// A name has to mean the same in each run's folder, and survive being posted.
+fn name_problem(name: Str, is_repeated: Bool) -> Str? {
+  if name.has('/') {
+    return "has a slash, but has to be a file in the current folder"
+  }
+
+  if not spelling.is_printable(system.raw_name_bytes(name)) {
+    return "has a character that can't be seen"
+  }
+
+  if is_repeated { "is given twice" } else { none }
+}
+
+fn read_sample(options: Options) -> Sample {
+  var files = List<NamedFile>()
+  for name in options.names {
+    files.push(NamedFile { name: name.text(), bytes: io.read("{name.setting()}") })
+  }
+
+  // The files may be all that the pipeline reads, so don't wait for someone to type.
+  if not files.is_empty() and options.file is none and Terminal.is_terminal(:input) {
+    return Sample([], files)
+  }
+
+  Sample(io.reader_or_stdin(options.file?.path()).read_all(), files)
+}
+
 fn main() -> u8 {
   // Apart from --help, the codes for a walkthrough only ever come from `explain`.
   claim if result is 0 | 3 | 4 {
     cli.report called or (last explain returned ending and result == ending.code)
   }
 
-  // The sample is all of the input.
-  claim before explain(_, sample) {
-    last io.Reader.read_all returned input and sample.input().bytes == input
-  }
+  claim before explain(_, sample) { last read_sample returned whole and sample == whole }
 
   options = cli.read<Options>("whyline") catch e { return cli.report(e) }
-  input = io.reader_or_stdin(options.file?.path()).read_all() catch e {
-    return complain(:trouble, "{e}").code
+  for at, name in options.names {
+    is_repeated = options.names[..at].any(earlier => earlier.text() == name.text())
+    if name_problem(name.text(), is_repeated) is some(problem) {
+      shown = spelling.escaped(system.raw_name_bytes(name.text()))
+      return complain(:trouble, "--file \"{shown}\" {problem}").code
+    }
   }
 
-  sample = Sample(input)
+  sample = read_sample(options) catch e { return complain(:trouble, "{e}").code }
 
   // Trials have process groups of their own, so the terminal's Ctrl-C doesn't reach them.
   (ending, received) =

@@ -1,7 +1,7 @@
 // These tests run the real main on a simulated machine, whose shell only plays a script. The
 // scripts in test/ use real pipelines.
 import exec { Script, ScriptStep }
-import server/scenarios { CommandResult, run_command }
+import server/scenarios { CommandResult, run_command, start_command, write_file }
 
 fn with_tool(scene: fn()) {
   scenarios.run(main, autostart: false, files: [("in", "a\nb\n")], scene)
@@ -140,5 +140,36 @@ test "a walkthrough says that the output changed exactly if two runs of the same
     // That's the check of its syntax, the search, and no more runs than it takes to confirm.
     expect Exec.calls.size
       == 1 + kind.search.size + 2 * kind.demos.size + if kind is :dropped { 1 } else { 0 }
+  })
+}
+
+test "a name that's wrong or can't be read runs nothing" with scenarios {
+  with_tool(() => {
+    expect run_command("--file ./in --line x cat")
+      == complaint(2, "--file \"./in\" has a slash, but has to be a file in the current folder")
+    expect run_command("--file in --file other --file in --line x cat")
+      == complaint(2, "--file \"in\" is given twice")
+    expect run_command("--file in --file nowhere --line x cat")
+      == complaint(2, "\"nowhere\": no such file or folder")
+    for (name, shown) in [("a\tb", `a\tb`), ("a\nb", `a\x0ab`), ("a\u{a0}", `a\xc2\xa0`)] {
+      write_file(name, "x\n")
+      expect run_command("--file '{name}' --line x cat")
+        == complaint(2, "--file \"{shown}\" has a character that can't be seen")
+    }
+
+    for name in ["''", ".", ".."] {
+      expect run_command("--file {name} --line x cat").exit_code == 2
+    }
+
+    expect Exec.calls.is_empty()
+  })
+}
+
+test "with files, a terminal is only read if it's asked for" with scenarios {
+  with_tool(() => {
+    Exec.register("sh", Script { steps: [:stdout("x\n")] })
+    (options, exit_code): (Str, Int?) =
+      each(("--file in cat", 0), ("--file in cat -", none), ("cat", none))
+    expect start_command("--line x {options}", has_terminal: true).wait_for_exit(1m) == exit_code
   })
 }

@@ -1,6 +1,7 @@
 // Real trials. Each gives the whole pipeline to a shell, just as the user wrote it.
 import exec
 import tasks
+import ./folder { with_folder }
 import ./lab { CannotRun, Outcome, Trials }
 import ./sample { Sample, Subset }
 import ./shell { Shell, grace }
@@ -26,6 +27,10 @@ pub Runner is Trials {
 
 // `on_output` is given each piece of the standard output.
 pub fn Runner.run_trial(self, subset: [Size], on_output: fn([u8])) -> Outcome {
+  with_folder(@sample, subset, folder => @run_in(folder, subset, on_output))
+}
+
+fn Runner.run_in(self, folder: Path?, subset: [Size], on_output: fn([u8])) -> Outcome {
   // The pipeline is run once, on those lines' bytes and nothing else.
   claim exec.run_streaming.calls.size == 1
   claim before exec.run_streaming(input: input) {
@@ -44,7 +49,7 @@ pub fn Runner.run_trial(self, subset: [Size], on_output: fn([u8])) -> Outcome {
   var watcher = Watcher(@target)
   run = exec.run_streaming(
     @shell.command(@pipeline),
-    exec.Start { error: :discard, group: @shell.group() },
+    exec.Start { error: :discard, folder, group: @shell.group() },
     timeout: @shell.timeout,
     input: @sample.input().bytes_of(subset),
     stop: exec.StopOptions { grace },

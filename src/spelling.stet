@@ -58,7 +58,7 @@ pub fn lines_of(bytes: [u8]) -> List<[u8]> {
   (bytes.strip_suffix("\n") else bytes).split('\n').list()
 }
 
-fn is_printable(line: [u8]) -> Bool {
+pub fn is_printable(line: [u8]) -> Bool {
   text = line.utf8() else return false
   text.chars.all(char => is_visible(char))
 }

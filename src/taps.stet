@@ -60,8 +60,14 @@ type Stage {
 }
 
 // Each stream is recorded in a copy of `blank`. Returns none if the run times out or is canceled.
-pub fn run(shell: Shell, commands: [Text], input: [u8], blank: Recording) -> List<StageRun>? {
-  stages = commands.map(command => start(shell, command))
+pub fn run(
+  shell: Shell,
+  folder: Path?,
+  commands: [Text],
+  input: [u8],
+  blank: Recording,
+) -> List<StageRun>? {
+  stages = commands.map(command => start(shell, folder, command))
   ending = tasks.within(
     shell.timeout,
     () => tasks.all(
@@ -76,8 +82,8 @@ pub fn run(shell: Shell, commands: [Text], input: [u8], blank: Recording) -> Lis
   runs
 }
 
-fn start(shell: Shell, command: Str) -> Stage {
-  options = exec.Start { input: :pipe, output: :pipe, error: :pipe, group: shell.group() }
+fn start(shell: Shell, folder: Path?, command: Str) -> Stage {
+  options = exec.Start { input: :pipe, output: :pipe, error: :pipe, folder, group: shell.group() }
   child = match exec.start(shell.command(command), options) {
     :started(started) => started
     :not_runnable => fail CannotRun { reason: "the shell isn't a program" }

@@ -4,7 +4,13 @@ import ./target { Target }
 with Exec, Scripts = FakeExec.new(), Net = FakeStreams.new()
 
 fn run_two_stages() -> List<StageRun>? {
-  run(Shell { program: "sh", timeout: 10s }, ["first", "second"], "in\n", Recording(Target("x"), 9))
+  run(
+    Shell { program: "sh", timeout: 10s },
+    none,
+    ["first", "second"],
+    "in\n",
+    Recording(Target("x"), 9),
+  )
 }
 
 test "each stage gets what the one before it wrote, and every stream is recorded" {

@@ -96,6 +96,7 @@ expect_text out 'loses the effect. Its output changed from one run to the next, 
 expect_exit 0 --line pear 'cat fruit | head -n 1' fruit
 expect_example '' 'pear\n'
 expect_text err 'If the first stage names a file'
+expect_text err '--file'
 
 expect_exit 3 --trials 3 --line 7 'wc -l' fruit
 expect_text out 'The trial budget ran out'

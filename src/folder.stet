@@ -1,0 +1,23 @@
+// The folder that one run starts in, if the user named any files.
+import io
+import ./lab { CannotRun }
+import ./sample { Sample }
+
+// Gives `run` a new folder that holds just the named files, each with its share of `lines`, and
+// then removes it. If there are no such files, `run` gets none, which means the current folder.
+pub fn with_folder<T: Owned, E>(sample: Sample, lines: [Size], run: fn(Path?) -> T fails E) -> T {
+  if not sample.has_files() { return run(none) }
+  io.with_temp_folder(folder => {
+    write_files(folder, sample, lines)
+    run(folder)
+  }) catch io.Error(cause) {
+    fail CannotRun { reason: "its folder couldn't be made: {cause}" }
+  }
+}
+
+fn write_files(folder: Path, sample: Sample, lines: [Size]) {
+  for file in sample.sections[1..] {
+    name = file.name else panic("only the input has no name")
+    io.save("{folder}/{name}", file.bytes_of(lines), durable: false)
+  }
+}
