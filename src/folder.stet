@@ -1,4 +1,5 @@
 // The folder that one run starts in, if the user named any files.
+import file_details
 import io
 import ./lab { CannotRun }
 import ./sample { Sample }
@@ -8,8 +9,15 @@ import ./sample { Sample }
 pub fn with_folder<T: Owned, E>(sample: Sample, lines: [Size], run: fn(Path?) -> T fails E) -> T {
   if not sample.has_files() { return run(none) }
   io.with_temp_folder(folder => {
+    opened = io.Folder.open_to_edit(folder)
     write_files(folder, sample, lines)
-    run(folder)
+    answer = run(folder) catch e {
+      unlock(opened)
+      fail e
+    }
+
+    unlock(opened)
+    answer
   }) catch io.Error(cause) {
     fail CannotRun { reason: "its folder couldn't be made: {cause}" }
   }
@@ -20,4 +28,15 @@ fn write_files(folder: Path, sample: Sample, lines: [Size]) {
     name = file.name else panic("only the input has no name")
     io.save("{folder}/{name}", file.bytes_of(lines), durable: false)
   }
+}
+
+// A run may leave folders that can't be emptied, as `cp -r` of a read-only one does.
+fn unlock(folder: io.Folder) {
+  as_cleanup(() => {
+    file_details.set_metadata(folder, mode: 0o700)
+    _ = folder.walk(enter: below => {
+      file_details.set_metadata(folder, below, mode: 0o700)
+      true
+    })
+  }) catch _ {}  // If that leaves anything that can't be removed, with_temp_folder says so.
 }

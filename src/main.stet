@@ -96,7 +96,7 @@ fn explain(options: Options, sample: Sample) -> Ending {
     return complain(:trouble, "the input has no line {number}")
   }
 
-  shell = Shell { program: options.shell, timeout: options.timeout }
+  shell = Shell { program: shell_program(options.shell, sample), timeout: options.timeout }
   for script in Set.of([pipeline.text] + pipeline.stages) { shell.check_syntax(script) }
 
   target = Target(system.raw_name_bytes(line.text()), ignores_padding: options.trim)
@@ -140,6 +140,13 @@ fn find(options: Options, sample: Sample, target: Target) -> Finding {
   var lab = Lab(options.trials, options.jobs)
   if options.missing is none { return search.explain_line(edit lab, sample.line_count()) }
   search.explain_absence(edit lab, sample, target, options.from.map(number => number - 1))
+}
+
+// With files, runs start in other folders, where a relative path would lead nowhere.
+fn shell_program(typed: Str, sample: Sample) -> Text {
+  if not sample.has_files() or not typed.has('/') or typed.starts_with("/") { return typed }
+  here = io.real_path(".") catch e { fail CannotRun { reason: "{e}" } }
+  "{here}/{typed}"
 }
 
 // A reader in another locale may see sort and ranges such as [a-z] act differently.

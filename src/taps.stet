@@ -96,8 +96,13 @@ fn start(shell: Shell, folder: Path?, command: Str) -> Stage {
   Stage { command, child, input, output, errors }
 }
 
+// They're stopped together, since after Ctrl-C there isn't time to wait for each in turn and then
+// remove the run's folder.
 fn stop(stages: [Stage]) -> List<StageRun>? {
-  for stage in reverse stages { _ = exec.stop(stage.child, :term, grace) }
+  last = stages.size - 1
+  _ = as_cleanup(
+    () => tasks.map_index(stages.size, nth => exec.stop(stages[last - nth].child, :term, grace))
+  )
   none
 }
 
