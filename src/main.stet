@@ -9,6 +9,7 @@ import ./advice
 import ./confirm { NotConfirmed, Rig }
 import ./lab { CannotRun, Jobs, Lab, Trials, trials_run }
 import ./pipeline { Pipeline, Problem }
+import ./place { Place }
 import ./recording { Recording }
 import ./runner { Runner }
 import ./sample { NamedFile, Sample, all_lines }
@@ -27,7 +28,7 @@ data Options {
   names: List<cli.Setting>,  // a file in this folder that the pipeline reads, to shrink and post
   line: cli.AnyText?,  // explain why this line came out
   missing: cli.AnyText?,  // explain why this line didn't
-  from: Count?,  // with --missing, the number of the input line that should have produced it
+  from: Place?,  // with --missing, the line of the input or of a file that should have produced it
   trim: Bool,  // ignore spaces, tabs and CRs at the ends of that line
   trials: Count = 2000,  // the most trials that the search may run
   timeout: TimeLimit = 10s,  // the time limit for each trial
@@ -36,7 +37,8 @@ data Options {
   shell: Text = "sh",  // the shell that runs the pipeline
 }
   where (line is none) != (missing is none), "give either --line or --missing",
-    from is none or missing is not none, "--from only goes with --missing"
+    from is none or missing is not none, "--from only goes with --missing",
+    (from?.number else 1) >= 1, "--from must be at least 1"
 
 type Count = Int where 1 <= it
 type TimeLimit = Duration where it > 0s, "has to be more than 0s"
@@ -47,6 +49,7 @@ Options is cli.Cli {
   names as "--file NAME",
   line as "-l --line LINE",
   missing as "-m --missing LINE",
+  from as "--from [NAME:]N",
   jobs as "-j --jobs",
   shell as "--shell PROGRAM"
 }
@@ -92,8 +95,8 @@ fn explain(options: Options, sample: Sample) -> Ending {
     return complain(:trouble, "the line to explain can't contain a newline")
   }
 
-  if options.from is some(number) and number > sample.input().line_count() {
-    return complain(:trouble, "the input has no line {number}")
+  from = options.from.map(place => place.position_in(sample)) catch e {
+    return complain(:trouble, e.message)
   }
 
   shell = Shell { program: shell_program(options.shell, sample), timeout: options.timeout }
@@ -102,7 +105,7 @@ fn explain(options: Options, sample: Sample) -> Ending {
   target = Target(system.raw_name_bytes(line.text()), ignores_padding: options.trim)
   rig = Rig { shell, pipeline, sample, target, blank: Recording(target, options.show) }
   with Trials = rig.runner() {
-    finding = find(options, sample, target) catch NoExample(cause) {
+    finding = find(options, sample, target, from) catch NoExample(cause) {
       return report_no_example(rig, cause)
     }
 
@@ -124,7 +127,7 @@ fn explain(options: Options, sample: Sample) -> Ending {
   }
 }
 
-fn find(options: Options, sample: Sample, target: Target) -> Finding {
+fn find(options: Options, sample: Sample, target: Target, from: Size?) -> Finding {
   // Whether or not the search finds anything, it runs no more trials than the user allowed.
   claim trials_run() <= options.trials
   claim if succeeds {
@@ -139,7 +142,7 @@ fn find(options: Options, sample: Sample, target: Target) -> Finding {
 
   var lab = Lab(options.trials, options.jobs)
   if options.missing is none { return search.explain_line(edit lab, sample.line_count()) }
-  search.explain_absence(edit lab, sample, target, options.from.map(number => number - 1))
+  search.explain_absence(edit lab, sample, target, from)
 }
 
 // With files, runs start in other folders, where a relative path would lead nowhere.

@@ -165,6 +165,22 @@ test "a name that's wrong or can't be read runs nothing" with scenarios {
   })
 }
 
+test "--from has to name a line of the input or of a named file" with scenarios {
+  with_tool(() => {
+    for (from, message) in [
+      ("1", "the input has no line 1"),
+      ("in:3", "\"in\" has no line 3"),
+      ("in:0", "--from must be at least 1 (see --help)"),
+      ("in", "--from has to be an integer, or NAME:N (see --help)"),
+      ("out:1", "--from names \"out\", but no --file does"),
+    ] {
+      expect run_command("--file in --missing x --from {from} cat") == complaint(2, message)
+    }
+
+    expect Exec.calls.is_empty()
+  })
+}
+
 test "with files, a terminal is only read if it's asked for" with scenarios {
   with_tool(() => {
     Exec.register("sh", Script { steps: [:stdout("x\n")] })

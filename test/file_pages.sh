@@ -252,6 +252,56 @@ It writes nothing. **The line is lost here.** It exits with status 1.
 This example was run in `sh` with `LANG=C.UTF-8` to confirm it. Removing any one input line from both runs loses the difference between them.
 EOF
 
+# One line of a file is followed, and the whole input includes the whole file.
+printf 'pear\napple\nfig\napple\nplum\napple\nfig\n' > fruit
+expect_page 4 '' --file fruit --missing fig --from fruit:3 'cat fruit | sort | uniq -d | head -n 1' <<'EOF'
+## Why this line didn't come out
+
+```text
+fig
+```
+
+It doesn't come out of line 3 of `fruit`, even on its own:
+
+```sh
+(
+dir=$(mktemp -d) && cd "$dir" || exit
+printf '%s\n' \
+  'fig' > 'fruit'
+printf '' |
+  cat fruit | sort | uniq -d | head -n 1
+)
+```
+
+**Stage 1:** `cat fruit`
+
+It writes 1 line. **The line appears here.**
+
+```text
+fig
+```
+
+**Stage 2:** `sort`
+
+It writes 1 line.
+
+```text
+fig
+```
+
+**Stage 3:** `uniq -d`
+
+It writes nothing. **The line is lost here.**
+
+**Stage 4:** `head -n 1`
+
+It writes nothing.
+
+---
+
+This example was run in `sh` with `LANG=C.UTF-8` to confirm it. It only follows that one line. With the whole input, the line is lost at stage 4.
+EOF
+
 # The pipeline overwrites a file whose last line has no newline.
 printf 'fig\t3\npear\t2\nfig\t5' > 'old prices'
 printf 'kiwi\t1\n' > new
