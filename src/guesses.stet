@@ -1,10 +1,13 @@
 // Guesses at which input lines would produce a line that's missing. There are too many subsets to
 // try them all, so this goes by the words that a line shares with the missing one. A bad guess only
 // wastes a trial.
+import ./joins { guess_joins }
 import ./sample { Sample, Subset, all_lines, is_in_order }
 import ./target { Target }
+import ./words { words_of }
 
 const max_close_lines = 8
+const max_early_joins = 8  // those that are tried before any close line alone
 const max_word_pools = 3
 const max_neighbors = 2  // on each side of a close line
 
@@ -13,8 +16,14 @@ const max_small_pool = 8
 
 // A guess picks lines from a pool by their places in it. It's kept in this form because a subset
 // can be as large as the sample.
-type Pick = only(Span) | all_but(Span) | by_bits(Int)
+type Pick = only(Span) | all_but(Span) | by_bits(Int) | listed(Places)
 data Span { from: Size, to: Size } where from <= to
+
+type Places = List<Size>
+  where every at in 0..it.size {
+    every later in at + 1..it.size { it[at] < it[later] }
+  }
+
 type Guess { pool: Size, pick: Pick }
 
 // The first pool is the whole sample, and each of the others is the lines that have a certain word.
@@ -35,11 +44,19 @@ pub fn Guesses.new(sample: Sample, target: Target, limit: Int) -> Guesses {
   words = Set.of(words_of(target.line)).keys()
   (matches, word_pools) = find_matches(sample, target, words)
   close = matches.first_items(max_close_lines).map(found => found.line)
-  pools = [all_lines(sample.line_count())] + word_pools
+  pools = [all_lines(sample.line_count())] + rarest(word_pools, sample.line_count())
   counts = words.filter_map(word => Size.of(try word.to_int()))
 
+  joins = guess_joins(sample, target.line, word_pools, limit: max(limit, 0).ceil_div(4))
+    .map(lines => Pick.listed(lines))
+
   var guesses = Set<Guess>()
-  for pick in picks_around(close, sample.line_count()) { guesses.add(Guess { pool: 0, pick }) }
+  for pick in joins.first_items(max_early_joins)
+      + picks_around(close, sample.line_count())
+      + joins {
+    guesses.add(Guess { pool: 0, pick })
+  }
+
   for pool, lines in reverse pools {
     // Each pool that's left gets an equal share.
     share = max(limit - guesses.size, 0) / (pool + 1)
@@ -65,13 +82,13 @@ pub fn Guesses.subset(self, nth: Size) -> Subset {
     :only(Span { from, to }) => pool[from..to]
     :all_but(Span { from, to }) => pool[..from] + pool[to..]
     :by_bits(bits) => all_lines(pool.size).filter(at => (bits >> at) % 2 == 1).map(at => pool[at])
+    :listed(places) => places.map(at => pool[at])
   }
 }
 
 type Match { line: Size, is_exact: Bool, shared_words: Size }
 
-// Returns the lines that resemble the target, closest first, and the pools of its rarest words,
-// rarest last.
+// Returns the lines that resemble the target, closest first, and a pool for each of its words.
 fn find_matches(sample: Sample, target: Target, words: [List<u8>]) -> (List<Match>, List<Subset>) {
   claim every found in result.0 { found.line < sample.line_count() }
   claim every pool in result.1 { is_in_order(pool, sample.line_count()) }
@@ -94,16 +111,14 @@ fn find_matches(sample: Sample, target: Target, words: [List<u8>]) -> (List<Matc
   }
 
   matches.sort_by(found => (not found.is_exact, -found.shared_words))
-  pools.retain(pool => 0 < pool.size < sample.line_count())
-  pools.sort_by(pool => -pool.size)
-  (matches, pools.last_items(max_word_pools))
+  (matches, pools)
 }
 
-fn words_of(line: [u8]) -> List<List<u8>> {
-  line
-    .split_where(byte => byte < 0x80 and not byte.is_letter() and not byte.is_digit())
-    .filter(word => not word.is_empty())
-    .map(word => word.lower_ascii())
+// Returns the pools of the rarest words, rarest last.
+fn rarest(take pools: List<Subset>, line_count: Size) -> List<Subset> {
+  pools.retain(pool => 0 < pool.size < line_count)
+  pools.sort_by(pool => -pool.size)
+  pools.last_items(max_word_pools)
 }
 
 // No lines at all, each close line alone, and then each with its neighbors, for a stage that joins

@@ -18,6 +18,27 @@ code=0
 [ "$code" = 4 ]
 grep -F 'With the whole input, the line is lost at stage 5.' out
 
+# Both lines of a join are found in files of 5,000 lines, whether or not the key comes out. A line
+# that's out of order makes join miss it.
+export LC_ALL=C
+seq 10001 15000 | awk '{ print $1, "item" $1 % 71, "ref" $1 }' | sed '2000s/^/9/' > orders
+seq 10001 15000 | awk '{ print $1, "user" $1 % 73, "tel" $1 }' > users
+for case in '13456 item37 ref13456 user24 tel13456=cat' 'item37 user24=cut -d" " -f2,4'; do
+  "$PROGRAM" --file orders --file users --missing "${case%=*}" "join orders users | ${case#*=}" \
+    < /dev/null > out
+  grep -F '(line 3456 of `orders`; line 3456 of `users`)' out
+  grep -F 'Add line 2000 of `orders`, and' out
+done
+
+# The million lines are a file, and a line of another suppresses what's joined to one of them.
+seq 0 999 | sed 's/.*/user& name&/' > names
+printf '%s\n' kiwi page654321 lime > banned
+"$PROGRAM" --timeout 2m --file names --file log --file banned --missing 'page654321 name321' \
+  "awk 'FILENAME == \"names\" { name[\$1] = \$2; next } { print \$2, name[\$1] }' names log |
+  grep -vFf banned" < /dev/null > out
+grep -F '(line 322 of `names`; line 654321 of `log`)' out
+grep -F 'Add line 2 of `banned`, and' out
+
 # Far more passes between the stages than a pipe holds, or than the walkthrough shows.
 echo 2000000 | "$PROGRAM" --timeout 2m --line 2000000 'xargs -r seq | cat | tail -n 1' > out
 grep -F 'It writes 2,000,000 lines, of which only the start is shown.' out
