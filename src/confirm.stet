@@ -3,7 +3,7 @@ import tasks
 import xxh { Xxh64 }
 import ./blame { is_lost_at, losing_stage }
 import ./effect { among, sources_in }
-import ./folder { with_folder }
+import ./folder { with_folder, write_files }
 import ./lab { Outcome }
 import ./pipeline { Pipeline }
 import ./recording { Recording }
@@ -150,6 +150,15 @@ fn Rig.find_loss(self) -> Size? {
 pub fn Rig.tap(self, lines: [Size]) -> List<StageRun>? {
   claim before taps.run(_, _, commands, input, _) {
     commands == @pipeline.stages and input == @sample.input().joined(lines)
+  }
+
+  // If there are files, it starts in a folder where they've been written with those lines.
+  claim before taps.run(_, folder, _, _, _) {
+    if folder is some(path) {
+      write_files(path, @sample, lines) returned _
+    } else {
+      not @sample.has_files()
+    }
   }
 
   input = @sample.input().bytes_of(lines)

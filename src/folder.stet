@@ -23,12 +23,26 @@ pub fn with_folder<T: Owned, E>(sample: Sample, lines: [Size], run: fn(Path?) ->
   }
 }
 
-fn write_files(folder: Path, sample: Sample, lines: [Size]) {
+pub fn write_files(folder: Path, sample: Sample, lines: [Size]) {
+  // Each file is saved under its own name with its own share of the lines, and nothing else is.
+  claim never uses files except [io.save]
+  claim if succeeds {
+    io.save.calls.size == sample.sections.size - 1 and every file in sample.sections {
+      if file.name is some(name) {
+        any io.save(path, bytes, _) returned _ {
+          path == path_in(folder, name) and bytes == file.joined(lines)
+        }
+      }
+    }
+  }
+
   for file in sample.sections[1..] {
     name = file.name else panic("only the input has no name")
-    io.save("{folder}/{name}", file.bytes_of(lines), durable: false)
+    io.save(path_in(folder, name), file.bytes_of(lines), durable: false)
   }
 }
+
+fn path_in(folder: Path, name: Str) -> Path { "{folder}/{name}" }
 
 // A run may leave folders that can't be emptied, as `cp -r` of a read-only one does.
 fn unlock(folder: io.Folder) {

@@ -209,9 +209,34 @@ fn name_problem(name: Str, is_repeated: Bool) -> Str? {
 }
 
 fn read_sample(options: Options) -> Sample {
+  // The sample is all of the input, unless there are files and that would have to be typed.
+  claim if succeeds {
+    (last io.Reader.read_all returned input and result.input().bytes == input)
+      or (result.input().bytes.is_empty()
+        and result.has_files()
+        and options.file is none
+        and Terminal.is_terminal(:input) returned true)
+  }
+
+  // After it comes all of each named file, in the order given.
+  claim if succeeds {
+    result.sections.size == options.names.size + 1 and every at in 0..options.names.size {
+      file = result.sections[at + 1]
+      file.name == options.names[at].text() and any io.read(path, _) returned bytes {
+        path == path_of(options.names[at]) and bytes == file.bytes
+      }
+    }
+  }
+
   var files = List<NamedFile>()
-  for name in options.names {
-    files.push(NamedFile { name: name.text(), bytes: io.read("{name.setting()}") })
+  for done, name in options.names {
+    invariant files.size == done and every at in 0..done {
+      files[at].name == options.names[at].text() and any io.read(path, _) returned bytes {
+        path == path_of(options.names[at]) and bytes == files[at].bytes
+      }
+    }
+
+    files.push(NamedFile { name: name.text(), bytes: io.read(path_of(name)) })
   }
 
   // The files may be all that the pipeline reads, so don't wait for someone to type.
@@ -221,6 +246,8 @@ fn read_sample(options: Options) -> Sample {
 
   Sample(io.reader_or_stdin(options.file?.path()).read_all(), files)
 }
+
+fn path_of(name: cli.Setting) -> Path { "{name.setting()}" }
 
 fn main() -> u8 {
   // Apart from --help, the codes for a walkthrough only ever come from `explain`.

@@ -1,7 +1,7 @@
 // Real trials. Each gives the whole pipeline to a shell, just as the user wrote it.
 import exec
 import tasks
-import ./folder { with_folder }
+import ./folder { with_folder, write_files }
 import ./lab { CannotRun, Outcome, Trials }
 import ./sample { Sample, Subset }
 import ./shell { Shell, grace }
@@ -27,14 +27,33 @@ pub Runner is Trials {
 
 // `on_output` is given each piece of the standard output.
 pub fn Runner.run_trial(self, subset: [Size], on_output: fn([u8])) -> Outcome {
+  // It has the outcome of one run of those lines.
+  claim Runner.run_in.calls.size <= 1
+  claim never uses exec.run_streaming except [Runner.run_in]
+  claim if succeeds {
+    last Runner.run_in(runner, _, lines, _) returned outcome
+      and identical(runner, self)
+      and lines == subset
+      and result == outcome
+  }
+
+  // If there are files, it starts in a folder where they've been written with those lines.
+  claim before Runner.run_in(_, folder, _, _) {
+    if folder is some(path) {
+      write_files(path, @sample, subset) returned _
+    } else {
+      not @sample.has_files()
+    }
+  }
+
   with_folder(@sample, subset, folder => @run_in(folder, subset, on_output))
 }
 
 fn Runner.run_in(self, folder: Path?, subset: [Size], on_output: fn([u8])) -> Outcome {
   // The pipeline is run once, on those lines' bytes and nothing else.
   claim exec.run_streaming.calls.size == 1
-  claim before exec.run_streaming(input: input) {
-    input is some(bytes) and bytes == @sample.input().joined(subset)
+  claim before exec.run_streaming(_, start, input: input) {
+    start.folder == folder and input is some(bytes) and bytes == @sample.input().joined(subset)
   }
 
   // It's evidence exactly if it ended by itself, with all of its output read.

@@ -112,10 +112,14 @@ pub fn Section.bytes_of(self, lines: [Size]) -> List<u8> {
 // All of the lines give the user's input and each file, with no byte lost, added or changed.
 pub proof fn lines_make_up_each_section(sample: Sample, at: Size) {
   require at < sample.sections.size
-  claim sample.sections[at].joined(all_lines(sample.line_count())) == sample.sections[at].bytes
+  claim if all_lines(sample.line_count()) returns lines {
+    sample.sections[at].joined(lines) == sample.sections[at].bytes
+  }
 
   ends_within_the_sample(sample, at)
-  first_lines_make_up_a_prefix(sample.sections[at], all_lines(sample.line_count()))
+  if all_lines(sample.line_count()) returns lines {
+    first_lines_make_up_a_prefix(sample.sections[at], lines)
+  }
 }
 
 proof fn ends_within_the_sample(sample: Sample, at: Size) {
