@@ -67,6 +67,8 @@ pub fn run(
   input: [u8],
   blank: Recording,
 ) -> List<StageRun>? {
+  claim before exec.start(_, options) { options.folder == folder }
+
   stages = commands.map(command => start(shell, folder, command))
   ending = tasks.within(
     shell.timeout,
