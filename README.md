@@ -20,21 +20,23 @@ whyline --trim --missing '2 apple' 'sort | uniq -c' < fruit
 whyline --missing fig --from 3 'sort | uniq -d | head -n 1' fruit
 ```
 
-The pipeline has to read its standard input, so leave off a leading `cat FILE |`. **It runs up to thousands of times, several at once, in the current folder and with all of your rights.** Use only commands that you trust and that are safe to repeat, and pass `--jobs 1` if they write to a file.
+Only the standard input and the files that `--file` names are shrunk and posted. **The pipeline runs up to thousands of times, several at once, and with all of your rights.** Use only commands that you trust and that are safe to repeat. Without `--file` they run in the current folder, so pass `--jobs 1` if they write to a file.
 
 | Option | Default | |
 |-|-|-|
+| `--file NAME` | | A file in the current folder that the pipeline reads. It may be repeated |
+| `--from [NAME:]N` | | With `--missing`, the line of the input, or of that file, that should have produced it |
 | `--trials N` | 2000 | The budget for the search. Up to four more runs confirm the example, and see where the whole input loses a line |
 | `--timeout TIME` | 10s | The time limit for each run |
 | `--jobs N` | 4 | How many trials run at once |
-| `--show N` | 40 | The most lines to show from each pipe. The example's input is always given in full |
+| `--show N` | 40 | The most lines to show from each pipe. The example's input and files are always given in full |
 | `--shell PROGRAM` | sh | Use `bash` for syntax such as `<(…)` |
 
 | Exit code | |
 |-|-|
 | 0 | It printed a walkthrough, and every line of the example is needed |
 | 1 | It found no example, or couldn't confirm one |
-| 2 | The command line is wrong, or it couldn't read the input, run the pipeline or write the output |
+| 2 | The command line is wrong, or it couldn't read the input or a named file, run the pipeline or write the output |
 | 3 | It printed a walkthrough, but some lines may not be needed, as the budget ran out or trials timed out |
 | 4 | It printed a walkthrough that only follows one lost line. `--missing` found no lines that produce the line, so it shows the one that should have, and says where the whole input loses it if a run shows that |
 
@@ -42,13 +44,37 @@ The example is one that no single line can be removed from, which isn't always t
 
 Each example is run twice more to confirm it. If those runs print different bytes, as with `date` or `shuf`, the walkthrough ends by warning that a reader's output may differ. A change that those runs don't show goes unnoticed, such as a date that only changes tomorrow. Trials that share a file are also only caught if it shows in those runs.
 
+## Pipelines that name files
+Give `--file` for each file that the pipeline reads. The files shrink along with the input, and the posted command writes them in a temporary folder, so a reader needs none of yours.
+
+```sh
+printf '%s\n' '1 pen' '2 ink' '3 pad' > orders
+printf '%s\n' '1 ann' '2 bob' '3 cy' > users
+printf '%s\n' zed bob > banned
+
+# Why did this line come out? (Line 2 of each file is enough.)
+whyline --file orders --file users --line '2 ink bob' 'join orders users'
+
+# Why didn't it here? (It comes out of those two lines, until line 2 of banned is added.)
+whyline --file users --file banned --missing '2 ink bob' \
+  'sort | join - users | grep -vFf banned' orders
+```
+
+With no FILE, the input is still standard input, or is empty if that's a terminal.
+
+Each run starts in a new folder under `$TMPDIR` or /tmp, which holds only the named files, and is removed afterwards. So a file that you forgot to name fails for you, and not for your reader. It isn't a sandbox, and a pipeline can still reach outside that folder. Killing the program outright, as a second Ctrl-C does, may leave a folder behind.
+
+**A stage is only "given" what comes through its pipe,** since nothing shows which stage reads a file. So `grep -v bob users` is never said to lose the line `2 bob`. Write `cat users | grep -v bob` to see that.
+
 ## What's proved
-These hold whatever the trials return, even for a pipeline that acts at random. They don't cover a run in which the program itself crashes, and they don't promise that there's a walkthrough at all.
+These hold whatever the trials return, even for a pipeline that acts at random. They don't cover a run in which the program itself crashes, and they don't promise that there's a walkthrough at all. With `--file`, what's said of the input's lines covers the files' lines, and "the whole input" includes the whole files.
 
 **The example's lines**
-- The input is cut after each newline and nowhere else, and its lines together are exactly the input.
-- The example's line numbers are within the input, in order and without repeats.
-- A trial starts the shell once, and gives it the bytes of its lines, unchanged. The tapped run and the posted `printf` are also made from the bytes of the example's lines.
+- The input and each file are cut after each newline and nowhere else, and the lines of each are together exactly what was read from it. No line runs from one into the next.
+- The example's lines are lines of the input, in order and without repeats.
+- A trial starts the shell once, and its standard input is the bytes of its lines that aren't a file's, unchanged. The tapped run is given the same.
+- With `--file`, each trial and each tapped stage starts in a folder where every named file has been saved with just its own share of that run's lines, even if that's none.
+- The posted command is made from one `printf` for the standard input and one for each file, with the bytes of its share of the example's lines. Putting each under the right name is only tested.
 
 **What counts as evidence**
 - A trial counts for or against an effect exactly if the system says that its shell exited, and that all of its output was read. One that times out or is killed never counts. Each subset gets the outcome of a trial of that subset.
@@ -71,13 +97,15 @@ These hold whatever the trials return, even for a pipeline that acts at random. 
 It's checked on every run that the example shows the effect twice more, and it's proved that no walkthrough is made without that check. What's kept of a pipe is proved to be the start of what its tap recorded, and its checksum to be of all of that. The words for a pipe's size are proved to say "only the start is shown" exactly if some of it wasn't kept.
 
 ## What's only tested
-- That the search finds a small example, and that `--missing` guesses well.
+- That the search finds a small example, and that `--missing` guesses well. That includes a line that's joined from two files of 5,000 lines.
 - That main hands the trials the user's pipeline, input, line, `--trim` and time limit, and that the command is `SHELL -c PIPELINE`.
+- Which names `--file` refuses, how a name becomes a path, and reading `--from`.
+- That each run's folder is new and holds nothing else, that it's removed even after a timeout or a signal, and that your own files don't change. test/folders.sh tries these with real runs.
 - Splitting the pipeline into stages, and carrying the bytes between them in the tapped run. That a tapped run which times out confirms nothing.
-- The rest of the walkthrough's text, including which of the example's own stages it says loses the line, that each pipe's size and lines are put under its stage, when it uses escapes, how it writes line numbers, and how it spells the input and the pipeline. test/pasted.sh pastes the commands into a real shell, and checks each pipe, the stage that's blamed and that each line is needed.
+- The rest of the walkthrough's text, including which of the example's own stages it says loses the line, that each pipe's size and lines are put under its stage, when it uses escapes, how it numbers the lines of the input and of each file, and how it spells the input and the pipeline. test/pasted.sh pastes the commands into a real shell, and checks each pipe, the stage that's blamed and that each line is needed. test/pasted_files.sh pastes those of `--file`, with and without the user's files.
 - That the walkthrough warns exactly if the two confirming runs printed different bytes. They're compared by a 64-bit checksum, as the output may be too long to keep.
 - Which failures give exit code 1, and which 2.
 - Time limits, parallel trials, and leaving no process behind after a timeout or a signal. The scripts in test/ try these on real processes, and on a million lines.
 
 ## The code
-src/search.stet answers the question, using src/guesses.stet and src/shrink.stet. They ask src/effect.stet for verdicts, which runs trials through src/lab.stet and src/runner.stet. Then src/confirm.stet reruns the example with src/taps.stet on its pipes, src/blame.stet finds the stage that loses a line in the whole input, and src/walkthrough.stet writes it up. src/proofs/ has the lemmas about spotting a line, and proofs/found/ has proofs that `stet prove` saved.
+src/sample.stet numbers the lines of the input and the files as one list. src/search.stet answers the question, using src/guesses.stet, src/joins.stet and src/shrink.stet. They ask src/effect.stet for verdicts, which runs trials through src/lab.stet and src/runner.stet, each in a folder from src/folder.stet if there are files. Then src/confirm.stet reruns the example with src/taps.stet on its pipes, src/blame.stet finds the stage that loses a line in the whole input, and src/walkthrough.stet writes it up. src/proofs/ has the lemmas about spotting a line, and proofs/found/ has proofs that `stet prove` saved.
