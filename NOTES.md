@@ -1,14 +1,14 @@
 # Notes
 
 ## Open questions about the spec
-- **May the posted command have one more line, if the pipeline uses `$dir`?** With `--file` it sets `dir`, which the runs never saw, so a reader would get other output. Rule 13 comes first, so if the pipeline has `$dir`, `${dir` or `${#dir`, we add `unset dir` after the `cd`.
+- **What should we say of a header that the example doesn't need,** as with `--header --line fig 'sort | uniq -d'`? Rule 14 keeps it, so "Removing any one input line…" and exit code 0 would break rules 3, 9 and 12. We try the example without each header. If it still works, the walkthrough names that header as one that it can do without, and exits with 3. That's a third reason in rule 3 not to be told that every line is needed. Exit code 0 would need rule 9 to leave out headers.
 
 ## Rules that must always hold
 Every rule here about the input's lines covers the lines of the files that `--file` names, and "the whole input" includes the whole files.
 
 1. My example has only lines of my input, unchanged and in their original order.
 2. The example that I post has really been run, and showed the effect.
-3. If I'm told that every line is needed, the example was run without each one, and lost the effect. If I'm not, the budget ran out or such a trial gave no answer.
+3. If I'm told that every line is needed, the example was run without each one, and lost the effect. If I'm not, the budget ran out, such a trial gave no answer, or it showed that a header isn't needed.
 4. A trial that times out counts neither for an effect nor against it.
 5. The search never runs more trials than I allowed.
 6. Someone who pastes the posted command gets the posted output, unless the pipeline's output changes from run to run.
@@ -19,6 +19,8 @@ Every rule here about the input's lines covers the lines of the files that `--fi
 11. With `--file`, neither a run nor pasting the posted command changes my files, unless the pipeline reaches outside its folder. No run sees what another wrote in its folder, and no run's folder is left behind.
 12. If I'm told that every line is needed, that goes for each line of each file too.
 13. With `--file`, someone who has none of my files can paste the posted command and get the posted output, unless the pipeline reaches outside its folder or its output changes from run to run.
+14. With `--header`, no posted command lacks a header, or has another line in its place.
+15. Without `--header`, no line is treated as a header, and every answer is as it was before that option.
 
 ## Other rules
 - A line is compared byte for byte, as a whole line of the last stage's standard output. A last line counts even with no newline. Input lines keep their own endings.
@@ -52,4 +54,13 @@ Every rule here about the input's lines covers the lines of the files that `--fi
 - `--from NAME:N` is line N of that file, split at the last colon, and `--from N` is always a line of the input. It exits with 2 if there's no such named file or line.
 - Wherever lines are numbered, the input comes first, then the files in the order given, leaving out any with no lines there.
 - Each posted command makes a temporary folder, and writes every named file there, in that order and spelled as the input is.
+- If the pipeline has `$dir`, `${dir` or `${#dir`, the posted command has `unset dir` after its `cd`, since the runs never had that variable.
 - A stage is only "given" what comes through its pipe.
+
+### With `--header`
+- The first line of the input and of each named file is its header, even if it's blank or the only line. An empty one has none.
+- Headers are numbered with the other lines, and `--from` counts a header as line 1.
+- For a suppressed line, the headers are among the lines that first produce it, and never among those that are added. So a line that a header alone suppresses gets a walkthrough that only follows one lost line.
+- Such a walkthrough runs its line with the headers, numbers just that line, and says "even with nothing else but headers". The line may itself be a header.
+- `--missing` makes the same guesses as it would if the headers weren't there, joins included, and tries each with every header.
+- Once no other line can be removed, the example is tried without each header in turn, within the budget. No other trial lacks one. If such a trial gives no answer, that header may not be needed, like any other line.
