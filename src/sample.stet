@@ -5,14 +5,19 @@ pub type Subset = List<Size>
 
 pub data NamedFile { name: Text, bytes: List<u8> }
 
-pub type Sample { pub readonly sections: List<Section> }
+// `headers` are the lines that every example keeps. The others are called rows.
+pub type Sample { pub readonly sections: List<Section>, pub readonly headers: Subset }
   // The first is the input, and the rest are files.
   claim @sections.size >= 1 and @sections[0].first == 0
   claim every at in 0..@sections.size { (@sections[at].name is none) == (at == 0) }
   // No position is skipped, or belongs to two of them.
   claim every at in 1..@sections.size { @sections[at].first == @sections[at - 1].end() }
 
-pub fn Sample.new(take input: List<u8>, take files: List<NamedFile> = []) -> Sample {
+pub fn Sample.new(
+  take input: List<u8>,
+  take files: List<NamedFile> = [],
+  has_headers: Bool = false,
+) -> Sample {
   claim result.is_made_of(old input, old files)
 
   var sections: List<Section> = [Section(none, 0, input)]
@@ -20,7 +25,13 @@ pub fn Sample.new(take input: List<u8>, take files: List<NamedFile> = []) -> Sam
     sections.push(Section(file.name, sections[sections.size - 1].end(), file.bytes))
   }
 
-  Sample { sections }
+  headers = sections.filter_map(section => if has_headers and section.line_count() > 0 {
+    section.first
+  } else {
+    none
+  })
+
+  Sample { sections, headers }
 }
 
 pub spec fn Sample.is_made_of(self, input: [u8], files: [NamedFile]) -> Bool {

@@ -35,3 +35,16 @@ test "all of the lines give each file back" (input: List<u8>, files: List<NamedF
   expect sample.sections.map(section => section.bytes_of(all_lines(sample.line_count())))
     == [input] + files.map(file => file.bytes)
 }
+
+test "a header is the first line of the input or a file, however short, if headers are asked for" {
+  files = [
+    NamedFile { name: "empty", bytes: [] },
+    NamedFile { name: "open", bytes: "c".bytes },
+    NamedFile { name: "blank", bytes: "\nd\n".bytes },
+    NamedFile { name: "last", bytes: [] },
+  ]
+  expect Sample("a\nb".bytes, files, has_headers: true).headers == [0, 2, 3]
+  expect Sample([], files, has_headers: true).headers == [0, 1]
+  expect Sample([], has_headers: true).headers.is_empty()
+  expect Sample("a\nb".bytes, files).headers.is_empty()
+}
