@@ -14,7 +14,7 @@ pub type Finding =
 // Whether this finding is made of the sample's lines, and the lab's trials bear it out.
 pub spec fn Finding.is_sound(self, lab: Lab, line_count: Int) -> Bool {
   match self {
-    :example(example) => is_in_order(example.lines, line_count) and example.is_borne_out(lab)
+    :example(example) => is_in_order(example.lines, line_count) and example.is_borne_out(lab, [])
     :dropped(line) => line < line_count and lab.saw([line], :absent)
   }
 }
@@ -48,7 +48,7 @@ pub fn explain_line(edit lab: Lab, line_count: Size) -> Finding {
   claim Lab.new never called  // A second Lab would have a budget of its own.
 
   if not is_in_whole_output(edit lab, line_count) { fail NoExample.not_in_output }
-  :example(shrink(edit lab, :appears, all_lines(line_count)))
+  :example(shrink(edit lab, :appears, all_lines(line_count), []))
 }
 
 // Finds a few lines that produce the target line, and a few more that suppress it. `from` is the
@@ -112,9 +112,9 @@ fn suppression(edit lab: Lab, line_count: Size, take producers: Subset) -> Findi
     result is :example(example) and example.effect is :suppressed(_)
   }
 
-  sources = shrink(edit lab, :appears, producers).lines
+  sources = shrink(edit lab, :appears, producers, []).lines
   proof among_first_lines(all_lines(line_count), sources, line_count, sources.size)
-  :example(shrink(edit lab, :suppressed(sources), all_lines(line_count)))
+  :example(shrink(edit lab, :suppressed(sources), all_lines(line_count), []))
 }
 
 fn is_in_whole_output(edit lab: Lab, line_count: Size) -> Bool {

@@ -1,5 +1,6 @@
-// Makes an example smaller, by cutting out runs of lines for as long as its effect survives.
+// Makes an example smaller, by cutting out runs of rows for as long as its effect survives.
 import ./effect { Effect }
+import ./headers { headed, rows_of, with_headers }
 import ./lab { Lab }
 import ./sample { Subset, is_in_order }
 
@@ -7,42 +8,81 @@ pub type Minimality =
   | minimal  // Removing any one line loses the effect.
   | out_of_trials
   | undecided(Subset)  // Removing any other line loses it, but these trials gave no answer.
+  // It survives removing any one of the `spare` headers, which stay all the same. Every other line
+  // is needed or undecided.
+  | spare_headers(spare: Subset, undecided: Subset)
 
 pub data Example { effect: Effect, lines: Subset, minimality: Minimality }
 
 // Whether the lab's trials bear out all that the walkthrough says of this example.
-pub spec fn Example.is_borne_out(self, lab: Lab) -> Bool {
+pub spec fn Example.is_borne_out(self, lab: Lab, headers: [Size]) -> Bool {
   @effect.was_shown(lab, @lines) and match @minimality {
-    :minimal => every at in 0..@lines.size { is_needed(lab, @effect, @lines, at) }
+    :minimal => every at in 0..@lines.size { @effect.was_lost(lab, all_but(@lines, at)) }
     :out_of_trials => lab.trials_left == 0
     :undecided(doubtful) =>
-      not doubtful.is_empty() and is_swept(lab, @effect, @lines, @lines.size, doubtful)
+      not doubtful.is_empty() and is_judged(lab, @effect, @lines, @lines.size, [], doubtful)
+    :spare_headers(spare, doubtful) => not spare.is_empty()
+      and (every line in spare { headers.has(line) })
+      and is_judged(lab, @effect, @lines, @lines.size, spare, doubtful)
   }
 }
 
-// Whether each of the first `count` lines is needed or in doubt, and a line is only in doubt
-// because a trial without it gave no answer.
-spec fn is_swept(lab: Lab, effect: Effect, lines: [Size], count: Int, doubtful: [Size]) -> Bool {
+// Whether each of the first `count` lines is needed, spare or in doubt. A line is only spare
+// because a trial without it showed the effect, and only in doubt because one gave no answer.
+spec fn is_judged(
+  lab: Lab,
+  effect: Effect,
+  lines: [Size],
+  count: Int,
+  spare: [Size],
+  doubtful: [Size],
+) -> Bool {
   count <= lines.size
-    and (every at in 0..count { doubtful.has(lines[at]) or is_needed(lab, effect, lines, at) })
+    and (every at in 0..count {
+      spare.has(lines[at]) or doubtful.has(lines[at]) or effect.was_lost(lab, all_but(lines, at))
+    })
+    and (every line in spare {
+      any at in 0..count {
+        lines[at] == line and effect.was_shown(lab, all_but(lines, at))
+      }
+    })
     and every line in doubtful {
-      any at in 0..count { lines[at] == line and is_in_doubt(lab, effect, lines, at) }
+      any at in 0..count {
+        lines[at] == line and effect.was_left_open(lab, all_but(lines, at))
+      }
     }
 }
 
-spec fn is_in_doubt(lab: Lab, effect: Effect, lines: [Size], at: Int) -> Bool {
-  0 <= at < lines.size and effect.was_left_open(lab, lines[..at] + lines[at + 1..])
+// Whether each of the first `count` rows is needed or in doubt, going by trials with the headers.
+spec fn is_swept(
+  lab: Lab,
+  effect: Effect,
+  headers: [Size],
+  rows: [Size],
+  count: Int,
+  doubtful: [Size],
+) -> Bool {
+  count <= rows.size
+    and (every at in 0..count {
+      doubtful.has(rows[at]) or effect.was_lost(lab, headed(all_but(rows, at), headers))
+    })
+    and every line in doubtful {
+      any at in 0..count {
+        rows[at] == line and effect.was_left_open(lab, headed(all_but(rows, at), headers))
+      }
+    }
 }
 
-spec fn is_needed(lab: Lab, effect: Effect, lines: [Size], at: Int) -> Bool {
-  0 <= at < lines.size and effect.was_lost(lab, lines[..at] + lines[at + 1..])
+spec fn all_but(lines: [Size], at: Int) -> [Size] {
+  if 0 <= at < lines.size { lines[..at] + lines[at + 1..] } else { lines }
 }
 
-pub fn shrink(edit lab: Lab, effect: Effect, take start: Subset) -> Example {
+// `start` has the headers, and so does the example.
+pub fn shrink(edit lab: Lab, effect: Effect, take start: Subset, headers: [Size]) -> Example {
   proved require effect.has_known_sources(lab) and effect.was_shown(lab, start)
   claim lab.has_paid_since(old lab)
   claim if succeeds {
-    lab.follows(old lab) and result.effect == effect and result.is_borne_out(lab)
+    lab.follows(old lab) and result.effect == effect and result.is_borne_out(lab, headers)
   }
 
   claim if succeeds {
@@ -52,29 +92,72 @@ pub fn shrink(edit lab: Lab, effect: Effect, take start: Subset) -> Example {
   }
 
   var lines = start
-  for width in reverse cut_widths(lines.size) {
-    // The lines always have the effect, so there's an example whenever the budget runs out.
+  minimality = match cut_rows(edit lab, effect, edit lines, headers) {
+    some(doubtful_rows) => judge_headers(edit lab, effect, lines, headers, doubtful_rows)
+    none => :out_of_trials
+  }
+
+  Example { effect, lines, minimality }
+}
+
+// Removes rows until no one of them can go. Returns those whose trials gave no answer, or none if
+// the budget ran out.
+pub fn cut_rows(edit lab: Lab, effect: Effect, edit lines: Subset, headers: [Size]) -> Subset? {
+  proved require effect.has_known_sources(lab) and effect.was_shown(lab, lines)
+  claim lab.has_paid_since(old lab)
+
+  var rows = rows_of(replace(edit lines, []), headers)
+  for width in reverse cut_widths(rows.size) {
+    // The rows always have the effect, so there's an example whenever the budget runs out.
     invariant lab.has_paid_since(old lab)
       and lab.follows(old lab)
       and effect.has_known_sources(lab)
-      and effect.was_shown(lab, lines)
+      and effect.was_shown(lab, headed(rows, headers))
 
-    if width < lines.size { _ = sweep(edit lab, effect, edit lines, width) }
+    if width < rows.size { _ = sweep(edit lab, effect, headers, edit rows, width) }
   }
 
-  // Removing one line can make another unnecessary, so only a sweep that removes nothing shows that
+  // Removing one row can make another unnecessary, so only a sweep that removes nothing shows that
   // they're all needed.
   loop {
     invariant lab.has_paid_since(old lab)
 
-    size_before = lines.size
-    undecided = sweep(edit lab, effect, edit lines, 1)
-      else return Example { effect, lines, minimality: :out_of_trials }
-    if lines.size == size_before {
-      minimality: Minimality = if undecided.is_empty() { :minimal } else { :undecided(undecided) }
-      return Example { effect, lines, minimality }
+    size_before = rows.size
+    undecided = sweep(edit lab, effect, headers, edit rows, 1)
+    if undecided is none or rows.size == size_before {
+      lines = with_headers(rows, headers)
+      return undecided
     }
   }
+}
+
+// A header stays either way, but like any line it's only called needed after a trial without it.
+fn judge_headers(
+  edit lab: Lab,
+  effect: Effect,
+  lines: [Size],
+  headers: [Size],
+  doubtful_rows: [Size],
+) -> Minimality {
+  proved require effect.has_known_sources(lab) and effect.was_shown(lab, lines)
+  claim lab.has_paid_since(old lab)
+
+  var spare = Subset(), undecided = Subset()
+  for at, line in lines {
+    if headers.has(line) {
+      match effect.judge(edit lab, [without(lines, at, 1)])[0] {
+        :holds => spare.push(line)
+        :lost => {}
+        :unknown if lab.trials_left == 0 => return :out_of_trials
+        :unknown => undecided.push(line)
+      }
+    } else if doubtful_rows.has(line) {
+      undecided.push(line)
+    }
+  }
+
+  if not spare.is_empty() { return :spare_headers(spare, undecided) }
+  if undecided.is_empty() { :minimal } else { :undecided(undecided) }
 }
 
 // Returns 2, 3, 4, 6, 8, 12 and so on. The multiples of 3 let it cut whole records from the input
@@ -89,56 +172,68 @@ fn cut_widths(line_count: Size) -> List<Size> {
   widths
 }
 
-// Tries cutting each run of `width` lines in turn, and keeps every cut that the effect survives.
-// Returns the first line of each run whose trial gave no answer, or none if the budget ran out.
-fn sweep(edit lab: Lab, effect: Effect, edit lines: Subset, width: Size) -> Subset? {
+// Tries cutting each run of `width` rows in turn, and keeps every cut that the effect survives.
+// Returns the first row of each run whose trial gave no answer, or none if the budget ran out.
+fn sweep(
+  edit lab: Lab,
+  effect: Effect,
+  headers: [Size],
+  edit rows: Subset,
+  width: Size,
+) -> Subset? {
   require width >= 1
-  proved require effect.has_known_sources(lab) and effect.was_shown(lab, lines)
+  proved require effect.has_known_sources(lab) and effect.was_shown(lab, headed(rows, headers))
   claim lab.has_paid_since(old lab)
-  claim if succeeds { lab.follows(old lab) and effect.was_shown(lab, lines) }
+  claim if succeeds {
+    lab.follows(old lab) and effect.was_shown(lab, headed(rows, headers))
+  }
+
   claim if succeeds {
     every count: Int {
-      if is_in_order(old lines, count) { is_in_order(lines, count) }
+      if is_in_order(old rows, count) { is_in_order(rows, count) }
     }
   }
 
   claim if succeeds and result is none { lab.trials_left == 0 }
-  claim if succeeds and result is some(doubtful) and width == 1 and lines.size == (old lines).size {
-    is_swept(lab, effect, lines, lines.size, doubtful)
+  claim if succeeds and result is some(doubtful) and width == 1 and rows.size == (old rows).size {
+    is_swept(lab, effect, headers, rows, rows.size, doubtful)
   }
 
   var at = 0, undecided = Subset()
-  while at < lines.size {
-    // A cut is only kept once a trial has shown the effect without those lines.
+  while at < rows.size {
+    // A cut is only kept once a trial has shown the effect without those rows.
     invariant lab.has_paid_since(old lab)
       and lab.follows(old lab)
       and effect.has_known_sources(lab)
-      and effect.was_shown(lab, lines)
-    invariant 0 <= at and lines.size <= (old lines).size
+      and effect.was_shown(lab, headed(rows, headers))
+    invariant 0 <= at and rows.size <= (old rows).size
 
-    invariant if width == 1 and lines.size == (old lines).size {
-      is_swept(lab, effect, lines, at, undecided)
+    invariant if width == 1 and rows.size == (old rows).size {
+      is_swept(lab, effect, headers, rows, at, undecided)
     }
 
-    spec (batch_start, batch_lines) = (at, lines)
-    batch_size = min(lab.jobs, (lines.size - at).ceil_div(width))
-    candidates = List.filled_by(batch_size, nth => without(lines, at + nth * width, width))
+    spec (batch_start, batch_rows) = (at, rows)
+    batch_size = min(lab.jobs, (rows.size - at).ceil_div(width))
+    candidates = List.filled_by(
+      batch_size,
+      nth => with_headers(without(rows, at + nth * width, width), headers),
+    )
     for nth, verdict in effect.judge(edit lab, candidates) {
-      invariant at == batch_start + nth * width and lines == batch_lines
-      invariant if width == 1 and lines.size == (old lines).size {
-        is_swept(lab, effect, lines, at, undecided)
+      invariant at == batch_start + nth * width and rows == batch_rows
+      invariant if width == 1 and rows.size == (old rows).size {
+        is_swept(lab, effect, headers, rows, at, undecided)
       }
 
       match verdict {
         :holds => {
-          // The later candidates still have the lines that were just cut, so their verdicts no
+          // The later candidates still have the rows that were just cut, so their verdicts no
           // longer apply. Dropping them also makes the example the same for any number of jobs.
-          lines = candidates[nth]
+          rows = without(rows, at, width)
           break
         }
         :lost => {}
         :unknown if lab.trials_left == 0 => return none
-        :unknown => undecided.push(lines[at])
+        :unknown => undecided.push(rows[at])
       }
 
       at += width

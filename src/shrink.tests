@@ -2,9 +2,14 @@ import ./fake_trials { Answer, FakeTrials, FewJobs, SmallBudget, look_up, presen
 import ./lab { Outcome, Trials }
 import ./sample { all_lines }
 
-fn shrink_all(line_count: Size, budget: Size = 1000, jobs: Int = 1) -> Example {
+fn shrink_all(
+  line_count: Size,
+  budget: Size = 1000,
+  jobs: Int = 1,
+  headers: [Size] = [],
+) -> Example {
   var lab = Lab(budget, jobs)
-  shrink(edit lab, :appears, all_lines(line_count))
+  shrink(edit lab, :appears, all_lines(line_count), headers)
 }
 
 fn needs_three(lines: [Size]) -> Outcome {
@@ -24,6 +29,32 @@ fn ends_a_record_of_three(lines: [Size]) -> Outcome {
 
 test "cuts whole records of three lines" with Trials = FakeTrials { rule: ends_a_record_of_three } {
   expect shrink_all(600).lines.size == 3
+}
+
+fn ends_a_record_under_a_header(lines: [Size]) -> Outcome {
+  present_if(lines.find(300) is some(at) and at % 3 == 0)
+}
+
+test "and does so under a header" with Trials = FakeTrials { rule: ends_a_record_under_a_header } {
+  expect shrink_all(601, headers: [0]).lines.size == 4
+}
+
+// As `tail -n +2` would be for line 500.
+fn is_not_first(lines: [Size]) -> Outcome { present_if(lines.find(500) is some(at) and at > 0) }
+
+test "no row takes a header's place" with Trials = FakeTrials { rule: is_not_first } {
+  expect shrink_all(1000, headers: [0])
+    == Example { effect: :appears, lines: [0, 500], minimality: :minimal }
+  expect Trials.tried.filter(lines => not lines.has(0)) == [[500]]
+}
+
+test "a header that isn't needed stays, and the example isn't called minimal"
+    with Trials = FakeTrials { rule: needs_three } {
+  expect shrink_all(10_000, headers: [0, 4000, 5000]) == Example {
+    effect: :appears,
+    lines: [0, 7, 4000, 5000, 9999],
+    minimality: :spare_headers([0, 5000], []),
+  }
 }
 
 fn is_constant(_lines: [Size]) -> Outcome { :present }
@@ -52,11 +83,14 @@ test "whatever the pipeline does, the example is all that it's said to be" (
   some_answers: [Answer; 32],
   budget: SmallBudget,
   jobs: FewJobs,
+  is_header: [Bool; 5]?,
 ) {
+  headers = all_lines(5).filter(line => is_header is some(marks) and marks[line])
   var answers = some_answers
   answers[31] = :present
   with Trials = FakeTrials { rule: look_up(_, answers) } {
-    example = shrink_all(5, budget, jobs)
+    example = shrink_all(5, budget, jobs, headers)
+    expect headers.all(header => example.lines.has(header))
     expect look_up(example.lines, answers) == :present
     expect example.lines == all_lines(5).filter(line => example.lines.has(line))
     expect Trials.tried.size <= budget
@@ -66,6 +100,10 @@ test "whatever the pipeline does, the example is all that it's said to be" (
       match example.minimality {
         :minimal => expect outcome == :absent
         :undecided(lines) => expect outcome == if lines.has(removed) { :timed_out } else { :absent }
+        :spare_headers(spare, _) if spare.has(removed) =>
+          expect outcome == :present and headers.has(removed)
+        :spare_headers(_, lines) => expect outcome
+          == if lines.has(removed) { :timed_out } else { :absent }
         :out_of_trials => expect Trials.tried.size == budget
       }
     }

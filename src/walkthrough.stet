@@ -239,6 +239,12 @@ fn what_it_shows(sample: Sample, story: Story) -> Text {
         doubt = " It may not need {cite(sample, lines)}, whose removal made a trial time out or get killed."
         result == doubt or result.starts_with("{doubt} Removing any other line ")
       }
+      :spare_headers(spare, lines) => {
+        kept = " Headers are always kept, but it still works without {cite_each(sample, spare)}."
+        doubt = " It may not need {cite(sample, lines)}, whose removal made a trial time out or get killed."
+        told = if lines.is_empty() { kept } else { "{kept}{doubt}" }
+        result == told or result.starts_with("{told} Removing any other line ")
+      }
     }
   }
 
@@ -265,12 +271,26 @@ fn remark(sample: Sample, minimality: Minimality, line_count: Size, loss: Str) -
     :minimal if line_count == 0 => ""
     :minimal => " Removing any one input line {loss}."
     :out_of_trials => " The trial budget ran out, so there may be lines that it doesn't need."
-    :undecided(lines) => {
-      doubt =
-        " It may not need {cite(sample, lines)}, whose removal made a trial time out or get killed."
-      if lines.size == line_count { doubt } else { "{doubt} Removing any other line {loss}." }
+    :undecided(lines) => "{doubt_about(sample, lines)}{of_others(line_count - lines.size, loss)}"
+    :spare_headers(spare, lines) => {
+      kept = " Headers are always kept, but it still works without {cite_each(sample, spare)}."
+      doubt = if lines.is_empty() { "" } else { doubt_about(sample, lines) }
+      "{kept}{doubt}{of_others(line_count - spare.size - lines.size, loss)}"
     }
   }
+}
+
+fn doubt_about(sample: Sample, lines: [Size]) -> Text {
+  " It may not need {cite(sample, lines)}, whose removal made a trial time out or get killed."
+}
+
+fn of_others(count: Int, loss: Str) -> Text {
+  if count == 0 { "" } else { " Removing any other line {loss}." }
+}
+
+// Each was removed on its own, so this mustn't suggest that they can all go at once.
+fn cite_each(sample: Sample, lines: [Size]) -> Text {
+  lines.map(line => cite(sample, [line])).join(", or without ")
 }
 
 // Says where these lines are, as in "lines 3, 7 of the input; line 2 of `users`".

@@ -262,6 +262,21 @@ test "lines are numbered within the input and each file, wherever they're named"
     .contains("It doesn't come out of line 2 of `it's`, even on its own:")
 }
 
+test "a header that isn't needed is named, and never said to be needed" {
+  writes = [stage("cat", "x\n")]
+  kept = "to confirm it. Headers are always kept, but it still works without line 1 of the input"
+  doubt = "It may not need line 2 of `it's`, whose removal made a trial time out or get killed."
+  others = "Removing any other line loses the effect."
+  (lines, minimality, ending): (List<Size>, Minimality, Text) = each(
+    ([0], :spare_headers([0], []), "{kept}."),
+    ([0, 1], :spare_headers([0], []), "{kept}. {others}"),
+    ([0, 2, 5], :spare_headers([0, 2], []), "{kept}, or without line 1 of `it's`. {others}"),
+    ([0, 3], :spare_headers([0], [3]), "{kept}. {doubt}"),
+    ([0, 2, 3], :spare_headers([0], [3]), "{kept}. {doubt} {others}"),
+  )
+  expect page_with_files(appears(lines, writes, minimality)).ends_with("{ending}\n")
+}
+
 test "a stage isn't given a line that's only in a file" {
   expect page_with_files(appears([3], [stage("cat", "x\n")])).contains("appears here")
   expect not page_with_files(:dropped(Demo { lines: [3], stages: [stage("cat", "")] }, none))
