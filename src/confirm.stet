@@ -4,6 +4,7 @@ import xxh { Xxh64 }
 import ./blame { is_lost_at, losing_stage }
 import ./effect { among, sources_in }
 import ./folder { with_folder, write_files }
+import ./headers { headed, with_headers }
 import ./lab { Outcome }
 import ./pipeline { Pipeline }
 import ./recording { Recording }
@@ -29,17 +30,18 @@ pub data Demo { lines: Subset, stages: List<StageRun>, output_changed: Bool = fa
 pub type Story =
   | appears(Demo, Minimality)
   | suppressed(alone: Demo, together: Demo, Minimality)
-  // `lost_at` is the stage that loses the line with the whole input, if a run showed that.
-  | dropped(Demo, lost_at: Size?)
+  // The run is of `source` and any headers. `lost_at` is the stage that loses the line with the
+  // whole input, if a run showed that.
+  | dropped(Demo, source: Size, lost_at: Size?)
 
 pub fn Story.output_changed(self) -> Bool {
   match self {
-    :appears(demo, _) | :dropped(demo, _) => demo.output_changed
+    :appears(demo, _) | :dropped(demo, _, _) => demo.output_changed
     :suppressed(alone, together, _) => alone.output_changed or together.output_changed
   }
 }
 
-spec fn Story.shows(self, finding: Finding) -> Bool {
+spec fn Story.shows(self, finding: Finding, headers: [Size]) -> Bool {
   match self {
     :appears(demo, minimality) => finding is :example(example)
       and example.effect is :appears
@@ -53,8 +55,9 @@ spec fn Story.shows(self, finding: Finding) -> Bool {
       and alone.ends_with_target()
       and together.lines == example.lines
       and not together.ends_with_target()
-    :dropped(demo, _) =>
-      finding is :dropped(line) and demo.lines == [line] and not demo.ends_with_target()
+    :dropped(demo, source, _) => finding == :dropped(source)
+      and demo.lines == headed([source], headers)
+      and not demo.ends_with_target()
   }
 }
 
@@ -76,9 +79,9 @@ pub fn Rig.runner(self) -> Runner {
 
 pub fn Rig.confirm(self, finding: Finding) -> Story {
   // The runs that the walkthrough shows are of the lines that were found, and have the effect.
-  claim if succeeds { result.shows(finding) }
+  claim if succeeds { result.shows(finding, @sample.headers) }
 
-  claim if succeeds and result is :dropped(_, lost_at) {
+  claim if succeeds and result is :dropped(_, _, lost_at) {
     last Rig.find_loss returned found and found == lost_at
   }
 
@@ -86,7 +89,8 @@ pub fn Rig.confirm(self, finding: Finding) -> Story {
   claim Runner.run_trial.calls.size <= 2 and taps.run.calls.size <= 2
 
   match finding {
-    :dropped(line) => :dropped(@demonstrate([line], :absent), @find_loss())
+    :dropped(line) =>
+      :dropped(@demonstrate(with_headers([line], @sample.headers), :absent), line, @find_loss())
     :example(Example { effect, lines, minimality }) => match effect {
       :appears => :appears(@demonstrate(lines, :present), minimality)
       :suppressed(sources) => {

@@ -6,7 +6,7 @@ import sockets
 import system
 import tasks
 import ./advice
-import ./confirm { NotConfirmed, Rig }
+import ./confirm { NotConfirmed, Rig, Story }
 import ./lab { CannotRun, Jobs, Lab, Trials, trials_run }
 import ./pipeline { Pipeline, Problem }
 import ./place { Place }
@@ -26,6 +26,7 @@ data Options {
   pipeline: Text,
   file: cli.FileOrDash?,
   names: List<cli.Setting>,  // a file in this folder that the pipeline reads, to shrink and post
+  header: Bool,  // the input and each named file begin with a header, which every example keeps
   line: cli.AnyText?,  // explain why this line came out
   missing: cli.AnyText?,  // explain why this line didn't
   from: Place?,  // with --missing, the line of the input or of a file that should have produced it
@@ -110,7 +111,7 @@ fn explain(options: Options, sample: Sample) -> Ending {
     }
 
     story = rig.confirm(finding)
-    if story is :appears(demo, _) and demo.lines.is_empty() {
+    if needs_no_input(story) {
       io.print_error(
         "whyline: no input is needed. If the first stage names a file, pass that as FILE instead, or use --file"
       )
@@ -132,17 +133,21 @@ fn find(options: Options, sample: Sample, target: Target, from: Size?) -> Findin
   claim trials_run() <= options.trials
   claim if succeeds {
     if options.missing is none {
-      any search.explain_line(lab, _) returned _ { result.is_sound(lab, sample.line_count()) }
+      any search.explain_line(lab, _) returned _ { result.is_sound(lab, sample) }
     } else {
-      any search.explain_absence(lab, _, _, _) returned _ {
-        result.is_sound(lab, sample.line_count())
-      }
+      any search.explain_absence(lab, _, _, _) returned _ { result.is_sound(lab, sample) }
     }
   }
 
   var lab = Lab(options.trials, options.jobs)
-  if options.missing is none { return search.explain_line(edit lab, sample.line_count()) }
+  if options.missing is none { return search.explain_line(edit lab, sample) }
   search.explain_absence(edit lab, sample, target, from)
+}
+
+// Whether a trial with no lines at all gave the line.
+fn needs_no_input(story: Story) -> Bool {
+  :appears(demo, minimality) = story else return false
+  demo.lines.is_empty() or (demo.lines.size == 1 and minimality is :spare_headers(_, _))
 }
 
 // With files, runs start in other folders, where a relative path would lead nowhere.
@@ -241,10 +246,10 @@ fn read_sample(options: Options) -> Sample {
 
   // The files may be all that the pipeline reads, so don't wait for someone to type.
   if not files.is_empty() and options.file is none and Terminal.is_terminal(:input) {
-    return Sample([], files)
+    return Sample([], files, has_headers: options.header)
   }
 
-  Sample(io.reader_or_stdin(options.file?.path()).read_all(), files)
+  Sample(io.reader_or_stdin(options.file?.path()).read_all(), files, has_headers: options.header)
 }
 
 fn path_of(name: cli.Setting) -> Path { "{name.setting()}" }

@@ -1,21 +1,25 @@
 // From the user's question to a small example.
 import ./effect { among_first_lines }
 import ./guesses { Guesses }
+import ./headers { headed, with_headers }
 import ./lab { Lab }
 import ./sample { Sample, Subset, all_lines, is_in_order }
-import ./shrink { Example, shrink }
+import ./shrink { Example, cut_rows, shrink }
 import ./target { Target }
 
 pub type Finding =
   | example(Example)
-  // No lines were found that produce the missing line. This one should have, and was run alone.
+  // No lines were found that produce the missing line. This one should have, and was run with
+  // nothing else but the headers.
   | dropped(Size)
 
 // Whether this finding is made of the sample's lines, and the lab's trials bear it out.
-pub spec fn Finding.is_sound(self, lab: Lab, line_count: Int) -> Bool {
+pub spec fn Finding.is_sound(self, lab: Lab, sample: Sample) -> Bool {
   match self {
-    :example(example) => is_in_order(example.lines, line_count) and example.is_borne_out(lab, [])
-    :dropped(line) => line < line_count and lab.saw([line], :absent)
+    :example(example) =>
+      is_in_order(example.lines, sample.line_count()) and example.is_borne_out(lab, sample.headers)
+    :dropped(line) =>
+      line < sample.line_count() and lab.saw(headed([line], sample.headers), :absent)
   }
 }
 
@@ -37,18 +41,18 @@ spec fn NoExample.is_sound(self, lab: Lab, line_count: Size) -> Bool {
 }
 
 // Finds a few lines that still produce the target line.
-pub fn explain_line(edit lab: Lab, line_count: Size) -> Finding {
+pub fn explain_line(edit lab: Lab, sample: Sample) -> Finding {
   claim lab.has_paid_since(old lab)
-  claim if succeeds { lab.follows(old lab) and result.is_sound(lab, line_count) }
+  claim if succeeds { lab.follows(old lab) and result.is_sound(lab, sample) }
   claim if succeeds { result is :example(example) and example.effect is :appears }
   claim if fails NoExample(cause) {
-    cause.is_sound(lab, line_count) and cause is not :in_output | :no_source
+    cause.is_sound(lab, sample.line_count()) and cause is not :in_output | :no_source
   }
 
   claim Lab.new never called  // A second Lab would have a budget of its own.
 
-  if not is_in_whole_output(edit lab, line_count) { fail NoExample.not_in_output }
-  :example(shrink(edit lab, :appears, all_lines(line_count), []))
+  if not is_in_whole_output(edit lab, sample.line_count()) { fail NoExample.not_in_output }
+  :example(shrink(edit lab, :appears, all_lines(sample.line_count()), sample.headers))
 }
 
 // Finds a few lines that produce the target line, and a few more that suppress it. `from` is the
@@ -56,9 +60,7 @@ pub fn explain_line(edit lab: Lab, line_count: Size) -> Finding {
 pub fn explain_absence(edit lab: Lab, sample: Sample, target: Target, from: Size?) -> Finding {
   require if from is some(line) { line < sample.line_count() }
   claim lab.has_paid_since(old lab)
-  claim if succeeds {
-    lab.follows(old lab) and result.is_sound(lab, sample.line_count())
-  }
+  claim if succeeds { lab.follows(old lab) and result.is_sound(lab, sample) }
 
   claim if succeeds and result is :example(example) { example.effect is :suppressed(_) }
   claim if fails NoExample(cause) {
@@ -74,19 +76,20 @@ pub fn explain_absence(edit lab: Lab, sample: Sample, target: Target, from: Size
   suspect = from else guesses.likely_source
   var dropped: Size? = none
   if suspect is some(line) {
-    outcome = lab.run_one([line])
-    if outcome is :present { return suppression(edit lab, sample.line_count(), [line]) }
+    lines = with_headers([line], sample.headers)
+    outcome = lab.run_one(lines)
+    if outcome is :present { return suppression(edit lab, sample, lines) }
     if outcome is :absent { dropped = line }
   }
 
-  if first_good_guess(edit lab, guesses) is some(sources) {
-    return suppression(edit lab, sample.line_count(), sources)
+  if first_good_guess(edit lab, guesses, sample.headers) is some(sources) {
+    return suppression(edit lab, sample, sources)
   }
 
   :dropped(dropped else fail NoExample.no_source)
 }
 
-fn first_good_guess(edit lab: Lab, guesses: Guesses) -> Subset? {
+fn first_good_guess(edit lab: Lab, guesses: Guesses, headers: [Size]) -> Subset? {
   claim lab.has_paid_since(old lab)
   claim if succeeds { lab.follows(old lab) }
   claim if succeeds and result is some(lines) {
@@ -96,25 +99,28 @@ fn first_good_guess(edit lab: Lab, guesses: Guesses) -> Subset? {
   for batch in all_lines(guesses.count()).chunks(lab.jobs) {
     invariant lab.has_paid_since(old lab)
 
-    subsets = batch.map(nth => guesses.subset(nth))
+    subsets = batch.map(nth => with_headers(guesses.subset(nth), headers))
     if lab.run(subsets).find(:present) is some(at) { return subsets[at] }
   }
 
   none
 }
 
-fn suppression(edit lab: Lab, line_count: Size, take producers: Subset) -> Finding {
-  proved require is_in_order(producers, line_count)
-  proved require lab.saw(producers, :present) and lab.saw(all_lines(line_count), :absent)
+fn suppression(edit lab: Lab, sample: Sample, take producers: Subset) -> Finding {
+  proved require is_in_order(producers, sample.line_count())
+  proved require lab.saw(producers, :present) and lab.saw(all_lines(sample.line_count()), :absent)
   claim lab.has_paid_since(old lab)
-  claim if succeeds { lab.follows(old lab) and result.is_sound(lab, line_count) }
+  claim if succeeds { lab.follows(old lab) and result.is_sound(lab, sample) }
   claim if succeeds {
     result is :example(example) and example.effect is :suppressed(_)
   }
 
-  sources = shrink(edit lab, :appears, producers, []).lines
+  var sources = producers
+  _ = cut_rows(edit lab, :appears, edit sources, sample.headers)
+
+  line_count = sample.line_count()
   proof among_first_lines(all_lines(line_count), sources, line_count, sources.size)
-  :example(shrink(edit lab, :suppressed(sources), all_lines(line_count), []))
+  :example(shrink(edit lab, :suppressed(sources), all_lines(line_count), sample.headers))
 }
 
 fn is_in_whole_output(edit lab: Lab, line_count: Size) -> Bool {

@@ -1,5 +1,6 @@
 import ./fake_trials { Answer, FakeTrials, FewJobs, SmallBudget, look_up, present_if }
 import ./lab { Outcome, Trials }
+import ./sample { NamedFile }
 
 // Asks why "x" is missing.
 fn why_missing(input: Str, from: Size? = none, budget: Size = 1000, jobs: Int = 4) -> Finding {
@@ -62,7 +63,8 @@ test "a line is only said not to come out if the whole input was run to its end"
   )
   with Trials = FakeTrials { rule: always(_, outcome) } {
     var lab = Lab(budget: 10, jobs: 1)
-    expect explain_line(edit lab, 3) fails NoExample(found) and found == cause
+    expect explain_line(edit lab, Sample("a\nb\nc\n".bytes)) fails NoExample(found)
+      and found == cause
     expect Trials.tried == [[0, 1, 2]]
   }
 }
@@ -93,6 +95,19 @@ test "only the suppressor whose trial gave no answer is left in doubt" {
   }
 }
 
+// Lines 0 and 3 are headers.
+fn table_and_file() -> Sample {
+  Sample("a\nb\nx\n".bytes, [NamedFile { name: "file", bytes: "c\nd\n".bytes }], has_headers: true)
+}
+
+test "a lost line is tried with every header, and may be one itself"
+    with Trials = FakeTrials { rule: always(_, :absent) } {
+  (from, tried): (Size, Subset) = each((0, [0, 3]), (1, [0, 1, 3]), (3, [0, 3]), (4, [0, 3, 4]))
+  var lab = Lab(budget: 10, jobs: 1)
+  expect explain_absence(edit lab, table_and_file(), Target("x"), from) == :dropped(from)
+  expect Trials.tried == [all_lines(5), tried]
+}
+
 test "whatever the pipeline does, a missing line's example is all that it's said to be" (
   some_answers: [Answer; 32],
   spare_trials: SmallBudget,
@@ -101,21 +116,25 @@ test "whatever the pipeline does, a missing line's example is all that it's said
   var answers = some_answers
   answers[31] = :absent
   budget = spare_trials + 1
+  (sample, headers, suspect): (Sample, Subset, Subset) =
+    each((Sample("a\nb\nx\nc\nd\n".bytes), [], [2]), (table_and_file(), [0, 3], [0, 2, 3]))
   with Trials = FakeTrials { rule: look_up(_, answers) } {
-    finding = why_missing("a\nb\nx\nc\nd\n", none, budget, jobs) catch NoExample(cause) {
+    var lab = Lab(budget, jobs)
+    finding = explain_absence(edit lab, sample, Target("x"), none) catch NoExample(cause) {
       expect Trials.tried.size <= budget
-      expect cause == :no_source and (budget == 1 or look_up([2], answers) == :timed_out)
+      expect cause == :no_source and (budget == 1 or look_up(suspect, answers) == :timed_out)
       return
     }
 
     expect Trials.tried.size <= budget
     :example(example) = finding else {
-      expect finding == :dropped(2) and look_up([2], answers) == :absent
+      expect finding == :dropped(2) and look_up(suspect, answers) == :absent
       return
     }
 
     :suppressed(sources) = example.effect else panic("the line is missing")
     expect example.lines == all_lines(5).filter(line => example.lines.has(line))
+    expect headers.all(header => example.lines.has(header) and sources.has(header))
     expect look_up(example.lines, answers) == :absent
     expect look_up(example.lines.filter(line => sources.has(line)), answers) == :present
     if example.minimality is :out_of_trials {
@@ -128,7 +147,10 @@ test "whatever the pipeline does, a missing line's example is all that it's said
       together = look_up(rest, answers)
       alone = look_up(rest.filter(line => sources.has(line)), answers)
       is_lost = together == :present or alone == :absent
-      if example.minimality is :undecided(doubtful) and doubtful.has(removed) {
+      if example.minimality is :spare_headers(spare, _) and spare.has(removed) {
+        expect headers.has(removed) and together == :absent and alone == :present
+      } else if example.minimality is :undecided(doubtful) | :spare_headers(_, doubtful)
+          and doubtful.has(removed) {
         expect not is_lost and (together == :timed_out or alone == :timed_out)
       } else {
         expect is_lost

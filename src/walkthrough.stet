@@ -36,7 +36,7 @@ pub fn render(subject: Subject, story: Story) -> Text {
   // Each run that it shows is one of the story's.
   claim before Page.add_demo(page, shown) {
     page.subject.sample == subject.sample and match story {
-      :appears(demo, _) | :dropped(demo, _) => shown.lines == demo.lines
+      :appears(demo, _) | :dropped(demo, _, _) => shown.lines == demo.lines
       :suppressed(alone, together, _) => shown.lines == alone.lines or shown.lines == together.lines
     }
   }
@@ -60,8 +60,14 @@ pub fn render(subject: Subject, story: Story) -> Text {
       page.add("Add {cite(subject.sample, suppressors)}, and it's gone:")
       page.add_demo(together)
     }
-    :dropped(demo, _) => {
-      page.add("It doesn't come out of {cite(subject.sample, demo.lines)}, even on its own:")
+    :dropped(demo, source, _) => {
+      company = if subject.sample.headers.is_empty() {
+        "on its own"
+      } else {
+        "with nothing else but headers"
+      }
+
+      page.add("It doesn't come out of {cite(subject.sample, [source])}, even {company}:")
       page.add_demo(demo)
     }
   }
@@ -71,7 +77,7 @@ pub fn render(subject: Subject, story: Story) -> Text {
 
 fn is_plain(target: Target, story: Story) -> Bool {
   spelling.is_plain(target.line) and match story {
-    :appears(demo, _) | :dropped(demo, _) => is_plain_demo(demo)
+    :appears(demo, _) | :dropped(demo, _, _) => is_plain_demo(demo)
     :suppressed(alone, together, _) => is_plain_demo(alone) and is_plain_demo(together)
   }
 }
@@ -223,9 +229,9 @@ fn what_it_shows(sample: Sample, story: Story) -> Text {
   // It says that every line is needed exactly if the search showed that, and otherwise says why
   // not.
   claim match story {
-    :dropped(_, some(at)) => result
+    :dropped(_, _, some(at)) => result
       == " It only follows that one line. With the whole input, the line is lost at stage {at + 1}."
-    :dropped(_, none) =>
+    :dropped(_, _, none) =>
       result == " It only follows that one line. The whole input may lose it elsewhere."
     :appears(demo, minimality) | :suppressed(_, demo, minimality) => match minimality {
       :minimal => if demo.lines.is_empty() {
@@ -256,7 +262,7 @@ fn what_it_shows(sample: Sample, story: Story) -> Text {
       together.lines.size,
       "from both runs loses the difference between them",
     )
-    :dropped(_, lost_at) => " It only follows that one line. {whole_input_remark(lost_at)}"
+    :dropped(_, _, lost_at) => " It only follows that one line. {whole_input_remark(lost_at)}"
   }
 }
 

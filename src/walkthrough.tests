@@ -124,7 +124,7 @@ test "a stage that's cut off, and too long to show" {
 
 test "a stage that's cut off before it gets to the line isn't said to lose it" {
   stopped = StageRun { ..stage("cat", "a\nb\n", status: :killed(13)), was_cut_off: true }
-  text = page(:dropped(Demo { lines: [3], stages: [stopped, stage("head", "a\n")] }, none))
+  text = page(:dropped(Demo { lines: [3], stages: [stopped, stage("head", "a\n")] }, 3, none))
   expect not text.contains("lost here")
   expect text.contains("**The next stage stops reading before this one has written the line.**")
 }
@@ -157,7 +157,7 @@ fn page_with(text: [u8], run: Run, stage_at: Size, stream: Stream) -> Text {
 
   page(match run {
     :appears => :appears(odd, :minimal)
-    :dropped => :dropped(odd, none)
+    :dropped => :dropped(odd, 0, none)
     :alone => :suppressed(odd, Demo { ..plain, lines: [0, 1] }, :minimal)
     :together => :suppressed(plain, Demo { ..odd, lines: [0, 1] }, :minimal)
   })
@@ -200,7 +200,7 @@ test "so is the line itself, even if no stage writes it" {
   sample = Sample("a\n".bytes)
   target = Target("a\tb")
   subject = Subject { pipeline, sample, target, shell: "sh", locale: none }
-  written = render(subject, :dropped(Demo { lines: [0], stages: [stage("true", "")] }, none))
+  written = render(subject, :dropped(Demo { lines: [0], stages: [stage("true", "")] }, 0, none))
   expect written.contains("```text\na\\tb\n```")
   expect written.ends_with("The whole input may lose it elsewhere.{escapes_note}\n")
 }
@@ -258,7 +258,7 @@ test "lines are numbered within the input and each file, wherever they're named"
   suppressed = page_with_files(:suppressed(alone, together, :minimal))
   expect suppressed.contains("it (line 2 of `it's`):")
   expect suppressed.contains("Add line 1 of the input; line 1 of `` a `b` ``, and it's gone:")
-  expect page_with_files(:dropped(Demo { ..together, lines: [3] }, none))
+  expect page_with_files(:dropped(Demo { ..together, lines: [3] }, 3, none))
     .contains("It doesn't come out of line 2 of `it's`, even on its own:")
 }
 
@@ -279,6 +279,6 @@ test "a header that isn't needed is named, and never said to be needed" {
 
 test "a stage isn't given a line that's only in a file" {
   expect page_with_files(appears([3], [stage("cat", "x\n")])).contains("appears here")
-  expect not page_with_files(:dropped(Demo { lines: [3], stages: [stage("cat", "")] }, none))
+  expect not page_with_files(:dropped(Demo { lines: [3], stages: [stage("cat", "")] }, 3, none))
     .contains("lost here")
 }

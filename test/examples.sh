@@ -98,6 +98,36 @@ expect_example '' 'pear\n'
 expect_text err 'If the first stage names a file'
 expect_text err '--file'
 
+expect_exit 3 --header --line pear 'cat fruit | head -n 1' fruit
+expect_example 'pear\n' 'pear\n'
+expect_text err 'If the first stage names a file'
+
+# A header stays in place of the row that would be skipped, and stays even if nothing skips it.
+printf '%s\r\n' name,qty pear,3 fig,2 > stock
+expect_exit 0 --header --line fig 'sed 1d | cut -d, -f1' stock
+expect_example 'name,qty\r\nfig,2\r\n' 'fig\n'
+
+expect_exit 3 --header --line fig 'cut -d, -f1' stock
+expect_example 'name,qty\r\nfig,2\r\n' 'name\nfig\n'
+expect_text out 'but it still works without line 1 of the input. Removing any other line loses'
+expect_no_text err 'no input'
+
+# The header may be the line that's lost, or be what pushes another out.
+expect_exit 4 --header --missing pear 'sed 1d' fruit
+expect_example 'pear\n' ''
+expect_text out 'of line 1 of the input, even with nothing else but headers:'
+
+expect_exit 4 --header --missing plum 'head -n 1' fruit
+expect_example 'pear\nplum\n' 'pear\n'
+expect_text out 'of line 5 of the input, even with nothing else but headers:'
+
+# Empty input has no header.
+expect_exit 0 --header --line 0 'wc -l' /dev/null
+expect_text out 'It comes out with no input at all'
+
+expect_exit 0 --help
+expect_text out '--header'
+
 expect_exit 3 --trials 3 --line 7 'wc -l' fruit
 expect_text out 'The trial budget ran out'
 expect_no_text out 'Removing any'
