@@ -1,0 +1,343 @@
+#!/bin/sh
+# Compares whole walkthroughs that use --header with the ones that the owner wrote out.
+set -eu
+unset LC_ALL LC_COLLATE
+export LANG=C.UTF-8
+mkdir mine scratch
+export TMPDIR="$PWD/scratch"
+cd mine
+
+# Runs the program on the other arguments, with the format $2 as its input. It has to exit with $1,
+# print what this function is given, and leave the files as they were.
+expect_page() {
+  expected_code=$1
+  printf "$2" > ../in
+  shift 2
+  rm -rf ../before
+  cp -R . ../before
+  code=0
+  "$PROGRAM" "$@" < ../in > ../out 2> ../err || code=$?
+  diff - ../out || { echo "$*: the walkthrough is different"; exit 1; }
+  [ "$code" = "$expected_code" ] || { echo "$*: expected exit code $expected_code, but got $code"; exit 1; }
+  diff -r ../before . || { echo "$*: the files changed"; exit 1; }
+  [ -z "$(ls -A "$TMPDIR")" ] || { echo "$*: a folder was left behind"; exit 1; }
+}
+
+# A header that the pipeline skips.
+expect_page 0 'name,qty\npear,3\nfig,2\nplum,7\nfig,5\n' --header --line fig \
+  'tail -n +2 | cut -d, -f1 | sort | uniq -d' <<'EOF'
+## Why this line came out
+
+```text
+fig
+```
+
+This is enough to produce it (lines 1, 3, 5 of the input):
+
+```sh
+printf '%s\n' \
+  'name,qty' \
+  'fig,2' \
+  'fig,5' |
+  tail -n +2 | cut -d, -f1 | sort | uniq -d
+```
+
+**Stage 1:** `tail -n +2`
+
+It writes 2 lines.
+
+```text
+fig,2
+fig,5
+```
+
+**Stage 2:** `cut -d, -f1`
+
+It writes 2 lines. **The line appears here.**
+
+```text
+fig
+fig
+```
+
+**Stage 3:** `sort`
+
+It writes 2 lines.
+
+```text
+fig
+fig
+```
+
+**Stage 4:** `uniq -d`
+
+It writes 1 line.
+
+```text
+fig
+```
+
+---
+
+This example was run in `sh` with `LANG=C.UTF-8` to confirm it. Removing any one input line loses the effect.
+EOF
+
+# It's among the lines that first produce a suppressed one.
+printf 'name,qty\npear,3\nfig,2\nplum,7\nfig,5\n' > stock
+expect_page 0 '' --header --missing fig,5 'sed 1d | sort -t, -u -k1,1' stock <<'EOF'
+## Why this line didn't come out
+
+```text
+fig,5
+```
+
+### First it comes out
+
+This is enough to produce it (lines 1, 5 of the input):
+
+```sh
+printf '%s\n' \
+  'name,qty' \
+  'fig,5' |
+  sed 1d | sort -t, -u -k1,1
+```
+
+**Stage 1:** `sed 1d`
+
+It writes 1 line.
+
+```text
+fig,5
+```
+
+**Stage 2:** `sort -t, -u -k1,1`
+
+It writes 1 line.
+
+```text
+fig,5
+```
+
+### Then it's suppressed
+
+Add line 3 of the input, and it's gone:
+
+```sh
+printf '%s\n' \
+  'name,qty' \
+  'fig,2' \
+  'fig,5' |
+  sed 1d | sort -t, -u -k1,1
+```
+
+**Stage 1:** `sed 1d`
+
+It writes 2 lines.
+
+```text
+fig,2
+fig,5
+```
+
+**Stage 2:** `sort -t, -u -k1,1`
+
+It writes 1 line. **The line is lost here.**
+
+```text
+fig,2
+```
+
+---
+
+This example was run in `sh` with `LANG=C.UTF-8` to confirm it. Removing any one input line from both runs loses the difference between them.
+EOF
+
+# Each file has its own.
+printf 'id,item\n1,pen\n2,ink\n3,pad\n' > orders
+printf 'id,name\n1,ann\n2,bob\n3,cy\n' > users
+expect_page 0 '' --header --file orders --file users --line 2,ink,bob \
+  'join -t, --header orders users' <<'EOF'
+## Why this line came out
+
+```text
+2,ink,bob
+```
+
+This is enough to produce it (lines 1, 3 of `orders`; lines 1, 3 of `users`):
+
+```sh
+(
+dir=$(mktemp -d) && cd "$dir" || exit
+printf '%s\n' \
+  'id,item' \
+  '2,ink' > 'orders'
+printf '%s\n' \
+  'id,name' \
+  '2,bob' > 'users'
+printf '' |
+  join -t, --header orders users
+)
+```
+
+**Stage 1:** `join -t, --header orders users`
+
+It writes 2 lines. **The line appears here.**
+
+```text
+id,item,name
+2,ink,bob
+```
+
+---
+
+This example was run in `sh` with `LANG=C.UTF-8` to confirm it. Removing any one input line loses the effect.
+EOF
+
+# A joined line that's missing.
+printf 'id,item\n2,ink\n10,pad\n' > orders
+printf 'id,name\n1,ann\n10,dee\n' > users
+expect_page 0 '' --header --file orders --file users --missing 10,pad,dee \
+  'join -t, --header orders users' <<'EOF'
+## Why this line didn't come out
+
+```text
+10,pad,dee
+```
+
+### First it comes out
+
+This is enough to produce it (lines 1, 3 of `orders`; lines 1, 3 of `users`):
+
+```sh
+(
+dir=$(mktemp -d) && cd "$dir" || exit
+printf '%s\n' \
+  'id,item' \
+  '10,pad' > 'orders'
+printf '%s\n' \
+  'id,name' \
+  '10,dee' > 'users'
+printf '' |
+  join -t, --header orders users
+)
+```
+
+**Stage 1:** `join -t, --header orders users`
+
+It writes 2 lines. **The line appears here.**
+
+```text
+id,item,name
+10,pad,dee
+```
+
+### Then it's suppressed
+
+Add line 2 of `orders`, and it's gone:
+
+```sh
+(
+dir=$(mktemp -d) && cd "$dir" || exit
+printf '%s\n' \
+  'id,item' \
+  '2,ink' \
+  '10,pad' > 'orders'
+printf '%s\n' \
+  'id,name' \
+  '10,dee' > 'users'
+printf '' |
+  join -t, --header orders users
+)
+```
+
+**Stage 1:** `join -t, --header orders users`
+
+It writes 1 line. It exits with status 1.
+
+```text
+id,item,name
+```
+
+On standard error, it writes 2 lines.
+
+```text
+join: orders:3: is not sorted: 10,pad
+join: input is not in sorted order
+```
+
+---
+
+This example was run in `sh` with `LANG=C.UTF-8` to confirm it. Removing any one input line from both runs loses the difference between them.
+EOF
+
+# A file that gives no other line.
+printf 'name\nkiwi\nfig\n' > banned
+expect_page 0 'name,qty\npear,3\nfig,2\nplum,7\nfig,5\n' --header --file banned --line plum,7 \
+  "awk -F, 'NR==FNR{no[\$1];next} FNR>1 && !(\$1 in no)' banned -" <<'EOF'
+## Why this line came out
+
+```text
+plum,7
+```
+
+This is enough to produce it (lines 1, 4 of the input; line 1 of `banned`):
+
+```sh
+(
+dir=$(mktemp -d) && cd "$dir" || exit
+printf '%s\n' \
+  'name' > 'banned'
+printf '%s\n' \
+  'name,qty' \
+  'plum,7' |
+  awk -F, 'NR==FNR{no[$1];next} FNR>1 && !($1 in no)' banned -
+)
+```
+
+**Stage 1:** `awk -F, 'NR==FNR{no[$1];next} FNR>1 && !($1 in no)' banned -`
+
+It writes 1 line.
+
+```text
+plum,7
+```
+
+---
+
+This example was run in `sh` with `LANG=C.UTF-8` to confirm it. Removing any one input line loses the effect.
+EOF
+
+# One lost line.
+expect_page 4 'name,qty\npear,3\nfig,2\nplum,7\nfig,5\n' --header --missing plum,7 --from 4 \
+  'tail -n +2 | grep -v ^p' <<'EOF'
+## Why this line didn't come out
+
+```text
+plum,7
+```
+
+It doesn't come out of line 4 of the input, even with nothing else but headers:
+
+```sh
+printf '%s\n' \
+  'name,qty' \
+  'plum,7' |
+  tail -n +2 | grep -v ^p
+```
+
+**Stage 1:** `tail -n +2`
+
+It writes 1 line.
+
+```text
+plum,7
+```
+
+**Stage 2:** `grep -v ^p`
+
+It writes nothing. **The line is lost here.** It exits with status 1.
+
+---
+
+This example was run in `sh` with `LANG=C.UTF-8` to confirm it. It only follows that one line. With the whole input, the line is lost at stage 2.
+EOF
