@@ -1,6 +1,7 @@
 // Guesses at which input lines would produce a line that's missing. There are too many subsets to
 // try them all, so this goes by the words that a line shares with the missing one. A bad guess only
-// wastes a trial.
+// wastes a trial. Headers are left out, since the search adds them to every guess.
+import ./headers { rows_of }
 import ./joins { guess_joins }
 import ./sample { Sample, Subset, all_lines, is_in_order }
 import ./target { Target }
@@ -26,7 +27,7 @@ type Places = List<Size>
 
 type Guess { pool: Size, pick: Pick }
 
-// The first pool is the whole sample, and each of the others is the lines that have a certain word.
+// The first pool is all of the rows, and each of the others is the rows that have a certain word.
 // `likely_source` is the closest line that has every word of the missing one.
 pub type Guesses {
   pools: List<Subset>,
@@ -43,17 +44,17 @@ pub fn Guesses.new(sample: Sample, target: Target, limit: Int) -> Guesses {
 
   words = Set.of(words_of(target.line)).keys()
   (matches, word_pools) = find_matches(sample, target, words)
-  close = matches.first_items(max_close_lines).map(found => found.line)
-  pools = [all_lines(sample.line_count())] + rarest(word_pools, sample.line_count())
+  closest = matches.first_items(max_close_lines + sample.headers.size).map(found => found.line)
+  close = places_of(rows_of(closest, sample.headers).first_items(max_close_lines), sample.headers)
+  pools = [rows_of(all_lines(sample.line_count()), sample.headers)]
+    + rarest(word_pools, sample.row_count())
   counts = words.filter_map(word => Size.of(try word.to_int()))
 
   joins = guess_joins(sample, target.line, word_pools, limit: max(limit, 0).ceil_div(4))
-    .map(lines => Pick.listed(lines))
+    .map(lines => Pick.listed(places_of(lines, sample.headers)))
 
   var guesses = Set<Guess>()
-  for pick in joins.first_items(max_early_joins)
-      + picks_around(close, sample.line_count())
-      + joins {
+  for pick in joins.first_items(max_early_joins) + picks_around(close, sample.row_count()) + joins {
     guesses.add(Guess { pool: 0, pick })
   }
 
@@ -86,6 +87,11 @@ pub fn Guesses.subset(self, nth: Size) -> Subset {
   }
 }
 
+// Where these rows are in the first pool.
+fn places_of(rows: [Size], headers: [Size]) -> List<Size> {
+  rows.map(row => row - headers.count(header => header < row))
+}
+
 type Match { line: Size, is_exact: Bool, shared_words: Size }
 
 // Returns the lines that resemble the target, closest first, and a pool for each of its words.
@@ -101,7 +107,7 @@ fn find_matches(sample: Sample, target: Target, words: [List<u8>]) -> (List<Matc
     var shared_words = 0
     for at, word in words {
       if own_words.has(word) {
-        pools[at].push(line)
+        if not sample.headers.has(line) { pools[at].push(line) }
         shared_words += 1
       }
     }
@@ -115,22 +121,22 @@ fn find_matches(sample: Sample, target: Target, words: [List<u8>]) -> (List<Matc
 }
 
 // Returns the pools of the rarest words, rarest last.
-fn rarest(take pools: List<Subset>, line_count: Size) -> List<Subset> {
-  pools.retain(pool => 0 < pool.size < line_count)
+fn rarest(take pools: List<Subset>, row_count: Size) -> List<Subset> {
+  pools.retain(pool => 0 < pool.size < row_count)
   pools.sort_by(pool => -pool.size)
   pools.last_items(max_word_pools)
 }
 
 // No lines at all, each close line alone, and then each with its neighbors, for a stage that joins
 // lines or prints context.
-fn picks_around(close: [Size], line_count: Size) -> List<Pick> {
+fn picks_around(close: [Size], row_count: Size) -> List<Pick> {
   var picks: List<Pick> = [:only(Span { from: 0, to: 0 })]
   for before in 0..=max_neighbors {
     for after in 0..=max_neighbors {
       for line in close {
         picks.push(:only(Span {
           from: max(line - before, 0),
-          to: min(line + 1 + after, line_count),
+          to: min(line + 1 + after, row_count),
         }))
       }
     }

@@ -59,10 +59,14 @@ test "guesses keep to the limit, and to the sample's order" (
   }
 }
 
-fn guesses_across(missing: Str, sections: [List<Text>], limit: Size) -> List<Subset> {
+fn sample_of(sections: [List<Text>], has_headers: Bool = false) -> Sample {
   texts = sections.map(lines => copy lines.map(line => "{line}\n").join("").bytes)
   files = texts[1..].map(bytes => NamedFile { name: "file", bytes })
-  Guesses(Sample(texts[0], files), Target(missing), limit).subsets()
+  Sample(texts[0], files, has_headers)
+}
+
+fn guesses_across(missing: Str, sections: [List<Text>], limit: Size) -> List<Subset> {
+  Guesses(sample_of(sections), Target(missing), limit).subsets()
 }
 
 test "so do guesses across files" (missing: Line, sections: [List<Line>; 3], limit: u8) {
@@ -72,6 +76,24 @@ test "so do guesses across files" (missing: Line, sections: [List<Line>; 3], lim
   for subset in subsets {
     expect subset == all_lines(lines.sum(own => own.size)).filter(line => subset.has(line))
   }
+}
+
+test "headers change no guess, whatever they have in them" (
+  missing: Line,
+  sections: [List<Line>; 3],
+  limit: u8,
+) {
+  tables = sections.map(section => section.map(line => copy line.text))
+  sample = sample_of(tables, has_headers: true)
+  rows = all_lines(sample.line_count()).filter(line => not sample.headers.has(line))
+  bare = tables.map(lines => copy lines.last_items(max(lines.size - 1, 0)))
+  expect Guesses(sample, Target(missing.text), limit).subsets()
+    == guesses_across(missing.text, bare, limit).map(subset => subset.map(at => rows[at]))
+}
+
+test "a header may be the likely source" {
+  sample = sample_of([["a b", "a", "B, a!"]], has_headers: true)
+  expect Guesses(sample, Target("a b"), limit: 10).likely_source == 0
 }
 
 // Two files, and a line that's joined from them.

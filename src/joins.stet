@@ -1,6 +1,7 @@
 // Guesses at two lines, from different files or the input, that would be joined into a missing one.
 // A good pair has the missing line's words between them, and shares a key that few other lines
 // have. The key needn't be in the missing line, and nothing says which field it is.
+import ./headers { rows_of }
 import ./sample { Sample, Subset, all_lines }
 import ./words { is_separator, words_of }
 
@@ -10,8 +11,8 @@ const max_rows = 10_000
 // How many lines of one file are kept for each key, and how many pairs are made of them.
 const max_per_key = 8
 
-// `header` is the first line of its file. `words` are those of the missing line that it has.
-type Row { line: Size, header: Size, words: List<Size> }
+// `first` is the first row of its file. `words` are those of the missing line that it has.
+type Row { line: Size, first: Size, words: List<Size> }
 
 // `rows` are the closest lines that have it, by their places among all of the rows.
 type Key { rows: List<Size> = [], line_count: Size = 0, last_row: Size? = none }
@@ -26,7 +27,7 @@ pub fn guess_joins(sample: Sample, missing: [u8], pools: [Subset], limit: Size) 
   if limit == 0 or sample.sections.count(section => section.line_count() > 0) < 2 { return [] }
 
   // A rare word says more than a common one.
-  weights = pools.map(pool => sample.line_count() / max(pool.size, 1))
+  weights = pools.map(pool => sample.row_count() / max(pool.size, 1))
   rows = closest_rows(sample, pools, weights)
 
   missing_fields = Set.of(ways_to_split(missing.trim()).flat_map(((_, fields)) => fields))
@@ -43,8 +44,8 @@ pub fn guess_joins(sample: Sample, missing: [u8], pools: [Subset], limit: Size) 
     (left, right) = (rows[pair.left], rows[pair.right])
     guesses.add([left.line, right.line])
 
-    // The pipeline may skip each file's first line.
-    guesses.add(Set.of([left.header, left.line, right.header, right.line]).keys())
+    // The pipeline may skip each file's first row, as it would a header that wasn't declared.
+    guesses.add(Set.of([left.first, left.line, right.first, right.line]).keys())
   }
 
   guesses.keys().first_items(limit)
@@ -58,9 +59,11 @@ fn closest_rows(sample: Sample, pools: [Subset], weights: [Int]) -> List<Row> {
   }
 
   sample.sections.flat_map(section => {
-    var lines = all_lines(section.line_count()).map(nth => Size(section.first + nth))
+    var lines =
+      rows_of(all_lines(section.line_count()).map(nth => Size(section.first + nth)), sample.headers)
+    first = lines.first() else return []
     lines.sort_by_int(line => -words[line].sum(word => weights[word]))
-    lines.first_items(max_rows).map(line => Row { line, header: section.first, words: words[line] })
+    lines.first_items(max_rows).map(line => Row { line, first, words: words[line] })
   })
 }
 
@@ -73,7 +76,7 @@ fn find_keys(sample: Sample, rows: [Row]) -> Map<List<u8>, Key> {
     // A key of 5 mustn't be crowded out by all the lines that have 5 in another column.
     for (separator, fields) in ways_to_split(sample.line(row.line).trim()) {
       for column, field in fields {
-        is_first_in_column = seen.add((row.header, separator, column, field))
+        is_first_in_column = seen.add((row.first, separator, column, field))
         keys.get_or_insert(field, Key {}).add(rows, at, is_wanted: is_first_in_column)
       }
     }
@@ -86,7 +89,7 @@ fn find_keys(sample: Sample, rows: [Row]) -> Map<List<u8>, Key> {
 fn Key.add(edit self, rows: [Row], at: Size, is_wanted: Bool) {
   if @last_row != at { @line_count += 1 }
   @last_row = at
-  if is_wanted and @rows.count(kept => rows[kept].header == rows[at].header) < max_per_key {
+  if is_wanted and @rows.count(kept => rows[kept].first == rows[at].first) < max_per_key {
     @rows.push_unique(at)
   }
 }
@@ -109,7 +112,7 @@ fn best_pairs(rows: [Row], key: Key, is_in_missing_line: Bool, weights: [Int]) -
   var pairs = List<Pair>()
   for nth, right in key.rows {
     for left in key.rows[..nth] {
-      if rows[left].header == rows[right].header { continue }
+      if rows[left].first == rows[right].first { continue }
       extra_words = rows[right].words.filter(word => not rows[left].words.has(word))
       weight = (rows[left].words + extra_words).sum(word => weights[word])
       pairs.push(Pair { left, right, rank: (-weight, not is_in_missing_line, key.line_count) })

@@ -46,6 +46,8 @@ pub fn Sample.has_files(self) -> Bool { @sections.size > 1 }
 
 pub fn Sample.line_count(self) -> Size { @sections[@sections.size - 1].end() }
 
+pub fn Sample.row_count(self) -> Size { @line_count() - @headers.size }
+
 pub fn Sample.line(self, position: Size) -> [u8] {
   section = @sections.first_where(section => section.has(position))
     else panic("the position is in the sample")

@@ -30,6 +30,23 @@ for case in '13456 item37 ref13456 user24 tel13456=cat' 'item37 user24=cut -d" "
   grep -F 'Add line 2000 of `orders`, and' out
 done
 
+# They're found under headers too, along with that of a third file.
+{ echo id item ref; cat orders; } > order_table
+{ echo id user tel; cat users; } > user_table
+for case in '13456 item37 ref13456 user24 tel13456=cat' 'item37 user24=cut -d" " -f2,4'; do
+  printf '%s\n' name kiwi | "$PROGRAM" --header --file order_table --file user_table \
+    --missing "${case%=*}" "{ read title && join --header order_table user_table; } | ${case#*=}" > out
+  grep -F '(line 1 of the input; lines 1, 3457 of `order_table`; lines 1, 3457 of `user_table`)' out
+  grep -F 'Add line 2001 of `order_table`, and' out
+done
+
+# A header over the million lines.
+{ echo user page; cat log; } > log_table
+"$PROGRAM" --timeout 2m --header --trim --missing '3 user17' \
+  "tail -n +2 | cut -d' ' -f1 | sort | uniq -c" log_table > out
+grep -F '(lines 1, 18, 1018, 2018 of the input)' out
+grep -F 'Add line 3018 of the input' out
+
 # The million lines are a file, and a line of another suppresses what's joined to one of them.
 seq 0 999 | sed 's/.*/user& name&/' > names
 printf '%s\n' kiwi page654321 lime > banned
