@@ -4,12 +4,12 @@ import xxh { Xxh64 }
 import ./blame { is_lost_at, losing_stage }
 import ./effect { among, sources_in }
 import ./folder { with_folder, write_files }
-import ./headers { headed, with_headers }
+import ./headers { has_every, headed, with_headers }
 import ./lab { Outcome }
 import ./pipeline { Pipeline }
 import ./recording { Recording }
 import ./runner { Runner }
-import ./sample { Sample, Subset, all_lines }
+import ./sample { Sample, Subset, all_lines, is_ascending }
 import ./search { Finding }
 import ./shell { Shell }
 import ./shrink { Example, Minimality }
@@ -61,6 +61,18 @@ spec fn Story.shows(self, finding: Finding, headers: [Size]) -> Bool {
   }
 }
 
+// Whether every run that it shows has all of these headers, with its lines in order.
+pub spec fn Story.keeps(self, headers: [Size]) -> Bool {
+  match self {
+    :appears(demo, _) | :dropped(demo, _, _) => demo.keeps(headers)
+    :suppressed(alone, together, _) => alone.keeps(headers) and together.keeps(headers)
+  }
+}
+
+pub spec fn Demo.keeps(self, headers: [Size]) -> Bool {
+  is_ascending(@lines) and has_every(@lines, headers)
+}
+
 spec fn Demo.ends_with_target(self) -> Bool {
   @stages.last() is some(stage) and stage.output.has_target()
 }
@@ -78,6 +90,10 @@ pub fn Rig.runner(self) -> Runner {
 }
 
 pub fn Rig.confirm(self, finding: Finding) -> Story {
+  proved require finding.keeps(@sample.headers)
+  proved require if finding is :example(example) { is_ascending(example.lines) }
+  claim if succeeds { result.keeps(@sample.headers) }
+
   // The runs that the walkthrough shows are of the lines that were found, and have the effect.
   claim if succeeds { result.shows(finding, @sample.headers) }
 

@@ -233,6 +233,11 @@ fn read_sample(options: Options) -> Sample {
     }
   }
 
+  // Their first lines are headers with --header, and otherwise no line is.
+  claim if succeeds {
+    if options.header { result.has_first_lines_as_headers() } else { result.headers.is_empty() }
+  }
+
   var files = List<NamedFile>()
   for done, name in options.names {
     invariant files.size == done and every at in 0..done {

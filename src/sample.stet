@@ -12,6 +12,7 @@ pub type Sample { pub readonly sections: List<Section>, pub readonly headers: Su
   claim every at in 0..@sections.size { (@sections[at].name is none) == (at == 0) }
   // No position is skipped, or belongs to two of them.
   claim every at in 1..@sections.size { @sections[at].first == @sections[at - 1].end() }
+  claim every header in @headers { header < @sections[@sections.size - 1].end() }
 
 pub fn Sample.new(
   take input: List<u8>,
@@ -19,17 +20,17 @@ pub fn Sample.new(
   has_headers: Bool = false,
 ) -> Sample {
   claim result.is_made_of(old input, old files)
+  claim if has_headers { result.has_first_lines_as_headers() } else { result.headers.is_empty() }
 
   var sections: List<Section> = [Section(none, 0, input)]
   for file in take files {
     sections.push(Section(file.name, sections[sections.size - 1].end(), file.bytes))
   }
 
-  headers = sections.filter_map(section => if has_headers and section.line_count() > 0 {
-    section.first
-  } else {
-    none
-  })
+  var headers = Subset()
+  for section in sections {
+    if has_headers and section.line_count() > 0 { headers.push(section.first) }
+  }
 
   Sample { sections, headers }
 }
@@ -38,6 +39,14 @@ pub spec fn Sample.is_made_of(self, input: [u8], files: [NamedFile]) -> Bool {
   @input().bytes == input and @sections.size == files.size + 1 and every at in 0..files.size {
     @sections[at + 1].name == files[at].name and @sections[at + 1].bytes == files[at].bytes
   }
+}
+
+// Whether the headers are just the first line of the input and of each file, where there is one.
+pub spec fn Sample.has_first_lines_as_headers(self) -> Bool {
+  (every section in @sections { section.bytes.is_empty() or @headers.has(section.first) })
+    and every header in @headers {
+      any section in @sections { section.first == header and not section.bytes.is_empty() }
+    }
 }
 
 pub fn Sample.input(self) -> read Section { @sections[0] }
@@ -154,8 +163,21 @@ proof fn first_lines_make_up_a_prefix(section: Section, lines: [Size]) {
   }
 }
 
+// If a section's first line is among these, its share of them begins with that whole line.
+pub proof fn first_line_comes_first(section: Section, lines: [Size]) {
+  require is_ascending(lines), section.has(section.first)
+  claim if lines.has(section.first) {
+    section.joined(lines).starts_with(section.line(section.first))
+  }
+
+  claim if every line in lines { line < section.first } { section.joined(lines).is_empty() }
+
+  if lines.size > 0 { first_line_comes_first(section, lines[..lines.size - 1]) }
+}
+
 pub fn all_lines(count: Size) -> Subset {
   claim result.size == count and every at in 0..count { result[at] == at }
+  claim every line: Size { result.has(line) == (line < count) }
 
   List.filled_by(count, position => position)
 }
@@ -163,7 +185,11 @@ pub fn all_lines(count: Size) -> Subset {
 // Whether these are lines of a sample of `count` lines, in their original order and with no
 // repeats.
 pub spec fn is_in_order(lines: [Size], count: Int) -> Bool {
-  (every at in 0..lines.size { lines[at] < count }) and every at in 0..lines.size {
+  (every at in 0..lines.size { lines[at] < count }) and is_ascending(lines)
+}
+
+pub spec fn is_ascending(lines: [Size]) -> Bool {
+  every at in 0..lines.size {
     every later in at + 1..lines.size { lines[at] < lines[later] }
   }
 }

@@ -1,7 +1,7 @@
 // From the user's question to a small example.
 import ./effect { among_first_lines }
 import ./guesses { Guesses }
-import ./headers { headed, with_headers }
+import ./headers { has_every, headed, with_headers }
 import ./lab { Lab }
 import ./sample { Sample, Subset, all_lines, is_in_order }
 import ./shrink { Example, cut_rows, shrink }
@@ -15,11 +15,19 @@ pub type Finding =
 
 // Whether this finding is made of the sample's lines, and the lab's trials bear it out.
 pub spec fn Finding.is_sound(self, lab: Lab, sample: Sample) -> Bool {
-  match self {
+  @keeps(sample.headers) and match self {
     :example(example) =>
       is_in_order(example.lines, sample.line_count()) and example.is_borne_out(lab, sample.headers)
     :dropped(line) =>
       line < sample.line_count() and lab.saw(headed([line], sample.headers), :absent)
+  }
+}
+
+// Whether each set of lines that would be posted has all of these headers.
+pub spec fn Finding.keeps(self, headers: [Size]) -> Bool {
+  if self is :example(example) {
+    has_every(example.lines, headers)
+      and if example.effect is :suppressed(sources) { has_every(sources, headers) }
   }
 }
 
@@ -90,10 +98,13 @@ pub fn explain_absence(edit lab: Lab, sample: Sample, target: Target, from: Size
 }
 
 fn first_good_guess(edit lab: Lab, guesses: Guesses, headers: [Size]) -> Subset? {
+  proved require every header in headers { header < guesses.line_count }
   claim lab.has_paid_since(old lab)
   claim if succeeds { lab.follows(old lab) }
   claim if succeeds and result is some(lines) {
-    lab.saw(lines, :present) and is_in_order(lines, guesses.line_count)
+    lab.saw(lines, :present)
+      and is_in_order(lines, guesses.line_count)
+      and has_every(lines, headers)
   }
 
   for batch in all_lines(guesses.count()).chunks(lab.jobs) {
@@ -108,6 +119,7 @@ fn first_good_guess(edit lab: Lab, guesses: Guesses, headers: [Size]) -> Subset?
 
 fn suppression(edit lab: Lab, sample: Sample, take producers: Subset) -> Finding {
   proved require is_in_order(producers, sample.line_count())
+    and has_every(producers, sample.headers)
   proved require lab.saw(producers, :present) and lab.saw(all_lines(sample.line_count()), :absent)
   claim lab.has_paid_since(old lab)
   claim if succeeds { lab.follows(old lab) and result.is_sound(lab, sample) }

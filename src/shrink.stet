@@ -1,8 +1,8 @@
 // Makes an example smaller, by cutting out runs of rows for as long as its effect survives.
 import ./effect { Effect }
-import ./headers { headed, rows_of, with_headers }
+import ./headers { has_every, headed, rows_of, same_lines, with_headers }
 import ./lab { Lab }
-import ./sample { Subset, is_in_order }
+import ./sample { Subset, is_ascending, is_in_order }
 
 pub type Minimality =
   | minimal  // Removing any one line loses the effect.
@@ -74,12 +74,75 @@ spec fn is_swept(
 }
 
 spec fn all_but(lines: [Size], at: Int) -> [Size] {
+  claim if is_ascending(lines) and 0 <= at < lines.size {
+    is_ascending(result)
+      and every line: Size { result.has(line) == (lines.has(line) and line != lines[at]) }
+  }
+
   if 0 <= at < lines.size { lines[..at] + lines[at + 1..] } else { lines }
 }
 
-// `start` has the headers, and so does the example.
+// Whether every row of these lines is needed or in doubt, as `is_judged` would have it.
+spec fn has_judged_rows(
+  lab: Lab,
+  effect: Effect,
+  headers: [Size],
+  lines: [Size],
+  doubtful: [Size],
+) -> Bool {
+  every at in 0..lines.size {
+    if not headers.has(lines[at]) {
+      if doubtful.has(lines[at]) {
+        effect.was_left_open(lab, all_but(lines, at))
+      } else {
+        effect.was_lost(lab, all_but(lines, at))
+      }
+    }
+  }
+}
+
+proof fn swept_rows_are_judged(
+  lab: Lab,
+  effect: Effect,
+  headers: [Size],
+  rows: [Size],
+  doubtful: [Size],
+) {
+  require is_ascending(rows), every row in rows { not headers.has(row) }
+  require is_swept(lab, effect, headers, rows, rows.size, doubtful)
+  claim has_judged_rows(lab, effect, headers, headed(rows, headers), doubtful)
+
+  spec lines = headed(rows, headers)
+  prove every at in 0..lines.size {
+    every nth in 0..rows.size {
+      if rows[nth] == lines[at] { headed(all_but(rows, nth), headers) == all_but(lines, at) }
+    }
+  } by {
+    cut_commutes(rows, headers, at)
+  }
+}
+
+// Removing a row and then adding the headers is the same as doing those the other way around.
+proof fn cut_commutes(rows: [Size], headers: [Size], at: Int) {
+  require is_ascending(rows), every row in rows { not headers.has(row) }
+
+  spec lines = headed(rows, headers)
+
+  require 0 <= at < lines.size
+
+  claim every nth in 0..rows.size {
+    if rows[nth] == lines[at] { headed(all_but(rows, nth), headers) == all_but(lines, at) }
+  }
+
+  if rows.find(lines[at]) is some(nth) {
+    same_lines(headed(all_but(rows, nth), headers), all_but(lines, at))
+  }
+}
+
 pub fn shrink(edit lab: Lab, effect: Effect, take start: Subset, headers: [Size]) -> Example {
   proved require effect.has_known_sources(lab) and effect.was_shown(lab, start)
+  proved require is_ascending(start) and has_every(start, headers)
+  claim if succeeds { has_every(result.lines, headers) }
   claim lab.has_paid_since(old lab)
   claim if succeeds {
     lab.follows(old lab) and result.effect == effect and result.is_borne_out(lab, headers)
@@ -104,15 +167,28 @@ pub fn shrink(edit lab: Lab, effect: Effect, take start: Subset, headers: [Size]
 // the budget ran out.
 pub fn cut_rows(edit lab: Lab, effect: Effect, edit lines: Subset, headers: [Size]) -> Subset? {
   proved require effect.has_known_sources(lab) and effect.was_shown(lab, lines)
+  proved require is_ascending(lines) and has_every(lines, headers)
   claim lab.has_paid_since(old lab)
+  claim if succeeds {
+    lab.follows(old lab) and effect.was_shown(lab, lines) and has_every(lines, headers)
+  }
+
+  claim if succeeds { is_ascending(lines) and has_every(old lines, lines) }
+  claim if succeeds and result is none { lab.trials_left == 0 }
+  claim if succeeds and result is some(doubtful) {
+    has_judged_rows(lab, effect, headers, lines, doubtful)
+  }
 
   var rows = rows_of(replace(edit lines, []), headers)
+  spec first_rows = rows
+  proof same_lines(headed(rows, headers), old lines)
   for width in reverse cut_widths(rows.size) {
     // The rows always have the effect, so there's an example whenever the budget runs out.
     invariant lab.has_paid_since(old lab)
       and lab.follows(old lab)
       and effect.has_known_sources(lab)
       and effect.was_shown(lab, headed(rows, headers))
+    invariant is_ascending(rows) and has_every(first_rows, rows)
 
     if width < rows.size { _ = sweep(edit lab, effect, headers, edit rows, width) }
   }
@@ -121,10 +197,18 @@ pub fn cut_rows(edit lab: Lab, effect: Effect, edit lines: Subset, headers: [Siz
   // they're all needed.
   loop {
     invariant lab.has_paid_since(old lab)
+      and lab.follows(old lab)
+      and effect.has_known_sources(lab)
+      and effect.was_shown(lab, headed(rows, headers))
+    invariant is_ascending(rows) and has_every(first_rows, rows)
 
     size_before = rows.size
     undecided = sweep(edit lab, effect, headers, edit rows, 1)
     if undecided is none or rows.size == size_before {
+      if undecided is some(doubtful) {
+        proof swept_rows_are_judged(lab, effect, headers, rows, doubtful)
+      }
+
       lines = with_headers(rows, headers)
       return undecided
     }
@@ -140,10 +224,18 @@ fn judge_headers(
   doubtful_rows: [Size],
 ) -> Minimality {
   proved require effect.has_known_sources(lab) and effect.was_shown(lab, lines)
+  proved require has_judged_rows(lab, effect, headers, lines, doubtful_rows)
   claim lab.has_paid_since(old lab)
+  claim if succeeds {
+    lab.follows(old lab)
+      and Example { effect, lines, minimality: result }.is_borne_out(lab, headers)
+  }
 
   var spare = Subset(), undecided = Subset()
   for at, line in lines {
+    invariant lab.has_paid_since(old lab) and lab.follows(old lab)
+    invariant is_judged(lab, effect, lines, at, spare, undecided) and has_every(headers, spare)
+
     if headers.has(line) {
       match effect.judge(edit lab, [without(lines, at, 1)])[0] {
         :holds => spare.push(line)
@@ -182,17 +274,14 @@ fn sweep(
   width: Size,
 ) -> Subset? {
   require width >= 1
+  proved require is_ascending(rows)
   proved require effect.has_known_sources(lab) and effect.was_shown(lab, headed(rows, headers))
   claim lab.has_paid_since(old lab)
   claim if succeeds {
     lab.follows(old lab) and effect.was_shown(lab, headed(rows, headers))
   }
 
-  claim if succeeds {
-    every count: Int {
-      if is_in_order(old rows, count) { is_in_order(rows, count) }
-    }
-  }
+  claim if succeeds { is_ascending(rows) and has_every(old rows, rows) }
 
   claim if succeeds and result is none { lab.trials_left == 0 }
   claim if succeeds and result is some(doubtful) and width == 1 and rows.size == (old rows).size {
@@ -207,6 +296,7 @@ fn sweep(
       and effect.has_known_sources(lab)
       and effect.was_shown(lab, headed(rows, headers))
     invariant 0 <= at and rows.size <= (old rows).size
+    invariant is_ascending(rows) and has_every(old rows, rows)
 
     invariant if width == 1 and rows.size == (old rows).size {
       is_swept(lab, effect, headers, rows, at, undecided)
@@ -247,9 +337,8 @@ fn without(lines: [Size], at: Size, width: Size) -> Subset {
   require at < lines.size and width >= 1
   claim result.size < lines.size
   claim if width == 1 { result == lines[..at] + lines[at + 1..] }
-  claim every count: Int {
-    if is_in_order(lines, count) { is_in_order(result, count) }
-  }
+  claim result == lines[..at] + lines[min(at + width, lines.size)..]
+  claim has_every(lines, result) and if is_ascending(lines) { is_ascending(result) }
 
   lines[..at] + lines[min(at + width, lines.size)..]
 }

@@ -1,10 +1,11 @@
 // The Markdown that the user posts.
 import system
 import ./confirm { Demo, Story }
+import ./headers { has_every }
 import ./markdown { code_block, inline_code }
 import ./pipeline { Pipeline }
 import ./recording { Recording }
-import ./sample { Sample }
+import ./sample { Sample, first_line_comes_first, is_ascending }
 import ./shrink { Minimality }
 import ./spelling
 import ./taps { StageRun }
@@ -25,6 +26,8 @@ pub data Subject {
 }
 
 pub fn render(subject: Subject, story: Story) -> Text {
+  proved require story.keeps(subject.sample.headers)
+
   // The page ends with what `what_it_shows` says of this story, then at most a note on escapes, and
   // then the warning exactly if the output changed.
   spec warning = if story.output_changed() { changed_note } else { "" }
@@ -106,6 +109,7 @@ fn Page.add_lines(edit self, lines: [[u8]]) {
 
 // Adds a command that repeats the run, and then what each stage wrote.
 fn Page.add_demo(edit self, demo: Demo) {
+  proved require demo.keeps(@subject.sample.headers)
   claim posted_command.calls.size == 1
   claim before posted_command(sample, _, lines) {
     sample == (old @subject).sample and lines == demo.lines
@@ -123,10 +127,21 @@ fn Page.add_demo(edit self, demo: Demo) {
 
 // With files, it works in a new folder and a subshell, so it leaves the reader's own as they were.
 fn posted_command(sample: Sample, pipeline: Pipeline, lines: [Size]) -> Text {
+  proved require is_ascending(lines) and has_every(lines, sample.headers)
+
   // It's made from the bytes that the demo was run on, for the input and for each file.
   claim spelling.printf_command.calls.size == sample.sections.size
   claim every section in sample.sections {
     any spelling.printf_command(bytes) returned _ { bytes == section.joined(lines) }
+  }
+
+  // Those begin with the header, wherever there is one.
+  claim every section in sample.sections {
+    if section.has(section.first) and sample.headers.has(section.first) {
+      section.joined(lines).starts_with(section.line(section.first))
+    }
+  } by {
+    if section.has(section.first) { first_line_comes_first(section, lines) }
   }
 
   run = "{spelling.printf_command(sample.input().bytes_of(lines))} |\n  {as_pasted(pipeline)}"
