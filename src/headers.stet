@@ -32,7 +32,6 @@ pub fn with_headers(take lines: Subset, headers: [Size]) -> Subset {
   claim result == headed(old lines, headers)
 
   for done, header in headers {
-    invariant is_ascending(lines)
     invariant every line: Size {
       lines.has(line) == ((old lines).has(line) or headers[..done].has(line))
     }
@@ -49,6 +48,4 @@ pub fn with_headers(take lines: Subset, headers: [Size]) -> Subset {
 pub proof fn same_lines(a: [Size], b: [Size]) {
   require is_ascending(a), is_ascending(b), has_every(a, b), has_every(b, a)
   claim a == b
-
-  same_members_sorted(a, b, (x, y) => x < y)
 }

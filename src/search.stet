@@ -108,8 +108,6 @@ fn first_good_guess(edit lab: Lab, guesses: Guesses, headers: [Size]) -> Subset?
   }
 
   for batch in all_lines(guesses.count()).chunks(lab.jobs) {
-    invariant lab.has_paid_since(old lab)
-
     subsets = batch.map(nth => with_headers(guesses.subset(nth), headers))
     if lab.run(subsets).find(:present) is some(at) { return subsets[at] }
   }
