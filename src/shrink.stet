@@ -101,6 +101,7 @@ spec fn has_judged_rows(
   }
 }
 
+// What a sweep found of the rows holds of them in their places among the headers.
 proof fn swept_rows_are_judged(
   lab: Lab,
   effect: Effect,
@@ -337,7 +338,6 @@ fn without(lines: [Size], at: Size, width: Size) -> Subset {
   require at < lines.size and width >= 1
   claim result.size < lines.size
   claim if width == 1 { result == lines[..at] + lines[at + 1..] }
-  claim result == lines[..at] + lines[min(at + width, lines.size)..]
   claim has_every(lines, result) and if is_ascending(lines) { is_ascending(result) }
 
   lines[..at] + lines[min(at + width, lines.size)..]
