@@ -25,6 +25,7 @@ Only the standard input and the files that `--file` names are shrunk and posted.
 | Option | Default | |
 |-|-|-|
 | `--file NAME` | | A file in the current folder that the pipeline reads. It may be repeated |
+| `--header` | | The first line of the input and of each named file is a header, which every example keeps |
 | `--from [NAME:]N` | | With `--missing`, the line of the input, or of that file, that should have produced it |
 | `--trials N` | 2000 | The budget for the search. Up to four more runs confirm the example, and see where the whole input loses a line |
 | `--timeout TIME` | 10s | The time limit for each run |
@@ -37,10 +38,10 @@ Only the standard input and the files that `--file` names are shrunk and posted.
 | 0 | It printed a walkthrough, and every line of the example is needed |
 | 1 | It found no example, or couldn't confirm one |
 | 2 | The command line is wrong, or it couldn't read the input or a named file, run the pipeline or write the output |
-| 3 | It printed a walkthrough, but some lines may not be needed, as the budget ran out or trials timed out |
+| 3 | It printed a walkthrough, but some lines may not be needed, as the budget ran out or trials timed out. Or it has a header that isn't needed |
 | 4 | It printed a walkthrough that only follows one lost line. `--missing` found no lines that produce the line, so it shows the one that should have, and says where the whole input loses it if a run shows that |
 
-The example is one that no single line can be removed from, which isn't always the smallest there is. `--missing` has to guess which lines would produce the missing one, and may not find any even though some exist.
+Headers aside, the example is one that no single line can be removed from, which isn't always the smallest there is. `--missing` has to guess which lines would produce the missing one, and may not find any even though some exist.
 
 Each example is run twice more to confirm it. If those runs print different bytes, as with `date` or `shuf`, the walkthrough ends by warning that a reader's output may differ. A change that those runs don't show goes unnoticed, such as a date that only changes tomorrow. Trials that share a file are also only caught if it shows in those runs.
 
@@ -66,6 +67,23 @@ Each run starts in a new folder under `$TMPDIR` or /tmp, which holds only the na
 
 **A stage is only "given" what comes through its pipe,** since nothing shows which stage reads a file. So `grep -v bob users` is never said to lose the line `2 bob`. Write `cat users | grep -v bob` to see that.
 
+## Tables with a header
+If the pipeline skips a header, shrinking would drop it and let some row take its place. With `--header`, the first line of the input and of each named file stays in every example and every posted command, even if that file gives no other line. An empty input or file has no header.
+
+```sh
+printf '%s\n' name,qty pear,3 fig,2 plum,7 fig,5 > stock
+
+# Why did this line come out? (Lines 1, 3 and 5 are enough.)
+whyline --header --line fig 'tail -n +2 | cut -d, -f1 | sort | uniq -d' stock
+
+# Where is line 4 lost? (It's run with nothing else but the header, which counts as line 1.)
+whyline --header --missing plum,7 --from 4 'tail -n +2 | grep -v ^p' stock
+```
+
+For a suppressed line, the headers are among the lines that first produce it, and never among those that are added.
+
+The example is also tried without each header. **If it works without one, that header still stays,** but the walkthrough says that it isn't needed, and the exit code is 3.
+
 ## What's proved
 These hold whatever the trials return, even for a pipeline that acts at random. They don't cover a run in which the program itself crashes, and they don't promise that there's a walkthrough at all. With `--file`, what's said of the input's lines covers the files' lines, and "the whole input" includes the whole files.
 
@@ -76,6 +94,10 @@ These hold whatever the trials return, even for a pipeline that acts at random. 
 - With `--file`, each trial and each tapped stage starts in a folder where every named file has been saved with just its own share of that run's lines, even if that's none.
 - The posted command is made from one `printf` for the standard input and one for each file, with the bytes of its share of the example's lines. Putting each under the right name is only tested.
 
+**Headers**
+- With `--header`, the headers are exactly the first line of the input and of each file that isn't empty. Without it there are none.
+- Every run that a walkthrough shows has every header, including the one that first produces a suppressed line. The bytes that each posted `printf` is made from begin with the whole header of that input or file.
+
 **What counts as evidence**
 - A trial counts for or against an effect exactly if the system says that its shell exited, and that all of its output was read. One that times out or is killed never counts. Each subset gets the outcome of a trial of that subset.
 - However the output is cut into pieces, the line is spotted exactly if splitting the whole output into lines would find it, with or without `--trim`.
@@ -83,9 +105,9 @@ These hold whatever the trials return, even for a pipeline that acts at random. 
 - If the search gives up because the line is or isn't in the output, or the whole input timed out, that's what a trial of the whole input showed.
 
 **Whether every line is needed**
-- If the search calls an example minimal, then for each of its lines, a trial without that line lost the effect. For a suppressed line, that means that it's no longer gone, or that what's left of the lines shown producing it no longer does. Other lines of the example still might.
-- Otherwise either no trials were left, or each line in doubt is one whose removal made a trial time out or get killed, and every other line was shown to be needed.
-- The walkthrough's last paragraph says "Removing any one input line…" of a minimal example that has any lines. Of one that isn't minimal, it says instead that the budget ran out, or which lines may not be needed.
+- If the search calls an example minimal, then for each of its lines, headers included, a trial without that line lost the effect. For a suppressed line, that means that it's no longer gone, or that what's left of the lines shown producing it no longer does. Other lines of the example still might.
+- Otherwise either no trials were left, or each line in doubt is one whose removal made a trial time out or get killed, each line that it can do without is a header whose removal kept the effect in a trial, and every other line was shown to be needed.
+- The walkthrough's last paragraph says "Removing any one input line…" of a minimal example that has any lines. Of one that isn't minimal, it says instead that the budget ran out, or which headers it works without and which lines may not be needed.
 - Apart from `--help`, exit code 0 means that the walkthrough was written in full, and that its example is minimal. Exit code 3 means that it was written, and its example isn't known to be minimal. Exit code 4 means that it was written, and only follows one lost line.
 
 **Where the whole input loses a line**
@@ -97,7 +119,8 @@ These hold whatever the trials return, even for a pipeline that acts at random. 
 It's checked on every run that the example shows the effect twice more, and it's proved that no walkthrough is made without that check. What's kept of a pipe is proved to be the start of what its tap recorded, and its checksum to be of all of that. The words for a pipe's size are proved to say "only the start is shown" exactly if some of it wasn't kept.
 
 ## What's only tested
-- That the search finds a small example, and that `--missing` guesses well. That includes a line that's joined from two files of 5,000 lines.
+- That the search finds a small example, and that `--missing` guesses well. That includes a line that's joined from two files of 5,000 lines, and that the guesses under headers are the same as without them.
+- That without `--header`, the walkthroughs are as they were before that option. The scripts in test/ compare whole pages.
 - That main hands the trials the user's pipeline, input, line, `--trim` and time limit, and that the command is `SHELL -c PIPELINE`.
 - Which names `--file` refuses, how a name becomes a path, and reading `--from`.
 - That each run's folder is new and holds nothing else, that it's removed even after a timeout or a signal, and that your own files don't change. test/folders.sh tries these with real runs.
@@ -108,4 +131,4 @@ It's checked on every run that the example shows the effect twice more, and it's
 - Time limits, parallel trials, and leaving no process behind after a timeout or a signal. The scripts in test/ try these on real processes, and on a million lines.
 
 ## The code
-src/sample.stet numbers the lines of the input and the files as one list. src/search.stet answers the question, using src/guesses.stet, src/joins.stet and src/shrink.stet. They ask src/effect.stet for verdicts, which runs trials through src/lab.stet and src/runner.stet, each in a folder from src/folder.stet if there are files. Then src/confirm.stet reruns the example with src/taps.stet on its pipes, src/blame.stet finds the stage that loses a line in the whole input, and src/walkthrough.stet writes it up. src/proofs/ has the lemmas about spotting a line, and proofs/found/ has proofs that `stet prove` saved.
+src/sample.stet numbers the lines of the input and the files as one list, and src/headers.stet takes the headers out of a subset and puts them back. src/search.stet answers the question, using src/guesses.stet, src/joins.stet and src/shrink.stet. They ask src/effect.stet for verdicts, which runs trials through src/lab.stet and src/runner.stet, each in a folder from src/folder.stet if there are files. Then src/confirm.stet reruns the example with src/taps.stet on its pipes, src/blame.stet finds the stage that loses a line in the whole input, and src/walkthrough.stet writes it up. src/proofs/ has the lemmas about spotting a line, and proofs/found/ has proofs that `stet prove` saved.
