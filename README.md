@@ -87,36 +87,50 @@ The example is also tried without each header. **If it works without one, that h
 ## What's proved
 These hold whatever the trials return, even for a pipeline that acts at random. They don't cover a run in which the program itself crashes, and they don't promise that there's a walkthrough at all. With `--file`, what's said of the input's lines covers the files' lines, and "the whole input" includes the whole files.
 
+A *trial* is one run of the pipeline on some of the lines. A *tapped run* also records what passes through each pipe. Where a rule is about the lines that a walkthrough names or posts, the choice of lines is proved, and writing out their numbers and their text is only tested.
+
 **The example's lines**
-- The input and each file are cut after each newline and nowhere else, and the lines of each are together exactly what was read from it. No line runs from one into the next.
+- The input and each file are cut into lines after each newline and nowhere else. No byte is lost or changed, and no line runs from one file into the next.
 - The example's lines are lines of the input, in order and without repeats.
-- A trial starts the shell once, and its standard input is the bytes of its lines that aren't a file's, unchanged. The tapped run is given the same.
+- A trial starts the shell once. Its standard input is just the lines that were chosen from the input, unchanged. A tapped run is given the same.
 - With `--file`, each trial and each tapped stage starts in a folder where every named file has been saved with just its own share of that run's lines, even if that's none.
-- The posted command is made from one `printf` for the standard input and one for each file, with the bytes of its share of the example's lines. Putting each under the right name is only tested.
+- One `printf` is made for the input and one for each file, each from just its own lines of the example. Putting them together as the posted command, each under the right name, is only tested.
 
 **Headers**
 - With `--header`, the headers are exactly the first line of the input and of each file that isn't empty. Without it there are none.
 - Every run that a walkthrough shows has every header, including the one that first produces a suppressed line. The bytes that each posted `printf` is made from begin with the whole header of that input or file.
 
 **What counts as evidence**
-- A trial counts for or against an effect exactly if the system says that its shell exited, and that all of its output was read. One that times out or is killed never counts. Each subset gets the outcome of a trial of that subset.
+- A trial counts for or against an effect exactly if the system says that its shell exited, and that all of its output was read. One that times out, or whose shell is killed, never counts. It does count if only a command in it is killed, and the shell then exits.
+- Each set of lines gets the outcome of a trial of those same lines.
 - However the output is cut into pieces, the line is spotted exactly if splitting the whole output into lines would find it, with or without `--trim`.
 - A trial of exactly the example's lines showed the effect. For a suppressed line, one trial showed it coming out, and another showed it gone.
 - If the search gives up because the line is or isn't in the output, or the whole input timed out, that's what a trial of the whole input showed.
 
 **Whether every line is needed**
-- If the search calls an example minimal, then for each of its lines, headers included, a trial without that line lost the effect. For a suppressed line, that means that it's no longer gone, or that what's left of the lines shown producing it no longer does. Other lines of the example still might.
-- Otherwise either no trials were left, or each line in doubt is one whose removal made a trial time out or get killed, each line that it can do without is a header whose removal kept the effect in a trial, and every other line was shown to be needed.
+- An example is only called *minimal* if, for each of its lines, headers included, a trial without that line lost the effect.
+- A suppressed line's example has two runs, and a line is removed from both. The effect is lost if the first no longer produces the missing line, or the second now does. Other ways to divide the remaining lines between the two runs aren't covered.
+- If an example isn't minimal and the search had trials left, each of its lines was still tried. Removing it lost the effect, or made a trial time out or get killed, or showed that it's a header that isn't needed.
 - The walkthrough's last paragraph says "Removing any one input line…" of a minimal example that has any lines. Of one that isn't minimal, it says instead that the budget ran out, or which headers it works without and which lines may not be needed.
 - Apart from `--help`, exit code 0 means that the walkthrough was written in full, and that its example is minimal. Exit code 3 means that it was written, and its example isn't known to be minimal. Exit code 4 means that it was written, and only follows one lost line.
 
 **Where the whole input loses a line**
-- A walkthrough that only follows one lost line says so. It names stage N exactly if, in the record of a tapped run of the whole input, that stage was given the line and wasn't cut off, neither it nor a later stage wrote the line, and no stage counts as killed. If that run gave no record, it names none. Telling that a run timed out, or that a stage was cut off or killed, is only tested.
+- A walkthrough that only follows one lost line says so.
+- It names stage N exactly if the record of a tapped run of the whole input shows all of these:
+  - That stage was given the line, and neither it nor a later stage wrote it.
+  - That stage wasn't *cut off*, which is when the next one stops reading before it has finished writing.
+  - No stage was killed, other than by being cut off. An exit code from 129 to 192 counts as killed.
+- If that run gave no record, it names no stage.
+
+**That isn't always the stage at fault.** One that only changes the line, as `uniq -c` does, may be named. That can happen even if a later stage would have changed it back, had `head` not cut that one off. Making the record is only tested, including telling that a run timed out, or that a stage was cut off or killed.
 
 **The budget**
-- There's one search, and it runs no more trials than `--trials`, whether or not it finds anything. Confirming an example, with any run of the whole input for it, takes at most four more runs.
+- There's one search, and it runs no more trials than `--trials`, whether or not it finds anything. Confirming an example, with any run of the whole input for it, takes at most four more runs. That the search may use all of `--trials` before it says that the budget ran out is only tested.
 
-It's checked on every run that the example shows the effect twice more, and it's proved that no walkthrough is made without that check. What's kept of a pipe is proved to be the start of what its tap recorded, and its checksum to be of all of that. The words for a pipe's size are proved to say "only the start is shown" exactly if some of it wasn't kept.
+**Confirming and showing the example**
+- No walkthrough is made unless its example has been run twice more. That both runs show the effect is checked each time.
+- What's kept of a pipe, to be shown, is the start of what was recorded there. Its size is given with "only the start is shown" exactly if some wasn't kept.
+- A tapped run's checksum, which is used to tell whether the output changed, covers all that was recorded, shown or not.
 
 ## What's only tested
 - That the search finds a small example, and that `--missing` guesses well. That includes a line that's joined from two files of 5,000 lines, and that the guesses under headers are the same as without them.
