@@ -293,3 +293,172 @@ x\ty
 
 This example was run in `sh` with `LANG=C.UTF-8` to confirm it. Removing any one input line loses the effect. What can't be seen is shown as an escape, such as `\t`, `\r` or `\x20` for a space.
 EOF
+
+# The stages share a scratch file that is named with $$.
+expect_page 0 --line 7 'tee all.$$ | wc -l | cat - all.$$' fruit <<'EOF'
+## Why this line came out
+
+```text
+7
+```
+
+This is enough to produce it (lines 1-7 of the input):
+
+```sh
+printf '%s\n' \
+  'pear' \
+  'apple' \
+  'fig' \
+  'apple' \
+  'plum' \
+  'apple' \
+  'fig' |
+  tee all.$$ | wc -l | cat - all.$$
+```
+
+**Stage 1:** `tee all.$$`
+
+It writes 7 lines.
+
+```text
+pear
+apple
+fig
+apple
+plum
+apple
+fig
+```
+
+**Stage 2:** `wc -l`
+
+It writes 1 line. **The line appears here.**
+
+```text
+7
+```
+
+**Stage 3:** `cat - all.$$`
+
+It writes 8 lines.
+
+```text
+7
+pear
+apple
+fig
+apple
+plum
+apple
+fig
+```
+
+---
+
+This example was run in `sh` with `LANG=C.UTF-8` to confirm it. Removing any one input line loses the effect.
+EOF
+
+expect_page 0 --line fig 'tee all.$$ | sort | uniq -d | grep -Fxf - all.$$' fruit <<'EOF'
+## Why this line came out
+
+```text
+fig
+```
+
+This is enough to produce it (lines 3, 7 of the input):
+
+```sh
+printf '%s\n' \
+  'fig' \
+  'fig' |
+  tee all.$$ | sort | uniq -d | grep -Fxf - all.$$
+```
+
+**Stage 1:** `tee all.$$`
+
+It writes 2 lines.
+
+```text
+fig
+fig
+```
+
+**Stage 2:** `sort`
+
+It writes 2 lines.
+
+```text
+fig
+fig
+```
+
+**Stage 3:** `uniq -d`
+
+It writes 1 line.
+
+```text
+fig
+```
+
+**Stage 4:** `grep -Fxf - all.$$`
+
+It writes 2 lines.
+
+```text
+fig
+fig
+```
+
+---
+
+This example was run in `sh` with `LANG=C.UTF-8` to confirm it. Removing any one input line loses the effect.
+EOF
+
+expect_page 4 --missing fig --from 3 \
+  'tee all.$$ | sort | uniq -d | grep -Fxf - all.$$ | head -n 1' fruit <<'EOF'
+## Why this line didn't come out
+
+```text
+fig
+```
+
+It doesn't come out of line 3 of the input, even on its own:
+
+```sh
+printf '%s\n' \
+  'fig' |
+  tee all.$$ | sort | uniq -d | grep -Fxf - all.$$ | head -n 1
+```
+
+**Stage 1:** `tee all.$$`
+
+It writes 1 line.
+
+```text
+fig
+```
+
+**Stage 2:** `sort`
+
+It writes 1 line.
+
+```text
+fig
+```
+
+**Stage 3:** `uniq -d`
+
+It writes nothing. **The line is lost here.**
+
+**Stage 4:** `grep -Fxf - all.$$`
+
+It writes nothing. It exits with status 1.
+
+**Stage 5:** `head -n 1`
+
+It writes nothing.
+
+---
+
+This example was run in `sh` with `LANG=C.UTF-8` to confirm it. It only follows that one line. With the whole input, the line is lost at stage 5.
+EOF
