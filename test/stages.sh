@@ -1,0 +1,77 @@
+#!/bin/sh
+# Checks that each stage is shown writing what it writes in the real pipeline, where one shell runs
+# them all. What's right comes from that shell, with tee on every pipe.
+set -eu
+export LC_ALL=C
+
+fail() { printf '%s\n' "$shell: $pipeline: $1"; cat out; exit 1; }
+
+# Prints what stage $1 is said to write on the stream $2, which is 1 or 2.
+posted_stream() {
+  awk -v wanted="$1 $2" '/^\*\*Stage/ { stage = $2 + 0; stream = 1 } /^On standard error/ { stream = 2 }
+    /^```$/ { keep = 0 } keep; /^```text$/ && stage " " stream == wanted { keep = 1 }' out
+}
+
+# Asks why the line x comes out of the pipeline that's made of these stages.
+check_stages() {
+  pipeline= teed= number=0
+  for stage in "$@"; do
+    number=$((number + 1))
+    pipeline="$pipeline${pipeline:+ | }$stage"
+    teed="$teed${teed:+ | }$stage 2> real.$number.2 | tee real.$number.1"
+  done
+  echo x | "$shell" -c "$teed" > /dev/null
+  echo x | "$PROGRAM" --shell "$shell" --line x "$pipeline" > out || fail "exit code $?"
+  ! grep -q 'Its output changed' out || fail "its output is said to change"
+  for number in $(seq $#); do
+    for stream in 1 2; do
+      posted_stream "$number" $stream | cmp - "real.$number.$stream" ||
+        fail "stage $number writes something else"
+    done
+  done
+}
+
+echo 'echo $$' > print_pid
+
+# Each of these words is the shell's process ID, though some don't look it.
+set -- '$$' '"${$}"' '$(($$ + 0))' '`echo $$`' '$(d=$; eval "echo $d$d")' '$(. ./print_pid)' '$(cat <<END
+$$
+END
+)'
+
+for shell in sh bash; do
+  command -v $shell > /dev/null || continue
+
+  for first in "$@"; do
+    for second in "$@"; do
+      check_stages "tee all.$first" 'wc -l' "cat - all.$second"
+    done
+  done
+
+  # What else the stages share, and what only looks as if they do.
+  for stage in \
+    '{ cat; echo $$ $PPID $0 $# $- | cmp - ids.$$; }' \
+    "{ cat; echo '\$\$' \\\$\\\$; }" \
+    "sh -c 'cat; test -e ids.\$\$ || echo another shell'" \
+    '{ echo $? "${mine-unset}"; cat; umask; ls print_pid; }' \
+    '{ cat; ls /proc/self/fd; grep SigIgn /proc/self/status | cut -f2; }' \
+    '{ cat; kill -0 $$ && echo alive; }' \
+    '{ sleep 0.1; cat /dev/stdin; echo oops > /dev/stderr; }' \
+    '{ cat; exec echo last; }' \
+    '{ trap "echo bye" EXIT; cat; exit 3; }' \
+    '((cat) )' \
+    '# why?
+      { cat; no_such_command; }'
+  do
+    check_stages '{ echo $$ $PPID $0 $# $- > ids.$$; mine=1; umask 077; cd /; cat; }' "$stage" cat
+  done
+
+  # After a pipe, time is an ordinary command.
+  mkdir -p programs
+  printf '%s\n' '#!/bin/sh' 'echo timed; "$@"' > programs/time
+  chmod +x programs/time
+  (PATH="$PWD/programs:$PATH"; check_stages cat 'time cat')
+
+  # There are more stages than a shell has descriptors.
+  check_stages 'tee all.$$' $(yes cat | head -n 80) 'cat - all.$$'
+done
