@@ -1,5 +1,5 @@
 import ./recording { Recording }
-import ./taps { Status }
+import ./launch { Status }
 import ./target { Target }
 
 fn wrote(text: Str, status: Status = :exited(0), was_cut_off: Bool = false) -> StageRun {

@@ -168,8 +168,8 @@ fn Rig.find_loss(self) -> Size? {
 
 // Returns none if the run times out or is canceled.
 pub fn Rig.tap(self, lines: [Size]) -> List<StageRun>? {
-  claim before taps.run(_, _, commands, input, _) {
-    commands == @pipeline.stages and input == @sample.input().joined(lines)
+  claim before taps.run(_, _, pipeline, input, _) {
+    pipeline == @pipeline and input == @sample.input().joined(lines)
   }
 
   // If there are files, it starts in a folder where they've been written with those lines.
@@ -182,7 +182,7 @@ pub fn Rig.tap(self, lines: [Size]) -> List<StageRun>? {
   }
 
   input = @sample.input().bytes_of(lines)
-  with_folder(@sample, lines, folder => taps.run(@shell, folder, @pipeline.stages, input, @blank))
+  with_folder(@sample, lines, folder => taps.run(@shell, folder, @pipeline, input, @blank))
 }
 
 fn check(outcome: Outcome, expected: Outcome) {

@@ -9,25 +9,41 @@ pub table Problem | message: Str {
   negated         | "it can't begin with !"
 }
 
-// `stages` are the commands between the pipes of `text`, without the space around them.
-pub type Pipeline { pub readonly text: Text, pub readonly stages: List<Text> }
+// `stages` are the commands between the pipes of `text`, without the space around them. `pieces`
+// are the same with that space, spelled so that they mean the same when they don't follow a pipe.
+pub type Pipeline {
+  pub readonly text: Text,
+  pub readonly stages: List<Text>,
+  pub readonly pieces: List<Text>,
+}
 
-pub fn Pipeline.parse(text: Str) -> Pipeline {
-  var scanner = Scanner { bytes: text.bytes }, stages = List<Text>(), start = 0
+pub fn Pipeline.parse(typed: Str) -> Pipeline {
+  text = trim_stage(typed)
+  var scanner = Scanner { bytes: text.bytes }, stages = List<Text>(), pieces = List<Text>()
   loop {
-    scanner.skip_stage()
-    stages.push(trim_stage(text[start..scanner.at]))
-    if scanner.at == text.size { return Pipeline { text: trim_stage(text), stages } }
-    scanner.at += 1
     start = scanner.at
+    scanner.skip_stage()
+    piece = text[start..scanner.at]
+    stages.push(trim_stage(piece))
+    pieces.push(
+      if start > 0 and find_leading_time(piece) is some(at) {
+        "{piece[..at]}\\{piece[at..]}"
+      } else {
+        piece
+      }
+    )
+    if scanner.at == text.size { return Pipeline { text, stages, pieces } }
+    scanner.at += 1
   }
 }
 
+pub fn Pipeline.can_follow_a_pipe(self) -> Bool { find_leading_time(@text) is none }
+
 // In bash, `time` is only a reserved word at the start of a pipeline.
-pub fn Pipeline.can_follow_a_pipe(self) -> Bool {
-  var scanner = Scanner { bytes: @text.bytes }
+fn find_leading_time(command: Str) -> Size? {
+  var scanner = Scanner { bytes: command.bytes }
   scanner.skip_blank_lines()
-  first_word(@text.bytes[scanner.at..]) != "time".bytes
+  if first_word(command.bytes[scanner.at..]) == "time".bytes { scanner.at } else { none }
 }
 
 // Whether it has `$name`, `${name…}` or `${#name}`, even where that's quoted.

@@ -10,6 +10,9 @@ pub data Shell { program: Text, timeout: Duration }
 
 pub fn Shell.command(self, script: Str) -> Command { exec.any_program(@program, ["-c", script]) }
 
+// For a script of this program's own, which the user's shell and its startup files mustn't touch.
+pub fn system_shell(script: Str) -> Command { exec.any_program("/bin/sh", ["-c", script]) }
+
 // A run isn't over until every process that it started has ended, since one in the background may
 // have more to write. Stopping it kills them all, even those that left its process group.
 pub fn Shell.group(self) -> exec.ProcessGroup { :tree(@timeout) }

@@ -4,14 +4,12 @@ import exec
 import net
 import tasks
 import unix
-import ./lab { CannotRun }
+import ./launch { Launch, Status, Streams }
+import ./pipeline { Pipeline }
 import ./recording { Recording }
-import ./shell { Shell, grace }
+import ./shell { Shell }
 
 const chunk_bytes = 64 << 10
-const last_signal = 64
-
-pub type Status = exited(Int) | killed(Int)
 
 // `was_cut_off` means that the next stage stopped reading before this one had finished writing.
 pub data StageRun {
@@ -43,69 +41,47 @@ pub fn StageRun.has_broken_pipe(self) -> Bool {
 // Whether it was killed other than by being cut off.
 pub fn StageRun.was_killed(self) -> Bool { @status.signal() is not none and not @has_broken_pipe() }
 
-// The signal that killed the stage's shell, or its command, which a shell reports by adding 128.
-fn Status.signal(self) -> Int? {
-  match self {
-    :killed(signal) => signal
-    :exited(code) => if 128 < code <= 128 + last_signal { code - 128 } else { none }
-  }
-}
-
-type Stage {
-  command: Text,
-  child: exec.Child,
-  input: net.ConnId,
-  output: net.ConnId,
-  errors: net.ConnId,
-}
-
 // Each stream is recorded in a copy of `blank`. Returns none if the run times out or is canceled.
 pub fn run(
   shell: Shell,
   folder: Path?,
-  commands: [Text],
+  pipeline: Pipeline,
   input: [u8],
   blank: Recording,
 ) -> List<StageRun>? {
   claim before exec.start(_, options) { options.folder == folder }
 
-  stages = commands.map(command => start(shell, folder, command))
+  launch = Launch(shell, folder, pipeline)
   ending = tasks.within(
     shell.timeout,
-    () => tasks.all(
-      () => feed(stages[0].input, input),
-      () => tasks.map_index(stages.size, at => watch(stages[at], stages.get(at + 1)?.input, blank)),
-    ),
+    () => tasks.all(() => launch.wait(), () => carry(launch.stages, input, blank)),
   ) catch NoAnswer(_) {
-    return stop(stages)
+    return stop(launch)
   }
 
-  :whole((_, runs)) = ending else return stop(stages)
-  runs
+  :whole((exits, traffic)) = ending else return stop(launch)
+  List.filled_by(pipeline.stages.size, at => {
+    Traffic { output, errors, was_cut_off } = traffic[at]
+    command = pipeline.stages[at]
+    var stage = StageRun { command, output, errors, status: exits[at].status, was_cut_off }
+    stage.errors.add(exits[at].notice)
+    stage
+  })
 }
 
-fn start(shell: Shell, folder: Path?, command: Str) -> Stage {
-  options = exec.Start { input: :pipe, output: :pipe, error: :pipe, folder, group: shell.group() }
-  child = match exec.start(shell.command(command), options) {
-    :started(started) => started
-    :not_runnable => fail CannotRun { reason: "the shell isn't a program" }
-    :failed(cause) => fail CannotRun { reason: "the shell didn't start: {cause}" }
-  }
-
-  input = Exec.stream(child, :input) else panic("the input is a pipe")
-  output = Exec.stream(child, :output) else panic("the output is a pipe")
-  errors = Exec.stream(child, :error) else panic("the error stream is a pipe")
-  Stage { command, child, input, output, errors }
-}
-
-// They're stopped together, since after Ctrl-C there isn't time to wait for each in turn and then
-// remove the run's folder.
-fn stop(stages: [Stage]) -> List<StageRun>? {
-  last = stages.size - 1
-  _ = as_cleanup(
-    () => tasks.map_index(stages.size, nth => exec.stop(stages[last - nth].child, :term, grace))
-  )
+fn stop(launch: Launch) -> List<StageRun>? {
+  launch.stop()
   none
+}
+
+// What one stage wrote.
+type Traffic { output: Recording, errors: Recording, was_cut_off: Bool }
+
+fn carry(stages: [Streams], input: [u8], blank: Recording) -> List<Traffic> {
+  tasks.all(
+    () => feed(stages[0].input, input),
+    () => tasks.map_index(stages.size, at => watch(stages[at], stages.get(at + 1)?.input, blank)),
+  ).1
 }
 
 // The first stage needn't read all of its input.
@@ -114,21 +90,10 @@ fn feed(pipe: net.ConnId, input: [u8]) {
   Net.close(pipe)
 }
 
-fn watch(stage: Stage, next_input: net.ConnId?, blank: Recording) -> StageRun {
+fn watch(stage: Streams, next_input: net.ConnId?, blank: Recording) -> Traffic {
   ((output, was_cut_off), (errors, _)) =
     tasks.all(() => relay(stage.output, next_input, blank), () => relay(stage.errors, none, blank))
-
-  // A process that had to be killed outlasted the time limit, even if the run's own timer is later.
-  if exec.wait_and_kill_leftovers(stage.child) is not some(false) { fail NoAnswer {} }
-
-  status: Status = match exec.wait_for_end(stage.child) {
-    :exited(code) => :exited(code)
-    :killed(signal) => :killed(signal)
-    :timed_out => fail NoAnswer {}
-    :gone => panic("only this task waits for the stage")
-  }
-
-  StageRun { command: stage.command, output, errors, status, was_cut_off }
+  Traffic { output, errors, was_cut_off }
 }
 
 // Records `from` and passes it on. When either side closes, so does the other, as with a real pipe:

@@ -1,6 +1,6 @@
 import system
 import ./sample { NamedFile, all_lines }
-import ./taps { Status }
+import ./launch { Status }
 
 fn recorded(text: [u8]) -> Recording {
   var recording = Recording(Target("x"), max_lines: 2)

@@ -59,6 +59,7 @@ for shell in sh bash; do
     '{ sleep 0.1; cat /dev/stdin; echo oops > /dev/stderr; }' \
     '{ cat; exec echo last; }' \
     '{ trap "echo bye" EXIT; cat; exit 3; }' \
+    '{ cat & wait; trap; echo later; cat; }' \
     '((cat) )' \
     '# why?
       { cat; no_such_command; }'
@@ -71,6 +72,12 @@ for shell in sh bash; do
   printf '%s\n' '#!/bin/sh' 'echo timed; "$@"' > programs/time
   chmod +x programs/time
   (PATH="$PWD/programs:$PATH"; check_stages cat 'time cat')
+
+  # A stage that's killed is told from one that isn't, and how the stages were run doesn't show.
+  pipeline="cat | sh -c 'cat; kill -9 \$\$' | cat"
+  echo x | "$PROGRAM" --shell $shell --line x "$pipeline" > out
+  [ $shell = bash ] && ending='killed by signal 9' || ending='exits with status 137'
+  [ "$(grep -c "$ending" out)" = 1 ] && ! grep -q /proc out || fail "expected '$ending'"
 
   # There are more stages than a shell has descriptors.
   check_stages 'tee all.$$' $(yes cat | head -n 80) 'cat - all.$$'
