@@ -18,6 +18,15 @@ code=0
 [ "$code" = 4 ]
 grep -F 'With the whole input, the line is lost at stage 5.' out
 
+# Stage 3 would take off the key that stage 1 adds, if head didn't cut it off.
+seq 50000 | sed 's/^/customer/;p' > customers
+for case in "5=awk '{print length, \$0}' | sort -n | cut -d' ' -f2- | uniq -d" '1=grep -v 50000 | sort'; do
+  code=0
+  "$PROGRAM" --missing customer50000 --from 100000 "${case#*=} | head -n 3" customers > out || code=$?
+  [ "$code" = 4 ]
+  grep -F "With the whole input, the line is lost at stage ${case%%=*}." out
+done
+
 # Both lines of a join are found in files of 5,000 lines, whether or not the key comes out. A line
 # that's out of order makes join miss it.
 export LC_ALL=C

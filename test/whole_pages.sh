@@ -462,3 +462,56 @@ It writes nothing.
 
 This example was run in `sh` with `LANG=C.UTF-8` to confirm it. It only follows that one line. With the whole input, the line is lost at stage 5.
 EOF
+
+# A stage changes the line, and a later one changes it back.
+expect_page 4 --missing fig --from 3 'rev | sort | rev | uniq -d | head -n 1' fruit <<'EOF'
+## Why this line didn't come out
+
+```text
+fig
+```
+
+It doesn't come out of line 3 of the input, even on its own:
+
+```sh
+printf '%s\n' \
+  'fig' |
+  rev | sort | rev | uniq -d | head -n 1
+```
+
+**Stage 1:** `rev`
+
+It writes 1 line. **The line is lost here.**
+
+```text
+gif
+```
+
+**Stage 2:** `sort`
+
+It writes 1 line.
+
+```text
+gif
+```
+
+**Stage 3:** `rev`
+
+It writes 1 line. **The line appears here.**
+
+```text
+fig
+```
+
+**Stage 4:** `uniq -d`
+
+It writes nothing. **The line is lost here.**
+
+**Stage 5:** `head -n 1`
+
+It writes nothing.
+
+---
+
+This example was run in `sh` with `LANG=C.UTF-8` to confirm it. It only follows that one line. With the whole input, the line is lost at stage 5.
+EOF
