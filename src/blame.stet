@@ -9,6 +9,13 @@ pub fn losing_stage(is_in_input: Bool, stages: [StageRun]) -> Size? {
     if is_lost_at(is_in_input, stages, at) { result == at }
   }
 
+  // No later stage brought the line back, or was stopped before it could have.
+  claim if result is some(at) {
+    every later in stages[at..] {
+      not later.was_cut_off and later.status.signal() is none and not later.output.has_target()
+    }
+  }
+
   if stages.any(stage => stage.was_killed()) { return none }
   at = match stages.find_last_where(stage => stage.wrote_target()) {
     some(writer) => writer + 1

@@ -146,6 +146,17 @@ for first in 'sed 1d' 'sed s/7/8/' 'grep -C1 -e -n'; do
   done
 done
 
+# The line is hidden and brought back, but only after far more than the pipes hold. On its own it's
+# lost by uniq, and a stage that stops reading early cuts off those that would bring it back.
+{ printf '%s\n' a b z7 z7; seq 100000 | sed p; } > in
+for disguise in rev 'tr 78 87'; do
+  for stopper in 'head -n 1' true; do
+    check_blame z7 "$disguise" tac "$disguise" 'uniq -d' "$stopper"
+    check_blame z7 'uniq -d' "$disguise" tac "$disguise" "$stopper" cat
+    check_blame z7 "$disguise" tac 'uniq -d' "$disguise" 'grep -v z' "$stopper"
+  done
+done
+
 # Every byte, each before a digit that a short octal escape would swallow, and then a character that
 # stands for a raw byte in the program's own arguments. The checksum makes each line needed.
 for byte in $(seq 0 255); do printf "\\$(printf %03o "$byte")7"; done > bytes
