@@ -25,6 +25,23 @@ test "a stage that's cut off isn't blamed, but another can be" {
   expect losing_stage(true, [wrote("x\n", status, was_cut_off: true), wrote("")]) == 1
 }
 
+test "none is blamed if a later one was cut off, though it's suspected" {
+  stages = [wrote("a\n"), wrote("a\n", was_cut_off: true), wrote("")]
+  expect suspect_stage(true, stages) == 0 and losing_stage(true, stages) is none
+}
+
+test "one that may only change the line isn't blamed if its output is kept from a later one" {
+  stages = [wrote("a\n"), StageRun { ..wrote("a\n"), outlasted_reader: true }, wrote(""), wrote("")]
+  expect losing_stage(true, stages[..3]) == 0
+  expect losing_stage(true, stages) is none
+  expect losing_stage(true, stages, droppers: [0]) == 0
+}
+
+test "a stage only drops the line if it's given it and writes nothing" {
+  stages = [wrote(""), wrote("x\n"), wrote("a\n"), wrote(""), wrote("x\n"), wrote("")]
+  expect dropping_stages(true, stages) == [0, 5] and dropping_stages(false, stages) == [5]
+}
+
 test "the start of a longer line isn't the line" {
   expect losing_stage(true, [wrote("a\nx", :killed(13), was_cut_off: true), wrote("")]) is none
 }

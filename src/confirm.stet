@@ -1,7 +1,7 @@
 // The last runs of an example, which confirm its effect and record what the walkthrough shows.
 import tasks
 import xxh { Xxh64 }
-import ./blame { is_lost_at, losing_stage }
+import ./blame { dropping_stages, is_lost_at, losing_stage, suspect_stage }
 import ./effect { among, sources_in }
 import ./folder { with_folder, write_files }
 import ./headers { has_every, headed, with_headers }
@@ -102,11 +102,15 @@ pub fn Rig.confirm(self, finding: Finding) -> Story {
   }
 
   // These are the four runs that README.md allows beyond the budget.
-  claim Runner.run_trial.calls.size <= 2 and taps.run.calls.size <= 2
+  claim Runner.run_trial.calls.size + taps.run.calls.size <= 4
 
   match finding {
-    :dropped(line) =>
-      :dropped(@demonstrate(with_headers([line], @sample.headers), :absent), line, @find_loss())
+    :dropped(line) => {
+      demo = @demonstrate(with_headers([line], @sample.headers), :absent)
+      is_in_input = @target.is_in(@sample.input().bytes_of(demo.lines))
+      lost_at = @find_loss(dropping_stages(is_in_input, demo.stages))
+      :dropped(demo, line, lost_at)
+    }
     :example(Example { effect, lines, minimality }) => match effect {
       :appears => :appears(@demonstrate(lines, :present), minimality)
       :suppressed(sources) => {
@@ -145,35 +149,46 @@ fn Rig.demonstrate(self, lines: [Size], expected: Outcome) -> Demo {
 }
 
 // Runs the whole input, to see which stage loses the line.
-fn Rig.find_loss(self) -> Size? {
-  // A stage is named exactly if a run of all the lines finished, and lost it there.
-  claim before Rig.tap(_, lines) { lines == all_lines(@sample.line_count()) }
+fn Rig.find_loss(self, droppers: [Size]) -> Size? {
+  // A stage is named exactly if the last run of all the lines finished, and lost it there.
+  claim before Rig.tap(_, lines, _) { lines == all_lines(@sample.line_count()) }
   claim if succeeds {
     last Rig.tap returned run and match run {
       some(stages) => every at: Size {
-        (result == at) == is_lost_at(@target.is_a_line_of(@sample.input().bytes), stages, at)
+        (result == at)
+          == is_lost_at(@target.is_a_line_of(@sample.input().bytes), stages, droppers, at)
       }
       none => result is none
     }
   }
 
-  claim Runner.run_trial never called and taps.run.calls.size <= 1
+  claim Runner.run_trial never called and taps.run.calls.size <= 2
 
-  run = @tap(all_lines(@sample.line_count()))
+  lines = all_lines(@sample.line_count())
+  is_in_input = @target.is_in(@sample.input().bytes)
+  var run = @tap(lines)
+
+  // A later stage that was cut off might yet have written the line. Earlier ones are still cut off,
+  // as `yes` has to be.
+  if run is some(stages)
+      and suspect_stage(is_in_input, stages) is some(suspect)
+      and stages[suspect..].any(stage => stage.was_cut_off) {
+    run = @tap(lines, finish_from: suspect)
+  }
 
   // After a timeout there's still a walkthrough, but not after Ctrl-C.
   if tasks.is_canceled() { fail NoAnswer {} }
-  losing_stage(@target.is_in(@sample.input().bytes), try run)
+  losing_stage(is_in_input, try run, droppers)
 }
 
-// Returns none if the run times out or is canceled.
-pub fn Rig.tap(self, lines: [Size]) -> List<StageRun>? {
-  claim before taps.run(_, _, pipeline, input, _) {
+// The stages from `finish_from` on are never cut off. Returns none if the run doesn't finish.
+pub fn Rig.tap(self, lines: [Size], finish_from: Size? = none) -> List<StageRun>? {
+  claim before taps.run(_, _, pipeline, input, _, _) {
     pipeline == @pipeline and input == @sample.input().joined(lines)
   }
 
   // If there are files, it starts in a folder where they've been written with those lines.
-  claim before taps.run(_, folder, _, _, _) {
+  claim before taps.run(_, folder, _, _, _, _) {
     if folder is some(path) {
       write_files(path, @sample, lines) returned _
     } else {
@@ -182,7 +197,11 @@ pub fn Rig.tap(self, lines: [Size]) -> List<StageRun>? {
   }
 
   input = @sample.input().bytes_of(lines)
-  with_folder(@sample, lines, folder => taps.run(@shell, folder, @pipeline, input, @blank))
+  with_folder(
+    @sample,
+    lines,
+    folder => taps.run(@shell, folder, @pipeline, input, @blank, finish_from),
+  )
 }
 
 fn check(outcome: Outcome, expected: Outcome) {

@@ -12,12 +12,14 @@ import ./shell { Shell }
 const chunk_bytes = 64 << 10
 
 // `was_cut_off` means that the next stage stopped reading before this one had finished writing.
+// `outlasted_reader` means the same, except that this one was left to finish.
 pub data StageRun {
   command: Text,
   output: Recording,
   errors: Recording,
   status: Status,
   was_cut_off: Bool = false,
+  outlasted_reader: Bool = false,
 }
 
 // A stage that's cut off may be in the middle of a longer line, which begins like the target.
@@ -41,29 +43,38 @@ pub fn StageRun.has_broken_pipe(self) -> Bool {
 // Whether it was killed other than by being cut off.
 pub fn StageRun.was_killed(self) -> Bool { @status.signal() is not none and not @has_broken_pipe() }
 
-// Each stream is recorded in a copy of `blank`. Returns none if the run times out or is canceled.
+// Each stream is recorded in a copy of `blank`. The stages from `finish_from` on are never cut off.
+// Returns none if the run times out or is canceled, or the shell of several stages is killed.
 pub fn run(
   shell: Shell,
   folder: Path?,
   pipeline: Pipeline,
   input: [u8],
   blank: Recording,
+  finish_from: Size? = none,
 ) -> List<StageRun>? {
   claim before exec.start(_, options) { options.folder == folder }
 
   launch = Launch(shell, folder, pipeline)
   ending = tasks.within(
     shell.timeout,
-    () => tasks.all(() => launch.wait(), () => carry(launch.stages, input, blank)),
+    () => tasks.all(() => launch.wait(), () => carry(launch.stages, input, blank, finish_from)),
   ) catch NoAnswer(_) {
     return stop(launch)
   }
 
   :whole((exits, traffic)) = ending else return stop(launch)
   List.filled_by(pipeline.stages.size, at => {
-    Traffic { output, errors, was_cut_off } = traffic[at]
-    command = pipeline.stages[at]
-    var stage = StageRun { command, output, errors, status: exits[at].status, was_cut_off }
+    Traffic { output, errors, flow } = traffic[at]
+    var stage = StageRun {
+      command: pipeline.stages[at],
+      output,
+      errors,
+      status: exits[at].status,
+      was_cut_off: flow is :cut_off,
+      outlasted_reader: flow is :outlasted_reader,
+    }
+
     stage.errors.add(exits[at].notice)
     stage
   })
@@ -75,12 +86,21 @@ fn stop(launch: Launch) -> List<StageRun>? {
 }
 
 // What one stage wrote.
-type Traffic { output: Recording, errors: Recording, was_cut_off: Bool }
+type Traffic { output: Recording, errors: Recording, flow: Flow }
+type Flow = passed_on | cut_off | outlasted_reader
 
-fn carry(stages: [Streams], input: [u8], blank: Recording) -> List<Traffic> {
+fn carry(
+  stages: [Streams],
+  input: [u8],
+  blank: Recording,
+  finish_from: Size? = none,
+) -> List<Traffic> {
   tasks.all(
     () => feed(stages[0].input, input),
-    () => tasks.map_index(stages.size, at => watch(stages[at], stages.get(at + 1)?.input, blank)),
+    () => tasks.map_index(stages.size, at => {
+      may_finish = finish_from is some(first) and at >= first
+      watch(stages[at], stages.get(at + 1)?.input, blank, may_finish)
+    }),
   ).1
 }
 
@@ -90,18 +110,25 @@ fn feed(pipe: net.ConnId, input: [u8]) {
   Net.close(pipe)
 }
 
-fn watch(stage: Streams, next_input: net.ConnId?, blank: Recording) -> Traffic {
-  ((output, was_cut_off), (errors, _)) =
-    tasks.all(() => relay(stage.output, next_input, blank), () => relay(stage.errors, none, blank))
-  Traffic { output, errors, was_cut_off }
+fn watch(stage: Streams, next_input: net.ConnId?, blank: Recording, may_finish: Bool) -> Traffic {
+  ((output, flow), (errors, _)) = tasks.all(
+    () => relay(stage.output, next_input, blank, may_finish),
+    () => relay(stage.errors, none, blank, may_finish),
+  )
+  Traffic { output, errors, flow }
 }
 
 // Records `from` and passes it on. When either side closes, so does the other, as with a real pipe:
-// the reader sees the end of its input, or the writer gets SIGPIPE. Also returns whether the reader
-// closed first.
-fn relay(from: net.ConnId, to: net.ConnId?, blank: Recording) -> (Recording, Bool) {
-  var recording = blank, chunk = List<u8>(), was_cut_off = false
-  while not was_cut_off {
+// the reader sees the end of its input, or the writer gets SIGPIPE. But a writer that `may_finish`
+// is recorded to its end.
+fn relay(
+  from: net.ConnId,
+  to: net.ConnId?,
+  blank: Recording,
+  may_finish: Bool,
+) -> (Recording, Flow) {
+  var recording = blank, chunk = List<u8>(), flow = Flow.passed_on
+  while flow is not :cut_off {
     chunk.clear()
     match Net.read(from, edit chunk, chunk_bytes) {
       :ok(_) => recording.add(chunk)
@@ -109,10 +136,10 @@ fn relay(from: net.ConnId, to: net.ConnId?, blank: Recording) -> (Recording, Boo
       :timed_out | :canceled | :malformed => fail NoAnswer {}
     }
 
-    if to is some(pipe) {
+    if to is some(pipe) and flow is :passed_on {
       match Net.write(pipe, chunk) {
         :sent => {}
-        :closed => was_cut_off = true
+        :closed => flow = if may_finish { :outlasted_reader } else { :cut_off }
         :timed_out | :canceled | :malformed => fail NoAnswer {}
       }
     }
@@ -120,5 +147,5 @@ fn relay(from: net.ConnId, to: net.ConnId?, blank: Recording) -> (Recording, Boo
 
   Net.close(from)
   if to is some(pipe) { Net.close(pipe) }
-  (recording, was_cut_off)
+  (recording, flow)
 }

@@ -20,12 +20,19 @@ grep -F 'With the whole input, the line is lost at stage 5.' out
 
 # Stage 3 would take off the key that stage 1 adds, if head didn't cut it off.
 seq 50000 | sed 's/^/customer/;p' > customers
-for case in "5=awk '{print length, \$0}' | sort -n | cut -d' ' -f2- | uniq -d" '1=grep -v 50000 | sort'; do
+expect_loss() {
   code=0
-  "$PROGRAM" --missing customer50000 --from 100000 "${case#*=} | head -n 3" customers > out || code=$?
+  "$PROGRAM" --missing customer50000 --from 100000 "$1" customers > out || code=$?
   [ "$code" = 4 ]
-  grep -F "With the whole input, the line is lost at stage ${case%%=*}." out
-done
+  grep -F "$2" out
+}
+by_length="awk '{print length, \$0}' | sort -n"
+expect_loss "$by_length | cut -d' ' -f2- | uniq -d | head -n 3" 'the line is lost at stage 5.'
+expect_loss 'grep -v 50000 | sort | head -n 3' 'the line is lost at stage 1.'
+
+# Here it's head that keeps the line from that stage.
+expect_loss "$by_length | uniq -d | head -n 3 | cut -d' ' -f2-" 'may lose it elsewhere.'
+expect_loss 'grep -v 50000 | sort | head -n 3 | cat' 'the line is lost at stage 1.'
 
 # Both lines of a join are found in files of 5,000 lines, whether or not the key comes out. A line
 # that's out of order makes join miss it.

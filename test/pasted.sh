@@ -148,6 +148,7 @@ done
 
 # The line is hidden and brought back, but only after far more than the pipes hold. On its own it's
 # lost by uniq, and a stage that stops reading early cuts off those that would bring it back.
+mv in small
 { printf '%s\n' a b z7 z7; seq 100000 | sed p; } > in
 for disguise in rev 'tr 78 87'; do
   for stopper in 'head -n 1' true; do
@@ -156,6 +157,7 @@ for disguise in rev 'tr 78 87'; do
     check_blame z7 "$disguise" tac 'uniq -d' "$disguise" 'grep -v z' "$stopper"
   done
 done
+mv small in
 
 # Every byte, each before a digit that a short octal escape would swallow, and then a character that
 # stands for a raw byte in the program's own arguments. The checksum makes each line needed.

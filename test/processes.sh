@@ -67,13 +67,13 @@ expect_none_left
 # With --from, the fifth run is the one that asks where the whole input loses the line.
 fifth() { echo "{ echo >> runs; [ \$(wc -l < runs) -lt 5 ] || $1; }"; }
 
-# Expects a walkthrough of the pipeline $1 that ends with $2.
+# Expects a walkthrough of the pipeline $1 that ends with $2, after 5 runs or else $3.
 expect_whole_input() {
   code=0
   : > runs
   "$PROGRAM" --timeout 2s --missing x --from 2 "$1" in > out 2> err || code=$?
   [ "$code" = 4 ] && grep -qF "$2" out || fail "$1: exit code $code, and expected '$2'"
-  [ "$(wc -l < runs)" = 5 ] || fail "$1: it ran $(wc -l < runs) times"
+  [ "$(wc -l < runs)" = "${3-5}" ] || fail "$1: it ran $(wc -l < runs) times"
 }
 
 # A stage is only named if that run finished, and lacked the line. Under dash, a stage whose command
@@ -94,6 +94,12 @@ expect_whole_input "{ grep -v x; $(fifth yes); } | head -n 1" 'may lose it elsew
 longer='{ echo a; until [ -e closed ]; do sleep 0.05; done; printf x; sleep 0.5; echo y; }'
 expect_whole_input "{ grep -v x > /dev/null; $(fifth "$longer"); } |
   { ! read line || { exec <&-; : > closed; }; }" 'may lose it elsewhere.'
+
+# If a later stage is cut off, a sixth run leaves it to finish, and names no stage unless it does.
+long="{ cat; $(fifth 'seq 1000000'); }"
+expect_whole_input "grep -v x | $long | head -n 1" 'lost at stage 1.' 6
+expect_whole_input "grep -v x | { cat; $(fifth yes); } | head -n 1" 'may lose it elsewhere.' 6
+expect_whole_input "yes | { head -n 1; echo x; } | grep -v x | $long | head -n 1" 'lost at stage 3.' 6
 
 # Each trial on part of the input waits for a second one, so this needs them to run at once.
 seq 4 > four
