@@ -341,3 +341,59 @@ It writes nothing. **The line is lost here.** It exits with status 1.
 
 This example was run in `sh` with `LANG=C.UTF-8` to confirm it. It only follows that one line. With the whole input, the line is lost at stage 2.
 EOF
+
+# Only whole records can be cut from this file.
+{ echo sales; seq 364; } > days
+expect_page 0 '' --header --file days --line 141,142,143,144,145,146,147 \
+  'tail -n +2 days | paste -d, - - - - - - -' <<'EOF'
+## Why this line came out
+
+```text
+141,142,143,144,145,146,147
+```
+
+This is enough to produce it (lines 1, 142-148 of `days`):
+
+```sh
+(
+dir=$(mktemp -d) && cd "$dir" || exit
+printf '%s\n' \
+  'sales' \
+  '141' \
+  '142' \
+  '143' \
+  '144' \
+  '145' \
+  '146' \
+  '147' > 'days'
+printf '' |
+  tail -n +2 days | paste -d, - - - - - - -
+)
+```
+
+**Stage 1:** `tail -n +2 days`
+
+It writes 7 lines.
+
+```text
+141
+142
+143
+144
+145
+146
+147
+```
+
+**Stage 2:** `paste -d, - - - - - - -`
+
+It writes 1 line. **The line appears here.**
+
+```text
+141,142,143,144,145,146,147
+```
+
+---
+
+This example was run in `sh` with `LANG=C.UTF-8` to confirm it. Removing any one input line loses the effect.
+EOF

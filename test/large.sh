@@ -72,6 +72,13 @@ printf '%s\n' kiwi page654321 lime > banned
 grep -F '(line 322 of `names`; line 654321 of `log`)' out
 grep -F 'Add line 2 of `banned`, and' out
 
+# One record is enough, though each trial of xargs starts up to a thousand processes.
+seq 5000 > numbers
+"$PROGRAM" --timeout 2m --trials 250 --line '2501 2502 2503 2504 2505' 'xargs -n5' numbers > out
+grep -F '(lines 2501-2505 of the input)' out
+"$PROGRAM" --line 4998 "awk 'NR % 7 == 0'" numbers > out
+[ "$(grep -c "^  '" out)" = 7 ]
+
 # Far more passes between the stages than a pipe holds, or than the walkthrough shows.
 echo 2000000 | "$PROGRAM" --timeout 2m --line 2000000 'xargs -r seq | cat | tail -n 1' > out
 grep -F 'It writes 2,000,000 lines, of which only the start is shown.' out

@@ -515,3 +515,37 @@ It writes nothing.
 
 This example was run in `sh` with `LANG=C.UTF-8` to confirm it. It only follows that one line. With the whole input, the line is lost at stage 5.
 EOF
+
+# Only whole records can be cut.
+seq 500 > in
+expect_page 0 --line '496 497 498 499 500' "paste -d' ' - - - - -" <<'EOF'
+## Why this line came out
+
+```text
+496 497 498 499 500
+```
+
+This is enough to produce it (lines 496-500 of the input):
+
+```sh
+printf '%s\n' \
+  '496' \
+  '497' \
+  '498' \
+  '499' \
+  '500' |
+  paste -d' ' - - - - -
+```
+
+**Stage 1:** `paste -d' ' - - - - -`
+
+It writes 1 line. **The line appears here.**
+
+```text
+496 497 498 499 500
+```
+
+---
+
+This example was run in `sh` with `LANG=C.UTF-8` to confirm it. Removing any one input line loses the effect.
+EOF
