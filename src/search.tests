@@ -1,3 +1,4 @@
+import random
 import ./fake_trials { Answer, FakeTrials, FewJobs, SmallBudget, look_up, present_if }
 import ./lab { Outcome, Trials }
 import ./sample { NamedFile }
@@ -157,4 +158,90 @@ test "whatever the pipeline does, a missing line's example is all that it's said
       }
     }
   }
+}
+
+// Rows that are read in records of `size`, one of which gives the line. With `is_reversed`, they're
+// read from the end, as by tac. `fields` says which of that record's rows matter, apart from its
+// last. The line also needs the rows `others`.
+type Table { rows: Subset, size: Int, wanted: Int, fields: u16, is_reversed: Bool, others: Subset }
+
+fn has_wanted_record(lines: [Size], source: Table) -> Outcome {
+  var (all, kept) = (source.rows, lines.filter(line => source.rows[0] <= line <= source.rows[4999]))
+  if source.is_reversed {
+    all.reverse()
+    kept.reverse()
+  }
+
+  wanted = all[source.wanted * source.size..][..source.size]
+  last = source.size - 1
+  present_if(
+    source.others.all(line => lines.has(line))
+      and kept.chunks(source.size).any(
+        record => record.get(last) == wanted[last]
+          and all_lines(last).all(at => (source.fields >> at) % 2 == 0 or record[at] == wanted[at])
+      )
+  )
+}
+
+// Where the 5,000 rows are. A title is a first line that's needed, though it isn't a header.
+type Layout = input | input_with_header | input_with_title | file | file_with_headers
+
+fn expect_one_record(
+  layout: Layout,
+  size: Int,
+  wanted: Int,
+  fields: u16,
+  is_reversed: Bool,
+  jobs: Int,
+) {
+  (sample, first, others): (Sample, Size, Subset) = match layout {
+    :input => (Sample(blank_lines(5000)), 0, [])
+    :input_with_header | :input_with_title =>
+      (Sample(blank_lines(5001), has_headers: layout is :input_with_header), 1, [0])
+    :file => (between_others(5000, has_headers: false), 300, [77, 5400])
+    :file_with_headers => (between_others(5001, has_headers: true), 301, [0, 77, 300, 5301, 5400])
+  }
+
+  rows = List.filled_by(5000, nth => Size(first + nth))
+  source = Table { rows, size, wanted: wanted % (5000 / size), fields, is_reversed, others }
+  with Trials = FakeTrials { rule: has_wanted_record(_, source) } {
+    var lab = Lab(budget: 2000, jobs)
+    :example(example) = explain_line(edit lab, sample) else panic("the line isn't missing")
+    expect example.lines.size == size + others.size and example.minimality == :minimal
+  }
+}
+
+fn blank_lines(count: Size) -> List<u8> { List.filled(count, '\n') }
+
+fn between_others(count: Size, has_headers: Bool) -> Sample {
+  files = [count, 300].map(size => NamedFile { name: "file", bytes: blank_lines(size) })
+  Sample(blank_lines(300), files, has_headers)
+}
+
+test "the first records of every size are found alone, and so is the last" {
+  set_time_limit(120s)
+  size = each(1..=16)
+  expect_one_record(
+    :input,
+    size,
+    each(0, 1, 2, 5000 / size - 1),
+    0xffff,
+    is_reversed: false,
+    jobs: 4,
+  )
+}
+
+test "a line that comes from one record of up to 16 rows needs only one record's worth" (
+  seed: u64,
+) {
+  set_time_limit(120s)
+  var rng = random.new(seed)
+  expect_one_record(
+    layout: Layout.all[rng.below(Layout.all.size)],
+    size: 1 + rng.below(16),
+    wanted: rng.below(5000),
+    fields: u16(rng.below(1 << 16)),
+    is_reversed: rng.below(2) == 1,
+    jobs: 1 + rng.below(16),
+  )
 }
