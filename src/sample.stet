@@ -57,6 +57,9 @@ pub fn Sample.line_count(self) -> Size { @sections[@sections.size - 1].end() }
 
 pub fn Sample.row_count(self) -> Size { @line_count() - @headers.size }
 
+// The position at which the input and each file begins.
+pub fn Sample.starts(self) -> List<Size> { @sections.map(section => section.first) }
+
 pub fn Sample.line(self, position: Size) -> [u8] {
   section = @sections.first_where(section => section.has(position))
     else panic("the position is in the sample")

@@ -60,7 +60,9 @@ pub fn explain_line(edit lab: Lab, sample: Sample) -> Finding {
   claim Lab.new never called  // A second Lab would have a budget of its own.
 
   if not is_in_whole_output(edit lab, sample.line_count()) { fail NoExample.not_in_output }
-  :example(shrink(edit lab, :appears, all_lines(sample.line_count()), sample.headers))
+  :example(
+    shrink(edit lab, :appears, all_lines(sample.line_count()), sample.headers, sample.starts())
+  )
 }
 
 // Finds a few lines that produce the target line, and a few more that suppress it. `from` is the
@@ -126,11 +128,13 @@ fn suppression(edit lab: Lab, sample: Sample, take producers: Subset) -> Finding
   }
 
   var sources = producers
-  _ = cut_rows(edit lab, :appears, edit sources, sample.headers)
+  _ = cut_rows(edit lab, :appears, edit sources, sample.headers, sample.starts())
 
   line_count = sample.line_count()
   proof among_first_lines(all_lines(line_count), sources, line_count, sources.size)
-  :example(shrink(edit lab, :suppressed(sources), all_lines(line_count), sample.headers))
+  :example(
+    shrink(edit lab, :suppressed(sources), all_lines(line_count), sample.headers, sample.starts())
+  )
 }
 
 fn is_in_whole_output(edit lab: Lab, line_count: Size) -> Bool {

@@ -2,6 +2,7 @@
 import ./effect { Effect }
 import ./headers { has_every, headed, rows_of, same_lines, with_headers }
 import ./lab { Lab }
+import ./records { Cut, cuts_at_ends, cuts_near_middle, has_stalled, record_widths }
 import ./sample { Subset, is_ascending, is_in_order }
 
 pub type Minimality =
@@ -140,7 +141,14 @@ proof fn cut_commutes(rows: [Size], headers: [Size], at: Int) {
   }
 }
 
-pub fn shrink(edit lab: Lab, effect: Effect, take start: Subset, headers: [Size]) -> Example {
+// `starts` has the position at which the input and each file begins.
+pub fn shrink(
+  edit lab: Lab,
+  effect: Effect,
+  take start: Subset,
+  headers: [Size],
+  starts: [Size],
+) -> Example {
   proved require effect.has_known_sources(lab) and effect.was_shown(lab, start)
   proved require is_ascending(start) and has_every(start, headers)
   claim if succeeds { has_every(result.lines, headers) }
@@ -156,7 +164,7 @@ pub fn shrink(edit lab: Lab, effect: Effect, take start: Subset, headers: [Size]
   }
 
   var lines = start
-  minimality = match cut_rows(edit lab, effect, edit lines, headers) {
+  minimality = match cut_rows(edit lab, effect, edit lines, headers, starts) {
     some(doubtful_rows) => judge_headers(edit lab, effect, lines, headers, doubtful_rows)
     none => :out_of_trials
   }
@@ -166,7 +174,13 @@ pub fn shrink(edit lab: Lab, effect: Effect, take start: Subset, headers: [Size]
 
 // Removes rows until no one of them can go. Returns those whose trials gave no answer, or none if
 // the budget ran out.
-pub fn cut_rows(edit lab: Lab, effect: Effect, edit lines: Subset, headers: [Size]) -> Subset? {
+pub fn cut_rows(
+  edit lab: Lab,
+  effect: Effect,
+  edit lines: Subset,
+  headers: [Size],
+  starts: [Size],
+) -> Subset? {
   proved require effect.has_known_sources(lab) and effect.was_shown(lab, lines)
   proved require is_ascending(lines) and has_every(lines, headers)
   claim lab.has_paid_since(old lab)
@@ -183,6 +197,7 @@ pub fn cut_rows(edit lab: Lab, effect: Effect, edit lines: Subset, headers: [Siz
   var rows = rows_of(replace(edit lines, []), headers)
   spec first_rows = rows
   proof same_lines(headed(rows, headers), old lines)
+  var probe_below = rows.size + 1
   for width in reverse cut_widths(rows.size) {
     // The rows always have the effect, so there's an example whenever the budget runs out.
     invariant lab.has_paid_since(old lab)
@@ -191,7 +206,19 @@ pub fn cut_rows(edit lab: Lab, effect: Effect, edit lines: Subset, headers: [Siz
       and effect.was_shown(lab, headed(rows, headers))
     invariant is_ascending(rows) and has_every(first_rows, rows)
 
+    size_before = rows.size
     if width < rows.size { _ = sweep(edit lab, effect, headers, edit rows, width) }
+    if has_stalled(width, size_before, rows.size) and rows.size < probe_below {
+      (first, second) = cuts_near_middle(rows.size)
+      stalled_size = rows.size
+      could_cut = cut_records(edit lab, effect, headers, edit rows, first)
+      if rows.size == stalled_size {
+        _ = cut_records(edit lab, effect, headers, edit rows, second)
+      }
+
+      // Where nothing can be cut, this takes many trials, so it isn't soon tried again.
+      probe_below = if could_cut { stalled_size } else { stalled_size / 2 }
+    }
   }
 
   // Removing one row can make another unnecessary, so only a sweep that removes nothing shows that
@@ -205,6 +232,10 @@ pub fn cut_rows(edit lab: Lab, effect: Effect, edit lines: Subset, headers: [Siz
 
     size_before = rows.size
     undecided = sweep(edit lab, effect, headers, edit rows, 1)
+    if undecided is not none and rows.size == size_before {
+      _ = cut_records(edit lab, effect, headers, edit rows, cuts_at_ends(rows, starts))
+    }
+
     if undecided is none or rows.size == size_before {
       if undecided is some(doubtful) {
         proof swept_rows_are_judged(lab, effect, headers, rows, doubtful)
@@ -214,6 +245,73 @@ pub fn cut_rows(edit lab: Lab, effect: Effect, edit lines: Subset, headers: [Siz
       return undecided
     }
   }
+}
+
+// Takes the first of `cuts` that the effect survives to be a record, unless it's a single row, and
+// then removes as many records of that size as it can. Returns whether there was such a cut.
+fn cut_records(
+  edit lab: Lab,
+  effect: Effect,
+  headers: [Size],
+  edit rows: Subset,
+  cuts: [Cut],
+) -> Bool {
+  proved require is_ascending(rows)
+  proved require effect.has_known_sources(lab) and effect.was_shown(lab, headed(rows, headers))
+  claim lab.has_paid_since(old lab)
+  claim if succeeds {
+    lab.follows(old lab) and effect.was_shown(lab, headed(rows, headers))
+  }
+
+  claim if succeeds { is_ascending(rows) and has_every(old rows, rows) }
+  claim if succeeds { rows == old rows or rows.size < (old rows).size }
+
+  kept = first_good_cut(edit lab, effect, headers, rows, cuts) else return false
+  record_rows = rows.size - kept.size
+  if record_rows == 1 { return true }
+
+  rows = kept
+  for width in reverse record_widths(record_rows, rows.size) {
+    invariant lab.has_paid_since(old lab)
+      and lab.follows(old lab)
+      and effect.has_known_sources(lab)
+      and effect.was_shown(lab, headed(rows, headers))
+    invariant is_ascending(rows) and has_every(old rows, rows) and rows.size < (old rows).size
+
+    if width < rows.size { _ = sweep(edit lab, effect, headers, edit rows, width) }
+  }
+
+  true
+}
+
+// Returns the rows that it leaves.
+fn first_good_cut(
+  edit lab: Lab,
+  effect: Effect,
+  headers: [Size],
+  rows: [Size],
+  cuts: [Cut],
+) -> Subset? {
+  proved require is_ascending(rows) and effect.has_known_sources(lab)
+  claim lab.has_paid_since(old lab)
+  claim if succeeds { lab.follows(old lab) }
+  claim if succeeds and result is some(kept) {
+    effect.was_shown(lab, headed(kept, headers))
+      and is_ascending(kept)
+      and has_every(rows, kept)
+      and kept.size < rows.size
+  }
+
+  for batch in cuts.chunks(lab.jobs) {
+    invariant lab.has_paid_since(old lab) and lab.follows(old lab)
+
+    candidates = batch.map(cut => with_headers(without(rows, cut.at, cut.width), headers))
+    if effect.judge(edit lab, candidates).find(:holds) is some(nth) {
+      return without(rows, batch[nth].at, batch[nth].width)
+    }
+  }
+
+  none
 }
 
 // A header stays either way, but like any line it's only called needed after a trial without it.
@@ -282,7 +380,9 @@ fn sweep(
     lab.follows(old lab) and effect.was_shown(lab, headed(rows, headers))
   }
 
-  claim if succeeds { is_ascending(rows) and has_every(old rows, rows) }
+  claim if succeeds {
+    is_ascending(rows) and has_every(old rows, rows) and rows.size <= (old rows).size
+  }
 
   claim if succeeds and result is none { lab.trials_left == 0 }
   claim if succeeds and result is some(doubtful) and width == 1 and rows.size == (old rows).size {

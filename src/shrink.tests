@@ -9,7 +9,7 @@ fn shrink_all(
   headers: [Size] = [],
 ) -> Example {
   var lab = Lab(budget, jobs)
-  shrink(edit lab, :appears, all_lines(line_count), headers)
+  shrink(edit lab, :appears, all_lines(line_count), headers, starts: [0])
 }
 
 fn needs_three(lines: [Size]) -> Outcome {
@@ -37,6 +37,15 @@ fn ends_a_record_under_a_header(lines: [Size]) -> Outcome {
 
 test "and does so under a header" with Trials = FakeTrials { rule: ends_a_record_under_a_header } {
   expect shrink_all(601, headers: [0]).lines.size == 4
+}
+
+// As `sed -n 100p` would be.
+fn is_hundredth(lines: [Size]) -> Outcome { present_if(lines.get(99) == 99) }
+
+test "looking for records takes few trials where there are none"
+    with Trials = FakeTrials { rule: is_hundredth } {
+  expect shrink_all(5000).lines == all_lines(100)
+  expect Trials.tried.size < 400
 }
 
 // As `tail -n +2` would be for line 500.
