@@ -549,3 +549,61 @@ It writes 1 line. **The line appears here.**
 
 This example was run in `sh` with `LANG=C.UTF-8` to confirm it. Removing any one input line loses the effect.
 EOF
+
+# At a prompt, bash would expand the first of these, but not the second.
+expect_page 0 --line plum 'sed "/plum/!d"' fruit <<'EOF'
+## Why this line came out
+
+```text
+plum
+```
+
+This is enough to produce it (line 5 of the input):
+
+```sh
+printf '%s\n' \
+  'plum' |
+  eval "$(printf '%b' \
+  'sed "/plum/!d"')"
+```
+
+**Stage 1:** `sed "/plum/!d"`
+
+It writes 1 line.
+
+```text
+plum
+```
+
+---
+
+This example was run in `sh` with `LANG=C.UTF-8` to confirm it. Removing any one input line loses the effect.
+EOF
+
+expect_page 0 --line plum "awk '!seen[\$0]++'" fruit <<'EOF'
+## Why this line came out
+
+```text
+plum
+```
+
+This is enough to produce it (line 5 of the input):
+
+```sh
+printf '%s\n' \
+  'plum' |
+  awk '!seen[$0]++'
+```
+
+**Stage 1:** `awk '!seen[$0]++'`
+
+It writes 1 line.
+
+```text
+plum
+```
+
+---
+
+This example was run in `sh` with `LANG=C.UTF-8` to confirm it. Removing any one input line loses the effect.
+EOF
