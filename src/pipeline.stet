@@ -1,5 +1,6 @@
 // Splits a shell pipeline into its stages. This reads only as much of the shell's grammar as it
 // takes to tell the pipes between stages from the other uses of `|`.
+import ./history { Quoting }
 
 pub table Problem | message: Str {
   empty_stage     | "one of its stages is empty"
@@ -15,6 +16,7 @@ pub type Pipeline {
   pub readonly text: Text,
   pub readonly stages: List<Text>,
   pub readonly pieces: List<Text>,
+  quoted_lines: Map<Size, Quoting>,
 }
 
 pub fn Pipeline.parse(typed: Str) -> Pipeline {
@@ -32,7 +34,10 @@ pub fn Pipeline.parse(typed: Str) -> Pipeline {
         piece
       }
     )
-    if scanner.at == text.size { return Pipeline { text, stages, pieces } }
+    if scanner.at == text.size {
+      return Pipeline { text, stages, pieces, quoted_lines: scanner.quoted_lines }
+    }
+
     scanner.at += 1
   }
 }
@@ -44,6 +49,17 @@ fn find_leading_time(command: Str) -> Size? {
   var scanner = Scanner { bytes: command.bytes }
   scanner.skip_blank_lines()
   if first_word(command.bytes[scanner.at..]) == "time".bytes { scanner.at } else { none }
+}
+
+// Whether bash would expand history in it, if it were pasted at a prompt.
+pub fn Pipeline.expands_history(self) -> Bool {
+  var start = 0
+  for line in @text.bytes.split('\n') {
+    if history.is_expanded(line, @quoted_lines.get(start) else :unquoted) { return true }
+    start += line.size + 1
+  }
+
+  false
 }
 
 // Whether it has `$name`, `${name…}` or `${#name}`, even where that's quoted.
@@ -90,7 +106,8 @@ type Scanner {
   at: Size = 0,
   open: List<Nesting> = [],
   place: Place = :command_start,
-  here_documents: List<HereDocument> = [],  // those that were opened on this line of the stage
+  here_documents: List<HereDocument> = [],   // those that were opened on this line of the stage
+  quoted_lines: Map<Size, Quoting> = Map(),  // those that begin inside something, by their offsets
 }
 
 // Moves to the pipe that ends this stage, or to the end of the text.
@@ -130,8 +147,9 @@ fn Scanner.skip_comment(edit self) { @at += @bytes[@at..].find_or_end('\n') }
 
 // Moves past one piece of a command.
 fn Scanner.step(edit self) {
-  if @skip("\\\n") { return }
-  if @skip(" ") or @skip("\t") {
+  if @skip("\\\n") {
+    @note_unquoted_line()
+  } else if @skip(" ") or @skip("\t") {
     if @place is :in_word { @place = :between_words }
   } else if @is_at("#") and @place is not :in_word {
     @skip_comment()
@@ -141,6 +159,7 @@ fn Scanner.step(edit self) {
     @place = :between_words
   } else if @skip("\n") {
     for document in replace(edit @here_documents, []) { @skip_here_document(document) }
+    @note_unquoted_line()
     @place = :command_start
   } else if [";", "&", "|"].any(separator => @skip(separator)) {
     @place = :command_start
@@ -153,6 +172,11 @@ fn Scanner.step(edit self) {
     @place = :in_word
     @step_in_word()
   }
+}
+
+// A line of a command may still be inside quotes, as in "$(…)".
+fn Scanner.note_unquoted_line(edit self) {
+  if @open.has(:double_quotes) { @quoted_lines[@at] = :nested }
 }
 
 // Moves past `<<` or `<<-`. The delimiter is left to be read like any other word.
@@ -187,11 +211,13 @@ fn unquoted_word(text: [u8]) -> List<u8> {
 
 // Stays put if no line ends the document, since that `<<` was then a shift, as in $((1 << 2)).
 fn Scanner.skip_here_document(edit self, document: HereDocument) {
-  var end = @at
+  var end = @at, starts = List<Size>()
   for line in @bytes[@at..].split('\n') {
+    starts.push(end)
     end = min(end + line.size + 1, @bytes.size)
     unindented = if document.strips_tabs { line.trim_start_chars("\t") } else { line }
     if unindented == document.delimiter {
+      for start in starts { @quoted_lines[start] = :here_document }
       @at = end
       return
     }
@@ -252,13 +278,16 @@ fn Scanner.step_in_word(edit self) {
   } else if @skip("\"") {
     @open.push(:double_quotes)
   } else if @skip("`") {
-    @skip_past("`", has_escapes: true)
+    @skip_past("`", :nested, has_escapes: true)
   } else if not is_in_quotes and @skip("$'") {
-    @skip_past("'", has_escapes: true)
+    @skip_past("'", :single_quotes, has_escapes: true)
   } else if not is_in_quotes and @skip("'") {
-    @skip_past("'", has_escapes: false)
+    @skip_past("'", :single_quotes, has_escapes: false)
   } else {
-    @skip_character(has_escapes: true)
+    @skip_character(
+      if @open.last() is some(:double_quotes) { :double_quotes } else { :nested },
+      has_escapes: true,
+    )
   }
 }
 
@@ -266,13 +295,14 @@ fn Scanner.is_in_double_quotes(self) -> Bool {
   @open.last_where(nesting => nesting is not :parameter) is some(:double_quotes)
 }
 
-fn Scanner.skip_past(edit self, closer: Str, has_escapes: Bool) {
-  while not @skip(closer) { @skip_character(has_escapes) }
+fn Scanner.skip_past(edit self, closer: Str, quoting: Quoting, has_escapes: Bool) {
+  while not @skip(closer) { @skip_character(quoting, has_escapes) }
 }
 
-fn Scanner.skip_character(edit self, has_escapes: Bool) {
+fn Scanner.skip_character(edit self, quoting: Quoting, has_escapes: Bool) {
   if has_escapes { _ = @skip("\\") }
   if @at == @bytes.size { fail Problem.unbalanced }
+  if @is_at("\n") { @quoted_lines[@at + 1] = quoting }
   @at += 1
 }
 

@@ -113,3 +113,16 @@ test "a variable is only expanded by its whole name" {
     .expands("dir")
   expect not Pipeline.parse(each("dir", "mkdir dir", `a $dirs $dir_ ${dir2} $`)).expands("dir")
 }
+
+test "history is only expanded where bash would" {
+  expect Pipeline.parse(each(`sed "/a/!d"`, `sed 1!d`, `echo "'!a'"`, "grep 'a\n^b'"))
+    .expands_history()
+  expect not Pipeline.parse(
+    each(`awk '!seen[$0]++'`, "awk '\n!a'", `awk "a != 1"`, `echo "a!"`, `ls [!a]`, `sed 1\!d`)
+  ).expands_history()
+}
+
+// Bash only expands this if what's left in its memory from an earlier line has a `!`.
+test "a pattern's ! isn't safe on a line that leaves single quotes open" {
+  expect Pipeline.parse("echo [!a]'\n'").expands_history()
+}

@@ -163,7 +163,12 @@ fn posted_command(sample: Sample, pipeline: Pipeline, lines: [Size]) -> Text {
 // The pipeline, for a reader to paste after the pipe that brings its input.
 fn as_pasted(pipeline: Pipeline) -> Text {
   typed = system.raw_name_bytes(pipeline.text)
-  if spelling.can_be_posted(typed) and pipeline.can_follow_a_pipe() { return pipeline.text }
+  if spelling.can_be_posted(typed)
+      and pipeline.can_follow_a_pipe()
+      and not pipeline.expands_history() {
+    return pipeline.text
+  }
+
   spelling.eval_command(typed)
 }
 
