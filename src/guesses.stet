@@ -5,7 +5,7 @@ import ./headers { rows_of }
 import ./joins { guess_joins }
 import ./sample { Sample, Subset, all_lines, is_in_order }
 import ./target { Target }
-import ./words { words_of }
+import ./words { each_word, words_of }
 
 const max_close_lines = 8
 const max_early_joins = 8  // those that are tried before any close line alone
@@ -99,19 +99,21 @@ fn find_matches(sample: Sample, target: Target, words: [List<u8>]) -> (List<Matc
   claim every found in result.0 { found.line < sample.line_count() }
   claim every pool in result.1 { is_in_order(pool, sample.line_count()) }
 
+  places = Map.of(all_lines(words.size), at => (words[at], at))
   var matches = List<Match>(), pools = List.filled(words.size, Subset())
   for line in 0..sample.line_count() {
     invariant pools.size == words.size and every pool in pools { is_in_order(pool, line) }
 
-    own_words = words_of(sample.line(line))
-    var shared_words = 0
-    for at, word in words {
-      if own_words.has(word) {
-        if not sample.headers.has(line) { pools[at].push(line) }
-        shared_words += 1
-      }
+    var shared = Set<Size>()
+    each_word(sample.line(line), (_, word) => {
+      if places.get(word) is some(at) { shared.add(at) }
+    })
+
+    if not sample.headers.has(line) {
+      for at in shared { pools[at].push(line) }
     }
 
+    shared_words = shared.size
     is_exact = shared_words == words.size and target.is_in(sample.line(line))
     if is_exact or shared_words > 0 { matches.push(Match { line, is_exact, shared_words }) }
   }

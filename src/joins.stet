@@ -1,9 +1,10 @@
 // Guesses at two lines, from different files or the input, that would be joined into a missing one.
 // A good pair has the missing line's words between them, and shares a key that few other lines
 // have. The key needn't be in the missing line, and nothing says which field it is.
+import xxh { xxh64 }
 import ./headers { rows_of }
 import ./sample { Sample, Subset, all_lines }
-import ./words { is_separator, words_of }
+import ./words { each_word, is_separator }
 
 // From each file, only this many of the closest lines are looked at.
 const max_rows = 10_000
@@ -11,36 +12,56 @@ const max_rows = 10_000
 // How many lines of one file are kept for each key, and how many pairs are made of them.
 const max_per_key = 8
 
-// `first` is the first row of its file. `words` are those of the missing line that it has.
-type Row { line: Size, first: Size, words: List<Size> }
+// Any field may be the key. To save memory, the keys are divided into shares by their hashes, and
+// the rows are read once for each share.
+const bytes_per_share = 4 << 20
+const max_shares = 8
 
-// `rows` are the closest lines that have it, by their places among all of the rows.
-type Key { rows: List<Size> = [], line_count: Size = 0, last_row: Size? = none }
+// `first` is the first row of its file. `words` has a bit for each word of the missing line that it
+// has. The words of one u64 all have the same weight.
+type Row { line: Size, first: Size, words: List<u64> }
+
+// `rows` are the closest lines that have it, by their places among all of the rows. `order` is how
+// many fields come before its first.
+type Key { order: Size, rows: List<Size> = [], line_count: Size = 0, last_row: Size? = none }
 
 // The lowest rank is best. It goes by the words that the two rows have, then by whether their key
-// is in the missing line, and then by how rare it is.
-type Pair { left: Size, right: Size, rank: (Int, Bool, Size) }
+// is in the missing line, then by how rare it is, and then by its order.
+type Pair { left: Size, right: Size, rank: (Int, Bool, Size, Size) }
 
 // Returns at most `limit` guesses, with the best first. `pools` has the lines for each of the
 // missing line's words.
-pub fn guess_joins(sample: Sample, missing: [u8], pools: [Subset], limit: Size) -> List<Subset> {
+pub fn guess_joins(
+  sample: Sample,
+  missing: [u8],
+  pools: [Subset],
+  limit: Size,
+  share_bytes: Size = bytes_per_share,
+) -> List<Subset> {
   if limit == 0 or sample.sections.count(section => section.line_count() > 0) < 2 { return [] }
 
   // A rare word says more than a common one.
-  weights = pools.map(pool => sample.row_count() / max(pool.size, 1))
-  rows = closest_rows(sample, pools, weights)
+  word_weights = pools.map(pool => sample.row_count() / max(pool.size, 1))
+  var rows = closest_rows(sample, pools, word_weights)
+  weights = mark_words(edit rows, pools, word_weights)
 
-  missing_fields = Set.of(ways_to_split(missing.trim()).flat_map(((_, fields)) => fields))
+  var missing_fields = Set<u64>()
+  each_field(missing, (way, _, field) => {
+    if way != no_field { missing_fields.add(xxh64(field)) }
+  })
+
+  shares = rows.sum(row => sample.line(row.line).size).ceil_div(share_bytes).clamp(1, max_shares)
   var pairs = List<Pair>()
-  for text, key in find_keys(sample, rows) {
-    pairs.extend(best_pairs(rows, key, missing_fields.has(text), weights))
-  }
+  for share in 0..shares {
+    for hash, key in find_keys(sample, rows, share, shares) {
+      pairs.extend(best_pairs(rows, key, missing_fields.has(hash), weights))
+    }
 
-  pairs.sort_by(pair => pair.rank)
+    keep_best(edit pairs, limit)
+  }
 
   var guesses = Set<Subset>()
   for pair in pairs {
-    if guesses.size >= limit { break }
     (left, right) = (rows[pair.left], rows[pair.right])
     guesses.add([left.line, right.line])
 
@@ -51,61 +72,89 @@ pub fn guess_joins(sample: Sample, missing: [u8], pools: [Subset], limit: Size) 
   guesses.keys().first_items(limit)
 }
 
-// Returns each file's rows in turn, closest first.
+// Returns each file's rows in turn, closest first, with no words marked yet.
 fn closest_rows(sample: Sample, pools: [Subset], weights: [Int]) -> List<Row> {
-  var words = List.filled(sample.line_count(), List<Size>())
+  var totals = List.filled(sample.line_count(), 0)
   for word, pool in pools {
-    for line in pool { words[line].push(word) }
+    for line in pool { totals[line] += weights[word] }
   }
 
   sample.sections.flat_map(section => {
     var lines =
       rows_of(all_lines(section.line_count()).map(nth => Size(section.first + nth)), sample.headers)
     first = lines.first() else return []
-    lines.sort_by_int(line => -words[line].sum(word => weights[word]))
-    lines.first_items(max_rows).map(line => Row { line, first, words: words[line] })
+    lines.sort_by_int(line => -totals[line])
+    lines.first_items(max_rows).map(line => Row { line, first, words: [] })
   })
 }
 
-fn find_keys(sample: Sample, rows: [Row]) -> Map<List<u8>, Key> {
-  var keys = Map<List<u8>, Key>(), seen = Set<(Size, u8, Size, List<u8>)>()
-  for at, row in rows {
-    // Every line has the empty key, so the closest lines are paired even if they share no field.
-    keys.get_or_insert([], Key {}).add(rows, at, is_wanted: true)
-
-    // A key of 5 mustn't be crowded out by all the lines that have 5 in another column.
-    for (separator, fields) in ways_to_split(sample.line(row.line).trim()) {
-      for column, field in fields {
-        is_first_in_column = seen.add((row.first, separator, column, field))
-        keys.get_or_insert(field, Key {}).add(rows, at, is_wanted: is_first_in_column)
+// Fills in each row's `words`, and returns the weight that goes with each u64 of them.
+fn mark_words(edit rows: List<Row>, pools: [Subset], word_weights: [Int]) -> List<Int> {
+  places = Map.of(all_lines(rows.size), at => (rows[at].line, at))
+  var weights = List<Int>()
+  for weight, words in all_lines(pools.size).group_by(word => word_weights[word]) {
+    for chunk in words.chunks(64) {
+      for edit row in rows { row.words.push(0) }
+      for bit, word in chunk {
+        for line in pools[word] {
+          if places.get(line) is some(at) { rows[at].words[weights.size] |= u64(1) << bit }
+        }
       }
+
+      weights.push(weight)
     }
+  }
+
+  weights
+}
+
+// Returns one share of the keys, by their hashes.
+fn find_keys(sample: Sample, rows: [Row], share: Int, shares: Int) -> Map<u64, Key> {
+  var keys = Map<u64, Key>(), seen = Set<(u64, u8, Size)>(), order = 0
+  for at, row in rows {
+    if at > 0 and rows[at - 1].first != row.first { seen.clear() }
+    each_field(sample.line(row.line), (way, column, field) => {
+      hash = xxh64(field)
+      if hash.mul_high(u64(shares)) == u64(share) {
+        edit key = keys.get_or_insert(hash, Key { order })
+        if key.last_row != at { key.line_count += 1 }
+        key.last_row = at
+
+        // A key of 5 mustn't be crowded out by all the lines that have 5 in another column.
+        if key.has_room_for(rows, at) and (way == no_field or seen.add((hash, way, column))) {
+          key.rows.push_unique(at)
+        }
+      }
+
+      order += 1
+    })
   }
 
   keys
 }
 
-// Counts a row that has this key, and keeps it if it's wanted and there's room.
-fn Key.add(edit self, rows: [Row], at: Size, is_wanted: Bool) {
-  if @last_row != at { @line_count += 1 }
-  @last_row = at
-  if is_wanted and @rows.count(kept => rows[kept].first == rows[at].first) < max_per_key {
-    @rows.push_unique(at)
-  }
+fn Key.has_room_for(self, rows: [Row], at: Size) -> Bool {
+  @rows.size < max_per_key or rows[@rows[@rows.size - max_per_key]].first != rows[at].first
 }
 
-// Into words, at blanks, not at all, and at each separator that it has. Each way has its own byte.
-fn ways_to_split(line: [u8]) -> List<(u8, List<List<u8>>)> {
-  var ways: List<(u8, List<List<u8>>)> = [
-    ('w', words_of(line)),
-    ('b', line.words().map(field => copy field)),
-    ('n', [line]),
-  ]
-  for separator in Set.of(line.filter(byte => is_separator(byte))) {
-    ways.push((separator, line.split(separator).map(field => copy field.trim())))
-  }
+// Every line has the empty key, so the closest lines are paired even if they share no field.
+const no_field: u8 = 'e'
 
-  ways
+// Splits the line into words, at blanks, not at all, and at each separator that it has. `handle`
+// gets a byte that stands for the way, the field's column and the field.
+fn each_field(untrimmed: [u8], handle: fn(u8, Size, [u8])) {
+  line = untrimmed.trim()
+  handle(no_field, 0, [])
+  each_word(line, (column, word) => handle('w', column, word))
+  for column, field in line.words() { handle('b', column, field) }
+  handle('n', 0, line)
+
+  var is_done = [false; 128]
+  for separator in line {
+    if is_separator(separator) and not replace(edit is_done[separator], true) {
+      for column, field in line.split(separator) { handle(separator, column, field.trim()) }
+    }
+  }
 }
 
 fn best_pairs(rows: [Row], key: Key, is_in_missing_line: Bool, weights: [Int]) -> List<Pair> {
@@ -113,12 +162,23 @@ fn best_pairs(rows: [Row], key: Key, is_in_missing_line: Bool, weights: [Int]) -
   for nth, right in key.rows {
     for left in key.rows[..nth] {
       if rows[left].first == rows[right].first { continue }
-      extra_words = rows[right].words.filter(word => not rows[left].words.has(word))
-      weight = (rows[left].words + extra_words).sum(word => weights[word])
-      pairs.push(Pair { left, right, rank: (-weight, not is_in_missing_line, key.line_count) })
+      var total = 0
+      for at, weight in weights {
+        total += weight * (rows[left].words[at] | rows[right].words[at]).count_ones()
+      }
+
+      rank = (-total, not is_in_missing_line, key.line_count, key.order)
+      pairs.push(Pair { left, right, rank })
     }
   }
 
-  pairs.sort_by(pair => pair.rank)
+  pairs.sort_by_int(pair => pair.rank.0)
   pairs.first_items(max_per_key)
+}
+
+// Leaves at most `limit` pairs, best first, and no two of the same rows.
+fn keep_best(edit pairs: List<Pair>, limit: Size) {
+  pairs.sort_by(pair => pair.rank)
+  var kept = Set<(Size, Size)>()
+  pairs.retain(pair => kept.size < limit and kept.add((pair.left, pair.right)))
 }

@@ -1,5 +1,6 @@
 import random
 import ./sample { NamedFile }
+import ./words { words_of }
 
 const odd_fields: List<Text> = ["", "a", "A", "b c", "1.5", "1", "5", "é", "-", " a ", "k-1"]
 const separators: List<Text> = [",", ",", " ", "\t", ":"]
@@ -31,7 +32,9 @@ test "the guesses are those of the plain version, in the same order" (seed: u64,
   own_words = all_lines(sample.line_count()).map(line => Set.of(words_of(sample.line(line))))
   rows = rows_of(all_lines(sample.line_count()), sample.headers)
   pools = Set.of(words_of(missing)).keys().map(word => rows.filter(row => own_words[row].has(word)))
-  expect guess_joins(sample, missing, pools, limit) == plain_joins(sample, missing, pools, limit)
+  share_bytes = 1 + rng.below(2000)
+  expect guess_joins(sample, missing, pools, limit, share_bytes)
+    == plain_joins(sample, missing, pools, limit)
 }
 
 // The rest is `guess_joins` with no thought for time or memory.
