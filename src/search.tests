@@ -4,7 +4,7 @@ import ./lab { Outcome, Trials }
 import ./sample { NamedFile }
 
 // Asks why "x" is missing.
-fn why_missing(input: Str, from: Size? = none, budget: Size = 1000, jobs: Int = 4) -> Finding {
+fn why_missing(input: Str, from: Size? = none, budget: Int = 1000, jobs: Int = 4) -> Finding {
   var lab = Lab(budget, jobs)
   explain_absence(edit lab, Sample(input.bytes), Target("x"), from)
 }
@@ -20,6 +20,12 @@ test "finds the line's source, and the lines that push it out"
     with Trials = FakeTrials { rule: is_in_first_two } {
   expect why_missing("a\n".repeat(500) + "x\n" + "a\n".repeat(500))
     == suppressed([500], [498, 499, 500])
+}
+
+fn is_first(lines: [Size]) -> Outcome { present_if(lines.first() == 1) }
+
+test "a budget can be as large as anyone can type" with Trials = FakeTrials { rule: is_first } {
+  expect why_missing("a\nx\n", budget: Int.max_value() >> each(0..56)) == suppressed([1], [0, 1])
 }
 
 fn needs_two_and_not_a_third(lines: [Size]) -> Outcome {
