@@ -35,7 +35,7 @@ pub fn guess_joins(
   sample: Sample,
   missing: [u8],
   pools: [Subset],
-  limit: Size,
+  limit: Int,
   share_bytes: Size = bytes_per_share,
 ) -> List<Subset> {
   if limit == 0 or sample.sections.count(section => section.line_count() > 0) < 2 { return [] }
@@ -177,7 +177,7 @@ fn best_pairs(rows: [Row], key: Key, is_in_missing_line: Bool, weights: [Int]) -
 }
 
 // Leaves at most `limit` pairs, best first, and no two of the same rows.
-fn keep_best(edit pairs: List<Pair>, limit: Size) {
+fn keep_best(edit pairs: List<Pair>, limit: Int) {
   pairs.sort_by(pair => pair.rank)
   var kept = Set<(Size, Size)>()
   pairs.retain(pair => kept.size < limit and kept.add((pair.left, pair.right)))
