@@ -110,7 +110,13 @@ fn find_matches(sample: Sample, target: Target, words: [List<u8>]) -> (List<Matc
     })
 
     if not sample.headers.has(line) {
-      for at in shared { pools[at].push(line) }
+      for at in shared {
+        invariant pools.size == words.size and every nth in 0..pools.size {
+          is_in_order(pools[nth], if _rest.has(nth) { line } else { line + 1 })
+        }
+
+        pools[at].push(line)
+      }
     }
 
     shared_words = shared.size

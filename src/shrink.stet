@@ -102,6 +102,19 @@ spec fn has_judged_rows(
   }
 }
 
+// More trials take nothing away from what a sweep found.
+proof fn stays_swept(
+  earlier: Lab,
+  lab: Lab,
+  effect: Effect,
+  headers: [Size],
+  rows: [Size],
+  doubtful: [Size],
+) {
+  require lab.follows(earlier), is_swept(earlier, effect, headers, rows, rows.size, doubtful)
+  claim is_swept(lab, effect, headers, rows, rows.size, doubtful)
+}
+
 // What a sweep found of the rows holds of them in their places among the headers.
 proof fn swept_rows_are_judged(
   lab: Lab,
@@ -197,6 +210,47 @@ pub fn cut_rows(
   var rows = rows_of(replace(edit lines, []), headers)
   spec first_rows = rows
   proof same_lines(headed(rows, headers), old lines)
+  cut_runs(edit lab, effect, headers, edit rows)
+
+  // Removing one row can make another unnecessary, so only a sweep that removes nothing shows that
+  // they're all needed.
+  loop {
+    invariant lab.has_paid_since(old lab)
+      and lab.follows(old lab)
+      and effect.has_known_sources(lab)
+      and effect.was_shown(lab, headed(rows, headers))
+    invariant is_ascending(rows) and has_every(first_rows, rows)
+
+    size_before = rows.size
+    undecided = sweep(edit lab, effect, headers, edit rows, 1)
+    spec swept = lab
+    if undecided is not none and rows.size == size_before {
+      _ = cut_records(edit lab, effect, headers, edit rows, cuts_at_ends(rows, starts))
+    }
+
+    if undecided is none or rows.size == size_before {
+      if undecided is some(doubtful) {
+        proof stays_swept(swept, lab, effect, headers, rows, doubtful)
+        proof swept_rows_are_judged(lab, effect, headers, rows, doubtful)
+      }
+
+      lines = with_headers(rows, headers)
+      return undecided
+    }
+  }
+}
+
+// Sweeps with ever shorter runs, down to two rows, and looks for records whenever that stalls.
+fn cut_runs(edit lab: Lab, effect: Effect, headers: [Size], edit rows: Subset) {
+  proved require is_ascending(rows)
+  proved require effect.has_known_sources(lab) and effect.was_shown(lab, headed(rows, headers))
+  claim lab.has_paid_since(old lab)
+  claim if succeeds {
+    lab.follows(old lab) and effect.was_shown(lab, headed(rows, headers))
+  }
+
+  claim if succeeds { is_ascending(rows) and has_every(old rows, rows) }
+
   var probe_below = rows.size + 1
   for width in reverse cut_widths(rows.size) {
     // The rows always have the effect, so there's an example whenever the budget runs out.
@@ -204,7 +258,7 @@ pub fn cut_rows(
       and lab.follows(old lab)
       and effect.has_known_sources(lab)
       and effect.was_shown(lab, headed(rows, headers))
-    invariant is_ascending(rows) and has_every(first_rows, rows)
+    invariant is_ascending(rows) and has_every(old rows, rows)
 
     size_before = rows.size
     if width < rows.size { _ = sweep(edit lab, effect, headers, edit rows, width) }
@@ -218,31 +272,6 @@ pub fn cut_rows(
 
       // Where nothing can be cut, this takes many trials, so it isn't soon tried again.
       probe_below = if could_cut { stalled_size } else { stalled_size / 2 }
-    }
-  }
-
-  // Removing one row can make another unnecessary, so only a sweep that removes nothing shows that
-  // they're all needed.
-  loop {
-    invariant lab.has_paid_since(old lab)
-      and lab.follows(old lab)
-      and effect.has_known_sources(lab)
-      and effect.was_shown(lab, headed(rows, headers))
-    invariant is_ascending(rows) and has_every(first_rows, rows)
-
-    size_before = rows.size
-    undecided = sweep(edit lab, effect, headers, edit rows, 1)
-    if undecided is not none and rows.size == size_before {
-      _ = cut_records(edit lab, effect, headers, edit rows, cuts_at_ends(rows, starts))
-    }
-
-    if undecided is none or rows.size == size_before {
-      if undecided is some(doubtful) {
-        proof swept_rows_are_judged(lab, effect, headers, rows, doubtful)
-      }
-
-      lines = with_headers(rows, headers)
-      return undecided
     }
   }
 }
