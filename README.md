@@ -2,7 +2,7 @@
 
 Give it a shell pipeline, some input and one puzzling line. It reruns the pipeline on subsets of the input until only a few lines are left, and prints a Markdown walkthrough, ready to post: a command that repeats the example, and what passes through each pipe.
 
-It's for Linux. `stet build` writes the program to tmp/main, which is called `whyline` here.
+It's for Linux, and needs /proc. `stet build` writes the program to tmp/main, which is called `whyline` here.
 
 ```sh
 printf '%s\n' pear apple fig apple plum apple fig > fruit
@@ -20,7 +20,11 @@ whyline --trim --missing '2 apple' 'sort | uniq -c' < fruit
 whyline --missing fig --from 3 'sort | uniq -d | head -n 1' fruit
 ```
 
-Only the standard input and the files that `--file` names are shrunk and posted. **The pipeline runs up to thousands of times, several at once, and with all of your rights.** Use only commands that you trust and that are safe to repeat. Without `--file` they run in the current folder, so pass `--jobs 1` if they write to a file.
+Only the standard input and the files that `--file` names are shrunk and posted. **The pipeline runs up to thousands of times, several at once, and with all of your rights.** Use only commands that you trust and that are safe to repeat. Without `--file` they run in the current folder, so pass `--jobs 1` if they write to a file, unless it's named with `$$`.
+
+**Without `--file`, a file that the pipeline writes is overwritten, and ends up with only the example's output, even if it's your input.** `whyline --line fig 'sort | tee fruit' fruit` leaves one line in `fruit`. Work on a copy, or name the file with `--file`.
+
+The pipeline has to be a single one, and some valid syntax is refused, such as bash's `&>` outside braces. Putting a stage in `{ …; }` often helps.
 
 | Option | Default | |
 |-|-|-|
@@ -29,7 +33,7 @@ Only the standard input and the files that `--file` names are shrunk and posted.
 | `--from [NAME:]N` | | With `--missing`, the line of the input, or of that file, that should have produced it |
 | `--trials N` | 2000 | The budget for the search. Up to four more runs confirm the example, and see where the whole input loses a line |
 | `--timeout TIME` | 10s | The time limit for each run |
-| `--jobs N` | 4 | How many trials run at once |
+| `--jobs N` | 4 | How many trials run at once. More jobs use up the budget sooner |
 | `--show N` | 40 | The most lines to show from each pipe. The example's input and files are always given in full |
 | `--shell PROGRAM` | sh | Use `bash` for syntax such as `<(…)` |
 
@@ -42,6 +46,10 @@ Only the standard input and the files that `--file` names are shrunk and posted.
 | 4 | It printed a walkthrough that only follows one lost line. `--missing` found no lines that produce the line, so it shows the one that should have, and says where the whole input loses it if a run shows that |
 
 Headers aside, the example is one that no single line can be removed from, which isn't always the smallest there is. `--missing` has to guess which lines would produce the missing one, and may not find any even though some exist.
+
+If the pipeline reads records of a fixed number of lines, as `xargs -n5` and `awk 'NR % 7 == 0'` do, a line that comes from one record gets one record's worth, and any headers. That goes for records of **up to 16 consecutive lines,** in 5,000 lines of the input or a named file, within the default budget. With longer records, or lines that `sort` has mixed first, the example may keep many more.
+
+The posted command works at a bash prompt as it does in a script. If bash would expand a `!` in the pipeline, as in `sed "/plum/!d"`, it's posted by `eval`. A reader may get other output if the pipeline depends on a variable that it doesn't set first, such as an exported `PAT`, `LC_CTYPE` or the one in `$((dir+=1))`.
 
 Each example is run twice more to confirm it. If those runs print different bytes, as with `date` or `shuf`, the walkthrough ends by warning that a reader's output may differ. A change that those runs don't show goes unnoticed, such as a date that only changes tomorrow. Trials that share a file are also only caught if it shows in those runs.
 
@@ -60,6 +68,8 @@ whyline --file orders --file users --line '2 ink bob' 'join orders users'
 whyline --file users --file banned --missing '2 ink bob' \
   'sort | join - users | grep -vFf banned' orders
 ```
+
+Finding a missing line that's joined from two files is a guess. It may miss when the key isn't printed or is spelled differently in each, or the line is computed.
 
 With no FILE, the input is still standard input, or is empty if that's a terminal.
 
@@ -116,13 +126,16 @@ A *trial* is one run of the pipeline on some of the lines. A *tapped run* also r
 
 **Where the whole input loses a line**
 - A walkthrough that only follows one lost line says so.
-- It names stage N exactly if the record of a tapped run of the whole input shows all of these:
+- It names stage N exactly if the record of the last tapped run of the whole input shows all of these:
   - That stage was given the line, and neither it nor a later stage wrote it.
-  - That stage wasn't *cut off*, which is when the next one stops reading before it has finished writing.
+  - Neither it nor a later stage was *cut off*, which is when a stage is stopped because the next one has stopped reading.
+  - None of their output was left unread, except by the last stage. That isn't asked of a stage that's known to drop the line.
   - No stage was killed, other than by being cut off. An exit code from 129 to 192 counts as killed.
 - If that run gave no record, it names no stage.
 
-**That isn't always the stage at fault.** One that only changes the line, as `uniq -c` does, may be named. That can happen even if a later stage would have changed it back, had `head` not cut that one off. Making the record is only tested, including telling that a run timed out, or that a stage was cut off or killed.
+If `head` cuts off a stage after the suspect, the whole input is run again with those stages left to finish. A stage is known to drop the line if, in the example, it's given the line and writes nothing. Those two are only tested. So is making the record, including telling that a run timed out, that output was left unread, or that a stage was cut off or killed.
+
+**That isn't always the stage at fault.** One that only changes the line, as `uniq -c` does, may be named when a later filter drops what it became.
 
 **The budget**
 - There's one search, and it runs no more trials than `--trials`, whether or not it finds anything. Confirming an example, with any run of the whole input for it, takes at most four more runs. That the search may use all of `--trials` before it says that the budget ran out is only tested.
@@ -133,16 +146,16 @@ A *trial* is one run of the pipeline on some of the lines. A *tapped run* also r
 - A tapped run's checksum, which is used to tell whether the output changed, covers all that was recorded, shown or not.
 
 ## What's only tested
-- That the search finds a small example, and that `--missing` guesses well. That includes a line that's joined from two files of 5,000 lines, and that the guesses under headers are the same as without them.
+- That the search finds a small example, and that `--missing` guesses well. That includes records of up to 16 lines, a line that's joined from two files of 5,000 lines, the time that wide tables take, and that the guesses under headers are the same as without them.
 - That without `--header`, the walkthroughs are as they were before that option. The scripts in test/ compare whole pages.
 - That main hands the trials the user's pipeline, input, line, `--trim` and time limit, and that the command is `SHELL -c PIPELINE`.
 - Which names `--file` refuses, how a name becomes a path, and reading `--from`.
 - That each run's folder is new and holds nothing else, that it's removed even after a timeout or a signal, and that your own files don't change. test/folders.sh tries these with real runs.
-- Splitting the pipeline into stages, and carrying the bytes between them in the tapped run. That a tapped run which times out confirms nothing.
-- The rest of the walkthrough's text, including which of the example's own stages it says loses the line, that each pipe's size and lines are put under its stage, when it uses escapes, how it numbers the lines of the input and of each file, and how it spells the input and the pipeline. test/pasted.sh pastes the commands into a real shell, and checks each pipe, the stage that's blamed and that each line is needed. test/pasted_files.sh pastes those of `--file`, with and without the user's files.
+- Splitting the pipeline into stages, and carrying the bytes between them in the tapped run. That each stage writes there what it does in the real pipeline, with the same `$$` as the others, which test/stages.sh checks under `sh` and `bash`. That a tapped run which times out confirms nothing.
+- The rest of the walkthrough's text, including which of the example's own stages it says loses the line, that each pipe's size and lines are put under its stage, when it uses escapes, how it numbers the lines of the input and of each file, and how it spells the input and the pipeline. test/pasted.sh pastes the commands into a real shell, and checks each pipe, the stage that's blamed and that each line is needed. test/pasted_files.sh pastes those of `--file`, with and without the user's files, and test/prompt.sh pastes commands at a bash prompt.
 - That the walkthrough warns exactly if the two confirming runs printed different bytes. They're compared by a 64-bit checksum, as the output may be too long to keep.
 - Which failures give exit code 1, and which 2.
 - Time limits, parallel trials, and leaving no process behind after a timeout or a signal. The scripts in test/ try these on real processes, and on a million lines.
 
 ## The code
-src/sample.stet numbers the lines of the input and the files as one list, and src/headers.stet takes the headers out of a subset and puts them back. src/search.stet answers the question, using src/guesses.stet, src/joins.stet and src/shrink.stet. They ask src/effect.stet for verdicts, which runs trials through src/lab.stet and src/runner.stet, each in a folder from src/folder.stet if there are files. Then src/confirm.stet reruns the example with src/taps.stet on its pipes, src/blame.stet finds the stage that loses a line in the whole input, and src/walkthrough.stet writes it up. src/proofs/ has the lemmas about spotting a line, and proofs/found/ has proofs that `stet prove` saved.
+src/sample.stet numbers the lines of the input and the files as one list, and src/headers.stet takes the headers out of a subset and puts them back. src/search.stet answers the question, using src/guesses.stet, src/joins.stet, src/shrink.stet and src/records.stet. They ask src/effect.stet for verdicts, which runs trials through src/lab.stet and src/runner.stet, each in a folder from src/folder.stet if there are files. Then src/confirm.stet reruns the example, started by src/launch.stet and with src/taps.stet on its pipes, src/blame.stet finds the stage that loses a line in the whole input, and src/walkthrough.stet writes it up. src/history.stet knows what a bash prompt would expand. src/proofs/ has the lemmas about spotting a line, and proofs/found/ has proofs that `stet prove` saved.
