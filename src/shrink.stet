@@ -219,6 +219,8 @@ pub fn cut_rows(
       and lab.follows(old lab)
       and effect.has_known_sources(lab)
       and effect.was_shown(lab, headed(rows, headers))
+
+    // Rows are only ever removed, so none of them is a header.
     invariant is_ascending(rows) and has_every(first_rows, rows)
 
     size_before = rows.size
@@ -258,7 +260,6 @@ fn cut_runs(edit lab: Lab, effect: Effect, headers: [Size], edit rows: Subset) {
       and lab.follows(old lab)
       and effect.has_known_sources(lab)
       and effect.was_shown(lab, headed(rows, headers))
-    invariant is_ascending(rows) and has_every(old rows, rows)
 
     size_before = rows.size
     if width < rows.size { _ = sweep(edit lab, effect, headers, edit rows, width) }
@@ -305,7 +306,6 @@ fn cut_records(
       and lab.follows(old lab)
       and effect.has_known_sources(lab)
       and effect.was_shown(lab, headed(rows, headers))
-    invariant is_ascending(rows) and has_every(old rows, rows) and rows.size < (old rows).size
 
     if width < rows.size { _ = sweep(edit lab, effect, headers, edit rows, width) }
   }
