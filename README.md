@@ -147,7 +147,6 @@ If `head` cuts off a stage after the suspect, the whole input is run again with 
 
 ## What's only tested
 - That the search finds a small example, and that `--missing` guesses well. That includes records of up to 16 lines, a line that's joined from two files of 5,000 lines, the time that wide tables take, and that the guesses under headers are the same as without them.
-- That without `--header`, the walkthroughs are as they were before that option. The scripts in test/ compare whole pages.
 - That main hands the trials the user's pipeline, input, line, `--trim` and time limit, and that the command is `SHELL -c PIPELINE`.
 - Which names `--file` refuses, how a name becomes a path, and reading `--from`.
 - That each run's folder is new and holds nothing else, that it's removed even after a timeout or a signal, and that your own files don't change. test/folders.sh tries these with real runs.
