@@ -1,26 +1,6 @@
 #!/bin/sh
 # Explains lines of real pipelines with the built program, $PROGRAM.
-set -eu
-
-# Runs the program, saves what it prints in the files out and err, and checks its exit code.
-expect_exit() {
-  expected_code=$1
-  shift
-  code=0
-  "$PROGRAM" "$@" > out 2> err || code=$?
-  if [ "$code" != "$expected_code" ]; then
-    echo "$*: expected exit code $expected_code, but got $code: $(cat out err)"
-    exit 1
-  fi
-}
-
-expect_text() {
-  grep -qF -- "$2" "$1" || { echo "expected '$2' in $1, but got:"; cat "$1"; exit 1; }
-}
-
-expect_no_text() {
-  ! grep -qF -- "$2" "$1" || { echo "didn't expect '$2' in $1:"; cat "$1"; exit 1; }
-}
+. "$(dirname "$0")/helpers.sh"
 
 # Prints the last command in the walkthrough that begins with printf.
 posted_command() {

@@ -1,31 +1,12 @@
 #!/bin/sh
 # Compares whole walkthroughs that use --file with the ones that the owner wrote out.
-set -eu
-unset LC_ALL LC_COLLATE
-export LANG=C.UTF-8
-mkdir mine mine/data scratch
-export TMPDIR="$PWD/scratch"
-cd mine
-
-# Runs the program on the other arguments, with the format $2 as its input. It has to exit with $1,
-# print what this function is given, and leave the files as they were.
-expect_page() {
-  expected_code=$1
-  printf "$2" > ../in
-  shift 2
-  rm -rf ../before
-  cp -R . ../before
-  code=0
-  "$PROGRAM" "$@" < ../in > ../out 2> ../err || code=$?
-  diff - ../out || { echo "$*: the walkthrough is different"; exit 1; }
-  [ "$code" = "$expected_code" ] || { echo "$*: expected exit code $expected_code, but got $code"; exit 1; }
-  diff -r ../before . || { echo "$*: the files changed"; exit 1; }
-  [ -z "$(ls -A "$TMPDIR")" ] || { echo "$*: a folder was left behind"; exit 1; }
-}
+. "$(dirname "$0")/helpers.sh"
+enter_my_folder
+mkdir data
 
 # A file in place of the input.
 printf 'pear\napple\nfig\napple\nplum\napple\nfig\n' > fruit
-expect_page 0 '' --file fruit --line fig 'cat fruit | sort | uniq -d' <<'EOF'
+tidily expect_page 0 '' --file fruit --line fig 'cat fruit | sort | uniq -d' <<'EOF'
 ## Why this line came out
 
 ```text
@@ -79,7 +60,7 @@ EOF
 # The input and two files, one of which isn't needed.
 printf '1 ann\n2 bob\n3 cy\n' > users
 printf 'cup\n' > banned
-expect_page 0 '3 cup\n1 pen\n2 ink\n' --file users --file banned --line '2 ink bob' 'sort | join - users | grep -vFf banned' <<'EOF'
+tidily expect_page 0 '3 cup\n1 pen\n2 ink\n' --file users --file banned --line '2 ink bob' 'sort | join - users | grep -vFf banned' <<'EOF'
 ## Why this line came out
 
 ```text
@@ -132,7 +113,7 @@ EOF
 # A line that's joined from two files, and lost since they aren't sorted.
 printf '2 ink\n10 pad\n' > orders
 printf '1 ann\n10 dee\n' > users
-expect_page 0 '' --file orders --file users --missing '10 pad dee' 'join orders users' <<'EOF'
+tidily expect_page 0 '' --file orders --file users --missing '10 pad dee' 'join orders users' <<'EOF'
 ## Why this line didn't come out
 
 ```text
@@ -199,7 +180,7 @@ EOF
 # A line of a file suppresses a line of the input.
 printf 'pear\napple\nfig\napple\nplum\napple\nfig\n' > fruit
 printf 'kiwi\n\nlime\n' > banned
-expect_page 0 '' --file banned --missing plum 'grep -vFf banned' fruit <<'EOF'
+tidily expect_page 0 '' --file banned --missing plum 'grep -vFf banned' fruit <<'EOF'
 ## Why this line didn't come out
 
 ```text
@@ -254,7 +235,7 @@ EOF
 
 # One line of a file is followed, and the whole input includes the whole file.
 printf 'pear\napple\nfig\napple\nplum\napple\nfig\n' > fruit
-expect_page 4 '' --file fruit --missing fig --from fruit:3 'cat fruit | sort | uniq -d | head -n 1' <<'EOF'
+tidily expect_page 4 '' --file fruit --missing fig --from fruit:3 'cat fruit | sort | uniq -d | head -n 1' <<'EOF'
 ## Why this line didn't come out
 
 ```text
@@ -305,7 +286,7 @@ EOF
 # The pipeline overwrites a file whose last line has no newline.
 printf 'fig\t3\npear\t2\nfig\t5' > 'old prices'
 printf 'kiwi\t1\n' > new
-expect_page 0 '' --file 'old prices' --file new --line fig "{ sort -o 'old prices' 'old prices' new; cut -f1 'old prices'; } | uniq -d" <<'EOF'
+tidily expect_page 0 '' --file 'old prices' --file new --line fig "{ sort -o 'old prices' 'old prices' new; cut -f1 'old prices'; } | uniq -d" <<'EOF'
 ## Why this line came out
 
 ```text
@@ -351,10 +332,10 @@ EOF
 # A file that wasn't named isn't there.
 printf '1 pen\n2 ink\n' > orders
 printf '1 ann\n2 bob\n3 cy\n' > users
-expect_page 1 '' --file orders --line '2 ink bob' 'join orders users' < /dev/null
-grep -qF users ../err
+tidily expect_page 1 '' --file orders --line '2 ink bob' 'join orders users' < /dev/null
+expect_text err users
 
 # A name with a slash.
 printf 'pear\napple\nfig\napple\nplum\napple\nfig\n' > data/fruit
-expect_page 2 '' --file data/fruit --line fig 'sort data/fruit' < /dev/null
-grep -qF data/fruit ../err
+tidily expect_page 2 '' --file data/fruit --line fig 'sort data/fruit' < /dev/null
+expect_text err data/fruit

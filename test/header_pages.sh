@@ -1,30 +1,10 @@
 #!/bin/sh
 # Compares whole walkthroughs that use --header with the ones that the owner wrote out.
-set -eu
-unset LC_ALL LC_COLLATE
-export LANG=C.UTF-8
-mkdir mine scratch
-export TMPDIR="$PWD/scratch"
-cd mine
-
-# Runs the program on the other arguments, with the format $2 as its input. It has to exit with $1,
-# print what this function is given, and leave the files as they were.
-expect_page() {
-  expected_code=$1
-  printf "$2" > ../in
-  shift 2
-  rm -rf ../before
-  cp -R . ../before
-  code=0
-  "$PROGRAM" "$@" < ../in > ../out 2> ../err || code=$?
-  diff - ../out || { echo "$*: the walkthrough is different"; exit 1; }
-  [ "$code" = "$expected_code" ] || { echo "$*: expected exit code $expected_code, but got $code"; exit 1; }
-  diff -r ../before . || { echo "$*: the files changed"; exit 1; }
-  [ -z "$(ls -A "$TMPDIR")" ] || { echo "$*: a folder was left behind"; exit 1; }
-}
+. "$(dirname "$0")/helpers.sh"
+enter_my_folder
 
 # A header that the pipeline skips.
-expect_page 0 'name,qty\npear,3\nfig,2\nplum,7\nfig,5\n' --header --line fig \
+tidily expect_page 0 'name,qty\npear,3\nfig,2\nplum,7\nfig,5\n' --header --line fig \
   'tail -n +2 | cut -d, -f1 | sort | uniq -d' <<'EOF'
 ## Why this line came out
 
@@ -84,7 +64,7 @@ EOF
 
 # It's among the lines that first produce a suppressed one.
 printf 'name,qty\npear,3\nfig,2\nplum,7\nfig,5\n' > stock
-expect_page 0 '' --header --missing fig,5 'sed 1d | sort -t, -u -k1,1' stock <<'EOF'
+tidily expect_page 0 '' --header --missing fig,5 'sed 1d | sort -t, -u -k1,1' stock <<'EOF'
 ## Why this line didn't come out
 
 ```text
@@ -155,7 +135,7 @@ EOF
 # Each file has its own.
 printf 'id,item\n1,pen\n2,ink\n3,pad\n' > orders
 printf 'id,name\n1,ann\n2,bob\n3,cy\n' > users
-expect_page 0 '' --header --file orders --file users --line 2,ink,bob \
+tidily expect_page 0 '' --header --file orders --file users --line 2,ink,bob \
   'join -t, --header orders users' <<'EOF'
 ## Why this line came out
 
@@ -196,7 +176,7 @@ EOF
 # A joined line that's missing.
 printf 'id,item\n2,ink\n10,pad\n' > orders
 printf 'id,name\n1,ann\n10,dee\n' > users
-expect_page 0 '' --header --file orders --file users --missing 10,pad,dee \
+tidily expect_page 0 '' --header --file orders --file users --missing 10,pad,dee \
   'join -t, --header orders users' <<'EOF'
 ## Why this line didn't come out
 
@@ -272,7 +252,7 @@ EOF
 
 # A file that gives no other line.
 printf 'name\nkiwi\nfig\n' > banned
-expect_page 0 'name,qty\npear,3\nfig,2\nplum,7\nfig,5\n' --header --file banned --line plum,7 \
+tidily expect_page 0 'name,qty\npear,3\nfig,2\nplum,7\nfig,5\n' --header --file banned --line plum,7 \
   "awk -F, 'NR==FNR{no[\$1];next} FNR>1 && !(\$1 in no)' banned -" <<'EOF'
 ## Why this line came out
 
@@ -308,7 +288,7 @@ This example was run in `sh` with `LANG=C.UTF-8` to confirm it. Removing any one
 EOF
 
 # One lost line.
-expect_page 4 'name,qty\npear,3\nfig,2\nplum,7\nfig,5\n' --header --missing plum,7 --from 4 \
+tidily expect_page 4 'name,qty\npear,3\nfig,2\nplum,7\nfig,5\n' --header --missing plum,7 --from 4 \
   'tail -n +2 | grep -v ^p' <<'EOF'
 ## Why this line didn't come out
 
@@ -344,7 +324,7 @@ EOF
 
 # Only whole records can be cut from this file.
 { echo sales; seq 364; } > days
-expect_page 0 '' --header --file days --line 141,142,143,144,145,146,147 \
+tidily expect_page 0 '' --header --file days --line 141,142,143,144,145,146,147 \
   'tail -n +2 days | paste -d, - - - - - - -' <<'EOF'
 ## Why this line came out
 

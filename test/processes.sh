@@ -1,8 +1,6 @@
 #!/bin/sh
 # Checks timeouts, parallel trials and signals, with real processes.
-set -eu
-
-fail() { echo "$1: $(cat out err)"; exit 1; }
+. "$(dirname "$0")/helpers.sh"
 
 # Each pipeline notes in the file pids the processes that mustn't outlive the program.
 expect_none_left() {
@@ -19,61 +17,50 @@ expect_none_left() {
 printf '%s\n' guard x > in
 linger='sh -c '\''trap "" TERM; echo $$ >> pids; exec sleep 100'\'
 
-# Without "guard" this prints x and then hangs, in a session of its own and deaf to SIGTERM.
-code=0
-"$PROGRAM" --timeout 2s --line x "{ tee /dev/fd/3 | grep -c guard || setsid $linger; } 3>&1" in \
-  > out 2> err || code=$?
-[ "$code" = 3 ] || fail "a timeout was taken as evidence (exit code $code)"
+# Without "guard" this prints x and then hangs, in a session of its own and deaf to SIGTERM. That's
+# no evidence, so the line stays.
+expect_exit 3 --timeout 2s --line x "{ tee /dev/fd/3 | grep -c guard || setsid $linger; } 3>&1" in
 grep -q "^  'guard'" out || fail "a line was removed by a trial that timed out"
 expect_none_left
 
 # Without "guard" this prints x, and then its shell is killed.
-code=0
-"$PROGRAM" --line x '{ tee /dev/fd/3 | grep -c guard || kill -9 $$; } 3>&1' in \
-  > out 2> err || code=$?
-[ "$code" = 3 ] || fail "a killed trial was taken as evidence (exit code $code)"
-grep -q 'may not need line 1 of' out || fail "the wrong line was left in doubt"
+expect_exit 3 --line x '{ tee /dev/fd/3 | grep -c guard || kill -9 $$; } 3>&1' in
+expect_text out 'may not need line 1 of'
 
 # A run isn't over while a process is still running in the background.
-code=0
-"$PROGRAM" --timeout 1s --line x "{ cat; $linger > /dev/null & }" in > out 2> err || code=$?
-[ "$code" = 1 ] && grep -q 'timed out' err || fail "an unfinished run was taken as evidence"
+expect_exit 1 --timeout 1s --line x "{ cat; $linger > /dev/null & }" in
+expect_text err 'timed out'
 expect_none_left
 
-# On empty input, the third run is the one with taps, and only that one hangs.
-code=0
+# On empty input, the third run of the pipeline $1 is the one with taps.
+expect_tapped_run_times_out() {
+  : > runs
+  expect_exit 1 --timeout 2s --line x "$1" /dev/null
+  expect_text err 'run again, it timed out'
+  expect_none_left
+}
+
+# It confirms nothing if it hangs.
 third="{ echo x; echo >> runs; [ \$(wc -l < runs) -lt 3 ] || $linger; }"
-"$PROGRAM" --timeout 2s --line x "$third | cat" /dev/null > out 2> err || code=$?
-[ "$code" = 1 ] && grep -q 'run again, it timed out' err || fail "a timeout confirmed the example"
-expect_none_left
+expect_tapped_run_times_out "$third | cat"
 
 # Nor does it count if it only leaves a process in the background.
-code=0
-rm runs
 leaver="{ echo x; echo >> runs; [ \$(wc -l < runs) -lt 3 ] || { $linger > /dev/null 2>&1 & }; }"
-"$PROGRAM" --timeout 2s --line x "$leaver | cat" /dev/null > out 2> err || code=$?
-[ "$code" = 1 ] && grep -q 'run again, it timed out' err || fail "an unfinished run confirmed it"
-expect_none_left
+expect_tapped_run_times_out "$leaver | cat"
 
 # The same, when the later stages take so long to start that the process is killed before the time
 # limit of the whole run.
-code=0
-rm runs
-many=$(printf ' | cat%.0s' $(seq 40))
-"$PROGRAM" --timeout 2s --line x "$leaver$many" /dev/null > out 2> err || code=$?
-[ "$code" = 1 ] && grep -q 'run again, it timed out' err || fail "a killed process confirmed it"
-expect_none_left
+expect_tapped_run_times_out "$leaver$(printf ' | cat%.0s' $(seq 40))"
 
 # With --from, the fifth run is the one that asks where the whole input loses the line.
 fifth() { echo "{ echo >> runs; [ \$(wc -l < runs) -lt 5 ] || $1; }"; }
 
 # Expects a walkthrough of the pipeline $1 that ends with $2, after 5 runs or else $3.
 expect_whole_input() {
-  code=0
   : > runs
-  "$PROGRAM" --timeout 2s --missing x --from 2 "$1" in > out 2> err || code=$?
-  [ "$code" = 4 ] && grep -qF "$2" out || fail "$1: exit code $code, and expected '$2'"
-  [ "$(wc -l < runs)" = "${3-5}" ] || fail "$1: it ran $(wc -l < runs) times"
+  expect_exit 4 --timeout 2s --missing x --from 2 "$1" in
+  expect_text out "$2"
+  [ "$(wc -l < runs)" = "${3-5}" ] || fail "it ran $(wc -l < runs) times"
 }
 
 # A stage is only named if that run finished, and lacked the line. Under dash, a stage whose command
@@ -105,29 +92,19 @@ expect_whole_input "yes | { head -n 1; echo x; } | grep -v x | $long | head -n 1
 seq 4 > four
 meet='{ n=$(wc -l); echo $n; [ $n = 3 ] || exit; echo >> met
   until [ $(wc -l < met) -ge 2 ]; do sleep 0.05; done; }'
-"$PROGRAM" --jobs 2 --line 4 "$meet" four > out 2> err || fail "trials didn't run at the same time"
+expect_exit 0 --jobs 2 --line 4 "$meet" four
 
 # Sends each signal to a run with the other arguments, once $1 processes are lingering.
-interrupt() {
-  count=$1
-  shift
-  for signal_and_code in TERM:143 HUP:129 INT:130 KILL:137; do
+check_processes_are_stopped() {
+  for signal in TERM HUP INT KILL; do
     : > runs
-    : > pids
-    # A shell would have its background job ignore SIGINT.
-    env --default-signal=INT "$PROGRAM" --timeout 1m "$@" > out 2> err &
-    until [ "$(wc -l < pids)" -ge "$count" ]; do sleep 0.05; done
-    kill -s "${signal_and_code%:*}" $!
-    code=0
-    wait $! 2> /dev/null || code=$?
-    [ "$code" = "${signal_and_code#*:}" ] || fail "$signal_and_code gave exit code $code"
-    [ ! -s out ] || fail "an interrupted search printed an example"
+    interrupt $signal "$@"
     expect_none_left
   done
 }
 
 # In the first trial, in two trials at once, in the run with taps, and in that of the whole input.
-interrupt 1 --line x "cat | $linger" in
-interrupt 2 --line x "{ [ \$(wc -l) = 2 ] || setsid $linger; echo x; }" in
-interrupt 1 --line x "$third | cat" /dev/null
-interrupt 1 --missing x --from 2 "grep -v x | $(fifth "$linger")" in
+check_processes_are_stopped 1 --line x "cat | $linger" in
+check_processes_are_stopped 2 --line x "{ [ \$(wc -l) = 2 ] || setsid $linger; echo x; }" in
+check_processes_are_stopped 1 --line x "$third | cat" /dev/null
+check_processes_are_stopped 1 --missing x --from 2 "grep -v x | $(fifth "$linger")" in

@@ -1,26 +1,12 @@
 #!/bin/sh
 # Compares whole walkthroughs of real pipelines with the ones that the owner wrote out.
-set -eu
-unset LC_ALL LC_COLLATE
-export LANG=C.UTF-8
-
-# Runs the program on the other arguments, with the file in as its standard input. It has to exit
-# with $1, and print what this function is given.
-expect_page() {
-  expected_code=$1
-  shift
-  code=0
-  "$PROGRAM" "$@" < in > out || code=$?
-  diff - out || { echo "$*: the walkthrough is different"; exit 1; }
-  [ "$code" = "$expected_code" ] || { echo "$*: expected exit code $expected_code, but got $code"; exit 1; }
-}
+. "$(dirname "$0")/helpers.sh"
 
 printf '%s\n' pear apple fig apple plum apple fig > fruit
-: > in
 
 # On its own the line is lost at uniq, but with the whole input it's lost at head.
 for option in '--from 3' '--trials 2'; do
-  expect_page 4 --missing fig $option 'sort | uniq -d | head -n 1' fruit <<'EOF'
+  expect_page 4 '' --missing fig $option 'sort | uniq -d | head -n 1' fruit <<'EOF'
 ## Why this line didn't come out
 
 ```text
@@ -58,7 +44,7 @@ EOF
 done
 
 # Both lose it at the same stage.
-expect_page 4 --missing pear 'grep -v r | sort' fruit <<'EOF'
+expect_page 4 '' --missing pear 'grep -v r | sort' fruit <<'EOF'
 ## Why this line didn't come out
 
 ```text
@@ -87,7 +73,7 @@ This example was run in `sh` with `LANG=C.UTF-8` to confirm it. It only follows 
 EOF
 
 # No stage is ever given the line.
-expect_page 4 --missing PEAR --from 1 'grep -v r | tr a-z A-Z' fruit <<'EOF'
+expect_page 4 '' --missing PEAR --from 1 'grep -v r | tr a-z A-Z' fruit <<'EOF'
 ## Why this line didn't come out
 
 ```text
@@ -116,7 +102,7 @@ This example was run in `sh` with `LANG=C.UTF-8` to confirm it. It only follows 
 EOF
 
 # The shell's process id is different in each run, though it isn't shown.
-expect_page 0 --show 1 --line fig 'grep plum | { sed s/plum/fig/; echo $$; }' fruit <<'EOF'
+expect_page 0 '' --show 1 --line fig 'grep plum | { sed s/plum/fig/; echo $$; }' fruit <<'EOF'
 ## Why this line came out
 
 ```text
@@ -153,8 +139,7 @@ This example was run in `sh` with `LANG=C.UTF-8` to confirm it. Removing any one
 EOF
 
 # A pipe that's cut short in its only line.
-echo a > in
-expect_page 0 --show 1 --line ok "awk '{ printf \"%01100d\\n\", 0 }' | sed 's/.*/ok/'" <<'EOF'
+expect_page 0 'a\n' --show 1 --line ok "awk '{ printf \"%01100d\\n\", 0 }' | sed 's/.*/ok/'" <<'EOF'
 ## Why this line came out
 
 ```text
@@ -191,8 +176,7 @@ This example was run in `sh` with `LANG=C.UTF-8` to confirm it. Removing any one
 EOF
 
 # Only the line that suppresses the other has a tab.
-printf 'b\na\t1\n' > in
-expect_page 0 --missing b 'sort | head -n 1' <<'EOF'
+expect_page 0 'b\na\t1\n' --missing b 'sort | head -n 1' <<'EOF'
 ## Why this line didn't come out
 
 ```text
@@ -259,8 +243,7 @@ This example was run in `sh` with `LANG=C.UTF-8` to confirm it. Removing any one
 EOF
 
 # Only a stage's standard error has one.
-printf 'a\nb\n' > in
-expect_page 0 --line a "{ cat; printf 'x\\ty\\n' >&2; }" <<'EOF'
+expect_page 0 'a\nb\n' --line a "{ cat; printf 'x\\ty\\n' >&2; }" <<'EOF'
 ## Why this line came out
 
 ```text
@@ -295,7 +278,7 @@ This example was run in `sh` with `LANG=C.UTF-8` to confirm it. Removing any one
 EOF
 
 # The stages share a scratch file that is named with $$.
-expect_page 0 --line 7 'tee all.$$ | wc -l | cat - all.$$' fruit <<'EOF'
+expect_page 0 'unread\n' --line 7 'tee all.$$ | wc -l | cat - all.$$' fruit <<'EOF'
 ## Why this line came out
 
 ```text
@@ -358,7 +341,7 @@ fig
 This example was run in `sh` with `LANG=C.UTF-8` to confirm it. Removing any one input line loses the effect.
 EOF
 
-expect_page 0 --line fig 'tee all.$$ | sort | uniq -d | grep -Fxf - all.$$' fruit <<'EOF'
+expect_page 0 'unread\n' --line fig 'tee all.$$ | sort | uniq -d | grep -Fxf - all.$$' fruit <<'EOF'
 ## Why this line came out
 
 ```text
@@ -414,7 +397,7 @@ fig
 This example was run in `sh` with `LANG=C.UTF-8` to confirm it. Removing any one input line loses the effect.
 EOF
 
-expect_page 4 --missing fig --from 3 \
+expect_page 4 'unread\n' --missing fig --from 3 \
   'tee all.$$ | sort | uniq -d | grep -Fxf - all.$$ | head -n 1' fruit <<'EOF'
 ## Why this line didn't come out
 
@@ -464,7 +447,7 @@ This example was run in `sh` with `LANG=C.UTF-8` to confirm it. It only follows 
 EOF
 
 # A stage changes the line, and a later one changes it back.
-expect_page 4 --missing fig --from 3 'rev | sort | rev | uniq -d | head -n 1' fruit <<'EOF'
+expect_page 4 'unread\n' --missing fig --from 3 'rev | sort | rev | uniq -d | head -n 1' fruit <<'EOF'
 ## Why this line didn't come out
 
 ```text
@@ -517,8 +500,7 @@ This example was run in `sh` with `LANG=C.UTF-8` to confirm it. It only follows 
 EOF
 
 # Only whole records can be cut.
-seq 500 > in
-expect_page 0 --line '496 497 498 499 500' "paste -d' ' - - - - -" <<'EOF'
+expect_page 0 "$(seq 500)\n" --line '496 497 498 499 500' "paste -d' ' - - - - -" <<'EOF'
 ## Why this line came out
 
 ```text
@@ -551,7 +533,7 @@ This example was run in `sh` with `LANG=C.UTF-8` to confirm it. Removing any one
 EOF
 
 # At a prompt, bash would expand the first of these, but not the second.
-expect_page 0 --line plum 'sed "/plum/!d"' fruit <<'EOF'
+expect_page 0 'unread\n' --line plum 'sed "/plum/!d"' fruit <<'EOF'
 ## Why this line came out
 
 ```text
@@ -580,7 +562,7 @@ plum
 This example was run in `sh` with `LANG=C.UTF-8` to confirm it. Removing any one input line loses the effect.
 EOF
 
-expect_page 0 --line plum "awk '!seen[\$0]++'" fruit <<'EOF'
+expect_page 0 'unread\n' --line plum "awk '!seen[\$0]++'" fruit <<'EOF'
 ## Why this line came out
 
 ```text

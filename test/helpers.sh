@@ -1,0 +1,79 @@
+# What the scripts in this folder share. Each starts in an empty folder, $TOP, and tries the built
+# program, $PROGRAM.
+set -eu
+export TOP="$PWD"
+
+# Ends the script with the message $1, and shows the program's last run.
+fail() {
+  printf '%s\n' "$1" "The last run was: whyline $arguments"
+  cat "$TOP/out" "$TOP/err"
+  exit 1
+}
+
+# A command that the program is started by, if a script sets one.
+wrapper=
+
+# Runs the program. Leaves what it prints in $TOP/out and $TOP/err, and its exit code in $code.
+run() {
+  arguments=$* code=0
+  $wrapper "$PROGRAM" "$@" > "$TOP/out" 2> "$TOP/err" || code=$?
+}
+
+expect_code() { [ "$code" = "$1" ] || fail "expected exit code $1, but got $code"; }
+
+# Runs the program on the other arguments, and expects the exit code $1.
+expect_exit() {
+  expected_code=$1
+  shift
+  run "$@"
+  expect_code "$expected_code"
+}
+
+# $1 is out or err.
+expect_text() { grep -qF -- "$2" "$TOP/$1" || fail "expected '$2' in $1"; }
+expect_no_text() { ! grep -qF -- "$2" "$TOP/$1" || fail "didn't expect '$2' in $1"; }
+
+# Runs the program on the other arguments, with the printf format $2 as its input. It has to exit
+# with $1, and print what this function is given. A page names its locale, so this sets one.
+expect_page() {
+  unset LC_ALL LC_COLLATE
+  export LANG=C.UTF-8
+  expected_code=$1
+  printf "$2" > "$TOP/in"
+  shift 2
+  expect_exit "$expected_code" "$@" < "$TOP/in"
+  diff - "$TOP/out" || fail "the walkthrough is different"
+}
+
+# Sends the signal $1 to a run with the other arguments, once its pipeline has noted $2 processes in
+# $TOP/pids. The run has to end by that signal, and print nothing.
+interrupt() {
+  signal=$1 process_count=$2
+  shift 2
+  arguments=$* code=0
+  : > "$TOP/pids"
+  # A shell would have its background job ignore SIGINT.
+  $wrapper env --default-signal=INT "$PROGRAM" --timeout 1m "$@" \
+    < /dev/null > "$TOP/out" 2> "$TOP/err" &
+  until [ "$(wc -l < "$TOP/pids")" -ge "$process_count" ]; do sleep 0.05; done
+  kill -s "$signal" $!
+  wait $! 2> /dev/null || code=$?
+  [ "$code" -gt 128 ] && [ "$(kill -l "$code")" = "$signal" ] || fail "$signal gave exit code $code"
+  [ ! -s "$TOP/out" ] || fail "an interrupted search printed an example"
+}
+
+# For checks of --file. Moves to a folder for just my files, and gives the program its own $TMPDIR.
+enter_my_folder() {
+  export TMPDIR="$TOP/scratch"
+  mkdir "$TOP/mine" "$TMPDIR"
+  cd "$TOP/mine"
+}
+
+# Runs a check, which has to leave the current folder as it was, and nothing in $TMPDIR.
+tidily() {
+  rm -rf "$TOP/before"
+  cp -R . "$TOP/before"
+  "$@"
+  diff -r "$TOP/before" . || fail "my files changed"
+  [ -z "$(ls -A "$TMPDIR")" ] || fail "a folder was left behind"
+}
