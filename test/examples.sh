@@ -2,19 +2,13 @@
 # Explains lines of real pipelines with the built program, $PROGRAM.
 . "$(dirname "$0")/helpers.sh"
 
-# Prints the last command in the walkthrough that begins with printf.
-posted_command() {
-  awk '/^```/ { keep = 0 } /^printf/ { keep = 1; text = "" } keep { text = text $0 "\n" }
-    END { printf "%s", text }' out
-}
-
 # Checks that the posted command gives the pipeline the input $1, and prints $2. Both are formats
 # for printf.
 expect_example() {
-  posted_command | sed '/ |$/ { s/ |$//; q; }' | sh > posted_input
-  printf "$1" | cmp - posted_input
-  posted_command | sh > posted_output || true
-  printf "$2" | cmp - posted_output
+  posted_input sh > example
+  printf "$1" | cmp - example || fail "the posted command has other input"
+  posted_command | sh > pasted || true
+  printf "$2" | cmp - pasted || fail "the posted command prints something else"
 }
 
 printf '%s\n' pear apple fig apple plum apple fig > fruit

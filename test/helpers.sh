@@ -77,3 +77,30 @@ tidily() {
   diff -r "$TOP/before" . || fail "my files changed"
   [ -z "$(ls -A "$TMPDIR")" ] || fail "a folder was left behind"
 }
+
+# Prints the walkthrough's posted command number $1, or else its last, as a forum would show it. In
+# Markdown a carriage return ends a line, and some forums turn tabs into spaces. A block of shell
+# that follows a stage's heading is that stage, and not a command.
+posted_command() {
+  tr '\r' '\n' < "$TOP/out" | expand | awk -v wanted="${1-}" '
+    /^```/ { keep = 0 }
+    keep { commands[count] = commands[count] $0 "\n" }
+    /^```+sh$/ && previous !~ /^\*\*Stage/ { keep = 1; count++ }
+    NF { previous = $0 }
+    END { printf "%s", commands[wanted == "" ? count : wanted] }'
+}
+
+# Prints the bytes that the last posted command gives the pipeline, in the shell $1.
+posted_input() { posted_command | sed '/ |$/ { s/ |$//; q; }' | "$1"; }
+
+# Prints what stage $1, which may be `last`, is said to write after the last posted command. That's
+# its output and then its errors, or just one of them if $2 is 1 or 2.
+posted_output() {
+  awk -v wanted="$1" -v streams="${2-12}" '
+    /^```+$/ { keep = 0 }
+    keep { written[stage] = written[stage] $0 "\n" }
+    /^\*\*Stage/ { stage = $2 + 0; stream = 1; written[stage] = "" }
+    /^On standard error/ { stream = 2 }
+    /^```+text$/ && index(streams, stream) { keep = 1 }
+    END { printf "%s", written[wanted == "last" ? stage : wanted] }' "$TOP/out"
+}

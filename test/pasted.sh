@@ -1,28 +1,8 @@
 #!/bin/sh
 # Checks walkthroughs as a reader would: pastes the posted command into a real shell, and compares
 # what it prints with what was posted. Nothing here knows which example the program should find.
-set -eu
+. "$(dirname "$0")/helpers.sh"
 export LC_ALL=C
-
-fail() { echo "$1"; cat out; exit 1; }
-
-# Prints the last command in the walkthrough that begins with printf, as a forum would show it. In
-# Markdown a carriage return ends a line, and some forums turn tabs into spaces.
-posted_command() {
-  tr '\r' '\n' < out | expand |
-    awk '/^```/ { keep = 0 } /^printf/ { keep = 1; text = "" } keep { text = text $0 "\n" }
-      END { printf "%s", text }'
-}
-
-# Prints the bytes that the posted command gives the pipeline, in the shell $1.
-posted_input() { posted_command | sed '/ |$/ { s/ |$//; q; }' | "$1"; }
-
-# Prints what the walkthrough's last stage $1 is said to write.
-posted_output() {
-  awk -v stage="**Stage $1:" '/^\*\*Stage/ { is_wanted = index($0, stage) == 1; if (is_wanted) text = "" }
-    /^```$/ { keep = 0 } keep { text = text $0 "\n" } is_wanted && /^```text$/ { keep = 1 }
-    END { printf "%s", text }' out
-}
 
 # Asks about $line with the options $1, of the pipeline that's made of the other arguments. Leaves
 # the exit code in $code.
@@ -31,9 +11,8 @@ explain() {
   shift
   pipeline=$(printf ' | %s' "$@")
   pipeline=${pipeline# | }
-  code=0
-  "$PROGRAM" $options "$line" "$pipeline" in > out || code=$?
-  ! grep -q 'Its output changed' out || fail "$pipeline: its output is said to change"
+  run $options "$line" "$pipeline" in
+  expect_no_text out 'Its output changed'
 }
 
 # Asks why the line $1 comes out of the pipeline that's made of the other arguments.
@@ -41,15 +20,15 @@ check_walkthrough() {
   line=$1
   shift
   explain --line "$@"
-  [ "$code" = 0 ] || fail "$pipeline: exit code $code"
+  expect_code 0
 
   # The lines of the input are all different, so this says that they're unchanged and in order.
   posted_input sh > example
-  grep -xFf example in | cmp - example || fail "$pipeline: the example isn't lines of the input"
+  grep -xFf example in | cmp - example || fail "the example isn't lines of the input"
 
   posted_command | sh > pasted
-  grep -qxF -- "$line" pasted || fail "$pipeline: the pasted command doesn't give the line"
-  posted_output $# | cmp - pasted || fail "$pipeline: the pasted command prints something else"
+  grep -qxF -- "$line" pasted || fail "the pasted command doesn't give the line"
+  posted_output $# | cmp - pasted || fail "the pasted command prints something else"
 
   cp example pipe
   number=0
@@ -57,12 +36,12 @@ check_walkthrough() {
     number=$((number + 1))
     sh -c "$stage" < pipe > next_pipe
     mv next_pipe pipe
-    posted_output $number | cmp - pipe || fail "$pipeline: stage $number writes something else"
+    posted_output $number | cmp - pipe || fail "stage $number writes something else"
   done
 
   for removed in $(seq "$(wc -l < example)"); do
     if sed "${removed}d" example | sh -c "$pipeline" | grep -qxF -- "$line"; then
-      fail "$pipeline: line $removed of the example isn't needed"
+      fail "line $removed of the example isn't needed"
     fi
   done
 }
@@ -95,7 +74,7 @@ check_whole_input() {
     fi
     mv next_pipe pipe
   done
-  grep -qF "It only follows that one line. $ending" out || fail "$pipeline: expected '$ending'"
+  expect_text out "It only follows that one line. $ending"
 }
 
 # Asks why input line 3, which is $1, doesn't come out of the pipeline of the other arguments. A
@@ -113,19 +92,19 @@ check_blame() {
     sh -c "$stage" < pipe > next_pipe || true
     case $blamed in *" $number "*)
       grep -qxF -- "$line" pipe && ! grep -qxF -- "$line" next_pipe ||
-        fail "$pipeline: stage $number is blamed, but doesn't lose the line"
+        fail "stage $number is blamed, but doesn't lose the line"
     esac
     mv next_pipe pipe
   done
   grep -q -e 'The line is lost here' -e 'before this one has written the line' out ||
-    fail "$pipeline: it doesn't say what became of the line"
+    fail "it doesn't say what became of the line"
 
   # There's only a minimal example if that line produces it on its own.
   if sed -n 3p in | sh -c "$pipeline" | grep -qxF -- "$line"; then
-    [ "$code" = 0 ] || fail "$pipeline: exit code $code"
+    expect_code 0
   else
     check_whole_input "$@"
-    [ "$code" = 4 ] || fail "$pipeline: exit code $code"
+    expect_code 4
   fi
 }
 
@@ -163,7 +142,7 @@ mv small in
 # stands for a raw byte in the program's own arguments. The checksum makes each line needed.
 for byte in $(seq 0 255); do printf "\\$(printf %03o "$byte")7"; done > bytes
 printf '\\c\\0101 \364\217\272\200 \n \\' >> bytes
-"$PROGRAM" --line "$(cksum < bytes)" cksum bytes > out || fail "every byte: exit code $?"
+expect_exit 0 --line "$(cksum < bytes)" cksum bytes
 for shell in sh bash; do
   command -v $shell > /dev/null || continue
   posted_input $shell | cmp - bytes || fail "$shell doesn't print the input's bytes"
@@ -171,8 +150,8 @@ done
 
 # Every byte that can be typed in a pipeline, which also ends with a continued line.
 word=$(tr -d '\000\047' < bytes)
-"$PROGRAM" --line "$(printf %s "$word" | cksum)" "command printf %s '$word' | cksum \\
-" /dev/null > out 2> err || fail "every byte in a pipeline: exit code $?"
+expect_exit 0 --line "$(printf %s "$word" | cksum)" "command printf %s '$word' | cksum \\
+" /dev/null
 for shell in sh bash; do
   command -v $shell > /dev/null || continue
   [ "$(posted_command | $shell)" = "$(printf %s "$word" | cksum)" ] || fail "$shell runs another pipeline"
@@ -181,7 +160,7 @@ done
 # The rest is about bash's own syntax.
 command -v bash > /dev/null || exit 0
 
-"$PROGRAM" --shell bash --line 'ann 7' 'time (sort) | uniq' in > out || fail "time: exit code $?"
+expect_exit 0 --shell bash --line 'ann 7' 'time (sort) | uniq' in
 [ "$(posted_command | bash 2> /dev/null)" = 'ann 7' ] || fail "a timed pipeline can't be pasted"
 
 # Whichever reserved word a pipeline begins with, there's no walkthrough or it can be pasted. The
@@ -192,11 +171,9 @@ for word in $(bash -c 'compgen -k'); do
  (sort)'; do
     for start in '' '# why?
 '; do
-      code=0
-      "$PROGRAM" --shell bash --timeout 1s --line 'ann 7' "$start$word$rest | cat" in \
-        > out 2> err || code=$?
+      run --shell bash --timeout 1s --line 'ann 7' "$start$word$rest | cat" in
       [ "$code" = 1 ] || [ "$code" = 2 ] || [ "$(posted_command | bash 2> err)" = 'ann 7' ] ||
-        fail "$start$word$rest: the pasted command doesn't give the line"
+        fail "the pasted command doesn't give the line"
     done
   done
 done

@@ -1,24 +1,10 @@
 #!/bin/sh
 # Checks walkthroughs with --file as a reader would, who has none of my files or has others with
 # the same names. Nothing here knows which example the program should find.
-set -eu
-export LC_ALL=C TOP="$PWD" TMPDIR="$PWD/scratch"
-mkdir mine reader scratch
-cd mine
-
-fail() { echo "$pipeline: $1"; cat "$TOP/out"; exit 1; }
-
-# Prints the walkthrough's posted command number $1, as a forum would show it.
-posted_command() {
-  tr '\r' '\n' < "$TOP/out" | expand |
-    awk -v wanted="$1" '/^```/ { keep = 0 } /^\($/ && ++count == wanted { keep = 1 } keep'
-}
-
-# Prints what the last stage is said to write.
-posted_output() {
-  awk '/^\*\*Stage/ { text = "" } /^```$/ { keep = 0 } keep { text = text $0 "\n" }
-    /^```text$/ { keep = 1 } END { printf "%s", text }' "$TOP/out"
-}
+. "$(dirname "$0")/helpers.sh"
+export LC_ALL=C
+enter_my_folder
+mkdir "$TOP/reader"
 
 # Pastes command number $1 with the shell $2. Leaves what it prints in $TOP/pasted, and the folder
 # that it makes in $TOP/example.
@@ -40,7 +26,7 @@ check_walkthrough() {
   set --
   for name in *; do set -- "$@" "--file=$name"; done
   before=$(cksum ./*)
-  "$PROGRAM" "$@" "$option" "$line" "$pipeline" /dev/null > "$TOP/out" || fail "exit code $?"
+  expect_exit 0 "$@" "$option" "$line" "$pipeline" /dev/null
 
   last=$(grep -c '^($' "$TOP/out")
   for shell in sh bash; do
@@ -48,7 +34,7 @@ check_walkthrough() {
     for folder in reader mine; do
       cd "$TOP/$folder"
       paste_command "$last" $shell
-      posted_output | cmp - "$TOP/pasted" || fail "$shell prints something else"
+      posted_output last | cmp - "$TOP/pasted" || fail "$shell prints something else"
     done
   done
   [ "$(cksum ./*)" = "$before" ] || fail "my files changed"

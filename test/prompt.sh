@@ -1,11 +1,10 @@
 #!/bin/sh
 # Checks that a posted command gives the same output at a bash prompt as in a bash script, and that
 # the pipeline is posted plainly wherever that's enough. Only bash says which pipelines those are.
-set -euf
+. "$(dirname "$0")/helpers.sh"
+set -f
 export LC_ALL=C
 command -v bash > /dev/null || { echo "there's no bash" > "$SKIP_FILE"; exit 0; }
-
-fail() { printf '%s\n' "$pipeline: $1"; cat out; exit 1; }
 
 # Whether the file $1 prints the same both ways. The first command gives `!!` something to repeat.
 is_same_at_prompt() {
@@ -19,8 +18,8 @@ check_posted() {
   pipeline="${1%%@*}$2${1#*@}"
   printf '%s\n' "printf '' |" "  $pipeline" > plain
   line=$(bash plain 2> /dev/null | head -n 1)
-  "$PROGRAM" --shell bash --line "$line" "$pipeline" /dev/null > out 2> err || fail "$(cat err)"
-  awk '/^```/ { keep = 0 } /^printf/ { keep = 1 } keep' out > posted
+  expect_exit 0 --shell bash --line "$line" "$pipeline" /dev/null
+  posted_command > posted
   is_same_at_prompt posted || fail "it gives other output at a prompt"
   cmp -s plain posted || ! is_same_at_prompt plain || fail "it needn't be posted by eval"
 }

@@ -1,16 +1,10 @@
 #!/bin/sh
 # Checks that each stage is shown writing what it writes in the real pipeline, where one shell runs
 # them all. What's right comes from that shell, with tee on every pipe.
-set -eu
+. "$(dirname "$0")/helpers.sh"
 export LC_ALL=C
 
-fail() { printf '%s\n' "$shell: $pipeline: $1"; cat out; exit 1; }
-
-# Prints what stage $1 is said to write on the stream $2, which is 1 or 2.
-posted_stream() {
-  awk -v wanted="$1 $2" '/^\*\*Stage/ { stage = $2 + 0; stream = 1 } /^On standard error/ { stream = 2 }
-    /^```$/ { keep = 0 } keep; /^```text$/ && stage " " stream == wanted { keep = 1 }' out
-}
+echo x > in
 
 # Asks why the line x comes out of the pipeline that's made of these stages.
 check_stages() {
@@ -21,11 +15,11 @@ check_stages() {
     teed="$teed${teed:+ | }$stage 2> real.$number.2 | tee real.$number.1"
   done
   echo x | "$shell" -c "$teed" > /dev/null
-  echo x | "$PROGRAM" --shell "$shell" --line x "$pipeline" > out || fail "exit code $?"
-  ! grep -q 'Its output changed' out || fail "its output is said to change"
+  expect_exit 0 --shell "$shell" --line x "$pipeline" < in
+  expect_no_text out 'Its output changed'
   for number in $(seq $#); do
     for stream in 1 2; do
-      posted_stream "$number" $stream | cmp - "real.$number.$stream" ||
+      posted_output "$number" $stream | cmp - "real.$number.$stream" ||
         fail "stage $number writes something else"
     done
   done
@@ -74,8 +68,7 @@ for shell in sh bash; do
   (PATH="$PWD/programs:$PATH"; check_stages cat 'time cat')
 
   # A stage that's killed is told from one that isn't, and how the stages were run doesn't show.
-  pipeline="cat | sh -c 'cat; kill -9 \$\$' | cat"
-  echo x | "$PROGRAM" --shell $shell --line x "$pipeline" > out
+  expect_exit 0 --shell $shell --line x "cat | sh -c 'cat; kill -9 \$\$' | cat" < in
   [ $shell = bash ] && ending='killed by signal 9' || ending='exits with status 137'
   [ "$(grep -c "$ending" out)" = 1 ] && ! grep -q /proc out || fail "expected '$ending'"
 
