@@ -34,7 +34,8 @@ check_with_files 0 --line x "{ cat one; $lock; }"
 check_with_files 1 --timeout 1s --line x "{ $lock; sleep 100; }"
 [ "$(stat -c %a .)" = "$mode" ] || fail "a link was followed out of the folder"
 
-linger='{ trap "" TERM; echo $$ >> "$TOP/pids"; sleep 100; }'
+# Here the stage's own shell is deaf to SIGTERM too.
+linger="{ trap '' TERM; $linger; }"
 
 # Sends each signal to a run with the other arguments, once $1 processes are lingering.
 check_folders_are_removed() {

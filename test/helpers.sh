@@ -5,7 +5,7 @@ export TOP="$PWD"
 
 # Ends the script with the message $1, and shows the program's last run.
 fail() {
-  printf '%s\n' "$1" "The last run was: whyline $arguments"
+  printf '%s\n' "$1" "The last run was: whyline $(cat "$TOP/arguments")"
   cat "$TOP/out" "$TOP/err"
   exit 1
 }
@@ -15,7 +15,8 @@ wrapper=
 
 # Runs the program. Leaves what it prints in $TOP/out and $TOP/err, and its exit code in $code.
 run() {
-  arguments=$* code=0
+  printf '%s\n' "$*" > "$TOP/arguments"
+  code=0
   $wrapper "$PROGRAM" "$@" > "$TOP/out" 2> "$TOP/err" || code=$?
 }
 
@@ -33,6 +34,17 @@ expect_exit() {
 expect_text() { grep -qF -- "$2" "$TOP/$1" || fail "expected '$2' in $1"; }
 expect_no_text() { ! grep -qF -- "$2" "$TOP/$1" || fail "didn't expect '$2' in $1"; }
 
+# Asks with the options $1 about $line, the input file in, and the pipeline that's made of the other
+# arguments, which is left in $pipeline. Its output mustn't be said to change.
+run_stages() {
+  options=$1
+  shift
+  pipeline=$(printf ' | %s' "$@")
+  pipeline=${pipeline# | }
+  run $options "$line" "$pipeline" in
+  expect_no_text out 'Its output changed'
+}
+
 # Runs the program on the other arguments, with the printf format $2 as its input. It has to exit
 # with $1, and print what this function is given. A page names its locale, so this sets one.
 expect_page() {
@@ -45,12 +57,31 @@ expect_page() {
   diff - "$TOP/out" || fail "the walkthrough is different"
 }
 
-# Sends the signal $1 to a run with the other arguments, once its pipeline has noted $2 processes in
-# $TOP/pids. The run has to end by that signal, and print nothing.
+# Prints a command that counts its runs in the file runs, and does $2 from run number $1 on.
+from_run() { echo "{ echo >> runs; [ \$(wc -l < runs) -lt $1 ] || $2; }"; }
+
+# A command that notes its process in $TOP/pids, and then hangs, deaf to SIGTERM.
+linger='sh -c '\''trap "" TERM; echo $$ >> "$TOP/pids"; exec sleep 100'\'
+
+# Checks that none of those processes outlived the program.
+expect_none_left() {
+  for pid in $(cat "$TOP/pids"); do
+    for _ in $(seq 50); do
+      kill -0 "$pid" 2> /dev/null || continue 2
+      sleep 0.1
+    done
+    fail "process $pid is still running"
+  done
+  rm "$TOP/pids"
+}
+
+# Sends the signal $1 to a run with the other arguments, once $2 processes are lingering. The run
+# has to end by that signal, and print nothing.
 interrupt() {
   signal=$1 process_count=$2
   shift 2
-  arguments=$* code=0
+  printf '%s\n' "$*" > "$TOP/arguments"
+  code=0
   : > "$TOP/pids"
   # A shell would have its background job ignore SIGINT.
   $wrapper env --default-signal=INT "$PROGRAM" --timeout 1m "$@" \
