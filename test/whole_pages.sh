@@ -589,3 +589,129 @@ plum
 
 This example was run in `sh` with `LANG=C.UTF-8` to confirm it. Removing any one input line loses the effect.
 EOF
+
+# --trim ignores the padding that uniq -c adds.
+expect_page 0 '' --trim --line '2 fig' 'sort | uniq -c' fruit <<'EOF'
+## Why this line came out
+
+```text
+2 fig
+```
+
+This is enough to produce it (lines 3, 7 of the input):
+
+```sh
+printf '%s\n' \
+  'fig' \
+  'fig' |
+  sort | uniq -c
+```
+
+**Stage 1:** `sort`
+
+It writes 2 lines.
+
+```text
+fig
+fig
+```
+
+**Stage 2:** `uniq -c`
+
+It writes 1 line. **The line appears here.**
+
+```text
+      2 fig
+```
+
+---
+
+This example was run in `sh` with `LANG=C.UTF-8` to confirm it. Removing any one input line loses the effect.
+EOF
+
+# A stage is killed under bash.
+expect_page 0 '' --shell bash --line plum \
+  "grep plum | sh -c 'cat; kill -9 \$\$' | sort" fruit <<'EOF'
+## Why this line came out
+
+```text
+plum
+```
+
+This is enough to produce it (line 5 of the input):
+
+```sh
+printf '%s\n' \
+  'plum' |
+  grep plum | sh -c 'cat; kill -9 $$' | sort
+```
+
+**Stage 1:** `grep plum`
+
+It writes 1 line.
+
+```text
+plum
+```
+
+**Stage 2:** `sh -c 'cat; kill -9 $$'`
+
+It writes 1 line. It's killed by signal 9.
+
+```text
+plum
+```
+
+**Stage 3:** `sort`
+
+It writes 1 line.
+
+```text
+plum
+```
+
+---
+
+This example was run in `bash` with `LANG=C.UTF-8` to confirm it. Removing any one input line loses the effect.
+EOF
+
+# A line that needs no input.
+expect_page 0 '' --line total '{ echo total; cat; } | sort' fruit <<'EOF'
+## Why this line came out
+
+```text
+total
+```
+
+It comes out with no input at all:
+
+```sh
+printf '' |
+  { echo total; cat; } | sort
+```
+
+**Stage 1:** `{ echo total; cat; }`
+
+It writes 1 line. **The line appears here.**
+
+```text
+total
+```
+
+**Stage 2:** `sort`
+
+It writes 1 line.
+
+```text
+total
+```
+
+---
+
+This example was run in `sh` with `LANG=C.UTF-8` to confirm it.
+EOF
+expect_text err 'no input is needed'
+
+# A mistyped command gets no page at all.
+expect_page 1 '' --line fig 'cat | srot' fruit < /dev/null
+expect_text err srot
