@@ -144,10 +144,12 @@ fn find(options: Options, sample: Sample, target: Target, from: Size?) -> Findin
   search.explain_absence(edit lab, sample, target, from)
 }
 
-// Whether a trial with no lines at all gave the line.
+// Whether a trial with no lines at all gave the line. The example is then empty, unless it has to
+// keep a header. If that's its only line, the trial that showed it to be spare had no lines.
 fn needs_no_input(story: Story) -> Bool {
   :appears(demo, minimality) = story else return false
-  demo.lines.is_empty() or (demo.lines.size == 1 and minimality is :spare_headers(_, _))
+  has_spare_header = minimality is :minimal_except(spare, _) and not spare.is_empty()
+  demo.lines.is_empty() or (demo.lines.size == 1 and has_spare_header)
 }
 
 // With files, runs start in other folders, where a relative path would lead nowhere.

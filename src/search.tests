@@ -97,7 +97,7 @@ test "only the suppressor whose trial gave no answer is left in doubt" {
     expect why_missing("a\nx\nb\n") == :example(Example {
       effect: :suppressed([1]),
       lines: [0, 1, 2],
-      minimality: :undecided([0]),
+      minimality: :minimal_except([], [0]),
     })
   }
 }
@@ -154,10 +154,9 @@ test "whatever the pipeline does, a missing line's example is all that it's said
       together = look_up(rest, answers)
       alone = look_up(rest.filter(line => sources.has(line)), answers)
       is_lost = together == :present or alone == :absent
-      if example.minimality is :spare_headers(spare, _) and spare.has(removed) {
+      if example.minimality is :minimal_except(spare, _) and spare.has(removed) {
         expect headers.has(removed) and together == :absent and alone == :present
-      } else if example.minimality is :undecided(doubtful) | :spare_headers(_, doubtful)
-          and doubtful.has(removed) {
+      } else if example.minimality is :minimal_except(_, doubtful) and doubtful.has(removed) {
         expect not is_lost and (together == :timed_out or alone == :timed_out)
       } else {
         expect is_lost

@@ -8,10 +8,9 @@ import ./sample { Subset, is_ascending, is_in_order }
 pub type Minimality =
   | minimal  // Removing any one line loses the effect.
   | out_of_trials
-  | undecided(Subset)  // Removing any other line loses it, but these trials gave no answer.
-  // It survives removing any one of the `spare` headers, which stay all the same. Every other line
-  // is needed or undecided.
-  | spare_headers(spare: Subset, undecided: Subset)
+  // Removing any other line loses it. It survives removing any one of the `spare_headers`, which
+  // stay all the same, and the trials without the `undecided` lines gave no answer.
+  | minimal_except(spare_headers: Subset, undecided: Subset)
 
 pub data Example { effect: Effect, lines: Subset, minimality: Minimality }
 
@@ -20,9 +19,7 @@ pub spec fn Example.is_borne_out(self, lab: Lab, headers: [Size]) -> Bool {
   @effect.was_shown(lab, @lines) and match @minimality {
     :minimal => every at in 0..@lines.size { @effect.was_lost(lab, all_but(@lines, at)) }
     :out_of_trials => lab.trials_left == 0
-    :undecided(doubtful) =>
-      not doubtful.is_empty() and is_judged(lab, @effect, @lines, @lines.size, [], doubtful)
-    :spare_headers(spare, doubtful) => not spare.is_empty()
+    :minimal_except(spare, doubtful) => not (spare.is_empty() and doubtful.is_empty())
       and (every line in spare { headers.has(line) })
       and is_judged(lab, @effect, @lines, @lines.size, spare, doubtful)
   }
@@ -376,8 +373,8 @@ fn judge_headers(
     }
   }
 
-  if not spare.is_empty() { return :spare_headers(spare, undecided) }
-  if undecided.is_empty() { :minimal } else { :undecided(undecided) }
+  if spare.is_empty() and undecided.is_empty() { return :minimal }
+  :minimal_except(spare, undecided)
 }
 
 // Returns 2, 3, 4, 6, 8, 12 and so on. The multiples of 3 let it cut whole records from the input

@@ -62,7 +62,7 @@ test "a header that isn't needed stays, and the example isn't called minimal"
   expect shrink_all(10_000, headers: [0, 4000, 5000]) == Example {
     effect: :appears,
     lines: [0, 7, 4000, 5000, 9999],
-    minimality: :spare_headers([0, 5000], []),
+    minimality: :minimal_except([0, 5000], []),
   }
 }
 
@@ -79,7 +79,8 @@ fn hangs_without_line_2(lines: [Size]) -> Outcome {
 
 test "a timeout neither removes a line nor shows that it's needed"
     with Trials = FakeTrials { rule: hangs_without_line_2 } {
-  expect shrink_all(8) == Example { effect: :appears, lines: [2, 5], minimality: :undecided([2]) }
+  expect shrink_all(8)
+    == Example { effect: :appears, lines: [2, 5], minimality: :minimal_except([], [2]) }
 }
 
 test "stops at the budget" with Trials = FakeTrials { rule: needs_three } {
@@ -108,10 +109,9 @@ test "whatever the pipeline does, the example is all that it's said to be" (
       outcome = look_up(example.lines.filter(line => line != removed), answers)
       match example.minimality {
         :minimal => expect outcome == :absent
-        :undecided(lines) => expect outcome == if lines.has(removed) { :timed_out } else { :absent }
-        :spare_headers(spare, _) if spare.has(removed) =>
+        :minimal_except(spare, _) if spare.has(removed) =>
           expect outcome == :present and headers.has(removed)
-        :spare_headers(_, lines) => expect outcome
+        :minimal_except(_, lines) => expect outcome
           == if lines.has(removed) { :timed_out } else { :absent }
         :out_of_trials => expect Trials.tried.size == budget
       }

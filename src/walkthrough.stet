@@ -261,14 +261,11 @@ fn what_it_shows(sample: Sample, story: Story) -> Text {
       }
       :out_of_trials =>
         result == " The trial budget ran out, so there may be lines that it doesn't need."
-      :undecided(lines) => {
-        doubt = " It may not need {cite(sample, lines)}, whose removal made a trial time out or get killed."
-        result == doubt or result.starts_with("{doubt} Removing any other line ")
-      }
-      :spare_headers(spare, lines) => {
+      :minimal_except(spare, lines) => {
         kept = " Headers are always kept, but it still works without {cite_each(sample, spare)}."
         doubt = " It may not need {cite(sample, lines)}, whose removal made a trial time out or get killed."
-        told = if lines.is_empty() { kept } else { "{kept}{doubt}" }
+        told =
+          "{if spare.is_empty() { "" } else { kept }}{if lines.is_empty() { "" } else { doubt }}"
         result == told or result.starts_with("{told} Removing any other line ")
       }
     }
@@ -297,16 +294,20 @@ fn remark(sample: Sample, minimality: Minimality, line_count: Size, loss: Str) -
     :minimal if line_count == 0 => ""
     :minimal => " Removing any one input line {loss}."
     :out_of_trials => " The trial budget ran out, so there may be lines that it doesn't need."
-    :undecided(lines) => "{doubt_about(sample, lines)}{of_others(line_count - lines.size, loss)}"
-    :spare_headers(spare, lines) => {
-      kept = " Headers are always kept, but it still works without {cite_each(sample, spare)}."
-      doubt = if lines.is_empty() { "" } else { doubt_about(sample, lines) }
-      "{kept}{doubt}{of_others(line_count - spare.size - lines.size, loss)}"
+    :minimal_except(spare, undecided) => {
+      others = of_others(line_count - spare.size - undecided.size, loss)
+      "{of_spare_headers(sample, spare)}{of_undecided(sample, undecided)}{others}"
     }
   }
 }
 
-fn doubt_about(sample: Sample, lines: [Size]) -> Text {
+fn of_spare_headers(sample: Sample, headers: [Size]) -> Text {
+  if headers.is_empty() { return "" }
+  " Headers are always kept, but it still works without {cite_each(sample, headers)}."
+}
+
+fn of_undecided(sample: Sample, lines: [Size]) -> Text {
+  if lines.is_empty() { return "" }
   " It may not need {cite(sample, lines)}, whose removal made a trial time out or get killed."
 }
 

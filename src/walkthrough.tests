@@ -74,16 +74,16 @@ test "a whole walkthrough" {
 test "only a minimal example is called minimal" {
   stages = [stage("cat", "x\n")]
   out_of_trials = page(appears([0], stages, :out_of_trials))
-  undecided = page(appears([0, 1], stages, :undecided([1])))
+  undecided = page(appears([0, 1], stages, :minimal_except([], [1])))
   expect out_of_trials.contains("budget ran out") and undecided.contains("may not need line 2 of")
   expect not (out_of_trials + undecided).contains("any one")
 }
 
 test "a line in doubt is never said to be needed" {
   stages = [stage("cat", "x\n")]
-  expect page(appears([0, 1], stages, :undecided([1])))
+  expect page(appears([0, 1], stages, :minimal_except([], [1])))
     .ends_with("time out or get killed. Removing any other line loses the effect.\n")
-  expect page(appears([0, 1], stages, :undecided([0, 1]))).ends_with(
+  expect page(appears([0, 1], stages, :minimal_except([], [0, 1]))).ends_with(
     "It may not need lines 1-2 of the input, whose removal made a trial time out or get killed.\n"
   )
 }
@@ -250,7 +250,7 @@ test "lines are numbered within the input and each file, wherever they're named"
   writes = [stage("cat", "x\n")]
   expect page_with_files(appears(all_lines(6), writes))
     .contains("it (lines 1-2 of the input; lines 1-3 of `it's`; line 1 of `` a `b` ``):")
-  expect page_with_files(appears([1, 2, 4], writes, :undecided([1, 4])))
+  expect page_with_files(appears([1, 2, 4], writes, :minimal_except([], [1, 4])))
     .contains("It may not need line 2 of the input; line 3 of `it's`, whose removal")
 
   alone = Demo { lines: [3], stages: writes }
@@ -268,11 +268,11 @@ test "a header that isn't needed is named, and never said to be needed" {
   doubt = "It may not need line 2 of `it's`, whose removal made a trial time out or get killed."
   others = "Removing any other line loses the effect."
   (lines, minimality, ending): (List<Size>, Minimality, Text) = each(
-    ([0], :spare_headers([0], []), "{kept}."),
-    ([0, 1], :spare_headers([0], []), "{kept}. {others}"),
-    ([0, 2, 5], :spare_headers([0, 2], []), "{kept}, or without line 1 of `it's`. {others}"),
-    ([0, 3], :spare_headers([0], [3]), "{kept}. {doubt}"),
-    ([0, 2, 3], :spare_headers([0], [3]), "{kept}. {doubt} {others}"),
+    ([0], :minimal_except([0], []), "{kept}."),
+    ([0, 1], :minimal_except([0], []), "{kept}. {others}"),
+    ([0, 2, 5], :minimal_except([0, 2], []), "{kept}, or without line 1 of `it's`. {others}"),
+    ([0, 3], :minimal_except([0], [3]), "{kept}. {doubt}"),
+    ([0, 2, 3], :minimal_except([0], [3]), "{kept}. {doubt} {others}"),
   )
   expect page_with_files(appears(lines, writes, minimality)).ends_with("{ending}\n")
 }
