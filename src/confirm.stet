@@ -3,6 +3,7 @@ import tasks
 import xxh { Xxh64 }
 import ./blame { dropping_stages, is_lost_at, losing_stage, suspect_stage }
 import ./effect { among, sources_in }
+import ./example { Example, Minimality }
 import ./folder { with_folder, write_files }
 import ./headers { has_every, headed, with_headers }
 import ./lab { Outcome }
@@ -12,7 +13,6 @@ import ./runner { Runner }
 import ./sample { Sample, Subset, all_lines, is_ascending }
 import ./search { Finding }
 import ./shell { Shell }
-import ./shrink { Example, Minimality }
 import ./taps { StageRun }
 import ./target { Target }
 

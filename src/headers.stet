@@ -1,8 +1,8 @@
 // Taking the headers out of a subset, which leaves its rows, and putting them back.
 import ./sample { Subset, is_ascending }
 
-pub spec fn has_every(lines: [Size], headers: [Size]) -> Bool {
-  every header in headers { lines.has(header) }
+pub spec fn has_every(lines: [Size], wanted: [Size]) -> Bool {
+  every line in wanted { lines.has(line) }
 }
 
 // These lines and the headers, in order.

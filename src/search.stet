@@ -1,10 +1,11 @@
 // From the user's question to a small example.
 import ./effect { among_first_lines }
+import ./example { Example }
 import ./guesses { Guesses }
 import ./headers { has_every, headed, with_headers }
 import ./lab { Lab }
 import ./sample { Sample, Subset, all_lines, is_in_order }
-import ./shrink { Example, cut_rows, shrink }
+import ./shrink { cut_rows, shrink }
 import ./target { Target }
 
 pub type Finding =

@@ -1,155 +1,12 @@
 // Makes an example smaller, by cutting out runs of rows for as long as its effect survives.
+part proofs/shrink
+
 import ./effect { Effect }
+import ./example { Example, Minimality, all_but, is_judged }
 import ./headers { has_every, headed, rows_of, same_lines, with_headers }
 import ./lab { Lab }
 import ./records { Cut, cuts_at_ends, cuts_near_middle, has_stalled, record_widths }
 import ./sample { Subset, is_ascending, is_in_order }
-
-pub type Minimality =
-  | minimal  // Removing any one line loses the effect.
-  | out_of_trials
-  // Removing any other line loses it. It survives removing any one of the `spare_headers`, which
-  // stay all the same, and the trials without the `undecided` lines gave no answer.
-  | minimal_except(spare_headers: Subset, undecided: Subset)
-
-pub data Example { effect: Effect, lines: Subset, minimality: Minimality }
-
-// Whether the lab's trials bear out all that the walkthrough says of this example.
-pub spec fn Example.is_borne_out(self, lab: Lab, headers: [Size]) -> Bool {
-  @effect.was_shown(lab, @lines) and match @minimality {
-    :minimal => every at in 0..@lines.size { @effect.was_lost(lab, all_but(@lines, at)) }
-    :out_of_trials => lab.trials_left == 0
-    :minimal_except(spare, doubtful) => not (spare.is_empty() and doubtful.is_empty())
-      and (every line in spare { headers.has(line) })
-      and is_judged(lab, @effect, @lines, @lines.size, spare, doubtful)
-  }
-}
-
-// Whether each of the first `count` lines is needed, spare or in doubt. A line is only spare
-// because a trial without it showed the effect, and only in doubt because one gave no answer.
-spec fn is_judged(
-  lab: Lab,
-  effect: Effect,
-  lines: [Size],
-  count: Int,
-  spare: [Size],
-  doubtful: [Size],
-) -> Bool {
-  count <= lines.size
-    and (every at in 0..count {
-      spare.has(lines[at]) or doubtful.has(lines[at]) or effect.was_lost(lab, all_but(lines, at))
-    })
-    and (every line in spare {
-      any at in 0..count {
-        lines[at] == line and effect.was_shown(lab, all_but(lines, at))
-      }
-    })
-    and every line in doubtful {
-      any at in 0..count {
-        lines[at] == line and effect.was_left_open(lab, all_but(lines, at))
-      }
-    }
-}
-
-// Whether each of the first `count` rows is needed or in doubt, going by trials with the headers.
-spec fn is_swept(
-  lab: Lab,
-  effect: Effect,
-  headers: [Size],
-  rows: [Size],
-  count: Int,
-  doubtful: [Size],
-) -> Bool {
-  count <= rows.size
-    and (every at in 0..count {
-      doubtful.has(rows[at]) or effect.was_lost(lab, headed(all_but(rows, at), headers))
-    })
-    and every line in doubtful {
-      any at in 0..count {
-        rows[at] == line and effect.was_left_open(lab, headed(all_but(rows, at), headers))
-      }
-    }
-}
-
-spec fn all_but(lines: [Size], at: Int) -> [Size] {
-  claim if is_ascending(lines) and 0 <= at < lines.size {
-    is_ascending(result)
-      and every line: Size { result.has(line) == (lines.has(line) and line != lines[at]) }
-  }
-
-  if 0 <= at < lines.size { lines[..at] + lines[at + 1..] } else { lines }
-}
-
-// Whether every row of these lines is needed or in doubt, as `is_judged` would have it.
-spec fn has_judged_rows(
-  lab: Lab,
-  effect: Effect,
-  headers: [Size],
-  lines: [Size],
-  doubtful: [Size],
-) -> Bool {
-  every at in 0..lines.size {
-    if not headers.has(lines[at]) {
-      if doubtful.has(lines[at]) {
-        effect.was_left_open(lab, all_but(lines, at))
-      } else {
-        effect.was_lost(lab, all_but(lines, at))
-      }
-    }
-  }
-}
-
-// More trials take nothing away from what a sweep found.
-proof fn stays_swept(
-  earlier: Lab,
-  lab: Lab,
-  effect: Effect,
-  headers: [Size],
-  rows: [Size],
-  doubtful: [Size],
-) {
-  require lab.follows(earlier), is_swept(earlier, effect, headers, rows, rows.size, doubtful)
-  claim is_swept(lab, effect, headers, rows, rows.size, doubtful)
-}
-
-// What a sweep found of the rows holds of them in their places among the headers.
-proof fn swept_rows_are_judged(
-  lab: Lab,
-  effect: Effect,
-  headers: [Size],
-  rows: [Size],
-  doubtful: [Size],
-) {
-  require is_ascending(rows), every row in rows { not headers.has(row) }
-  require is_swept(lab, effect, headers, rows, rows.size, doubtful)
-  claim has_judged_rows(lab, effect, headers, headed(rows, headers), doubtful)
-
-  spec lines = headed(rows, headers)
-  prove every at in 0..lines.size {
-    every nth in 0..rows.size {
-      if rows[nth] == lines[at] { headed(all_but(rows, nth), headers) == all_but(lines, at) }
-    }
-  } by {
-    cut_commutes(rows, headers, at)
-  }
-}
-
-// Removing a row and then adding the headers is the same as doing those the other way around.
-proof fn cut_commutes(rows: [Size], headers: [Size], at: Int) {
-  require is_ascending(rows), every row in rows { not headers.has(row) }
-
-  spec lines = headed(rows, headers)
-
-  require 0 <= at < lines.size
-
-  claim every nth in 0..rows.size {
-    if rows[nth] == lines[at] { headed(all_but(rows, nth), headers) == all_but(lines, at) }
-  }
-
-  if rows.find(lines[at]) is some(nth) {
-    same_lines(headed(all_but(rows, nth), headers), all_but(lines, at))
-  }
-}
 
 // `starts` has the position at which the input and each file begins.
 pub fn shrink(

@@ -1,12 +1,12 @@
 // The Markdown that the user posts.
 import system
 import ./confirm { Demo, Story }
+import ./example { Minimality }
 import ./headers { has_every }
 import ./markdown { code_block, inline_code }
 import ./pipeline { Pipeline }
 import ./recording { Recording }
 import ./sample { Sample, first_line_comes_first, is_ascending }
-import ./shrink { Minimality }
 import ./spelling
 import ./taps { StageRun }
 import ./target { Target }
