@@ -65,7 +65,7 @@ pub spec fn Effect.supports(self, lab: Lab, lines: [Size], verdict: Verdict) -> 
 // Returns a verdict for each candidate.
 pub fn Effect.judge(self, edit lab: Lab, candidates: [Subset]) -> List<Verdict> {
   proved require @has_known_sources(lab)
-  claim lab.has_paid_since(old lab)
+  claim lab.has_paid_since(old lab) and lab.remembers(old lab)
   claim if succeeds { lab.follows(old lab) and result.size == candidates.size }
   claim if succeeds {
     every at in 0..candidates.size { @supports(lab, candidates[at], result[at]) }

@@ -45,8 +45,12 @@ pub spec fn Lab.got_no_answer(self, lines: [Size]) -> Bool {
 
 // Whether this is `earlier` after some more trials, each of which was paid for.
 pub spec fn Lab.follows(self, earlier: Lab) -> Bool {
-  @history.size + @trials_left == earlier.history.size + earlier.trials_left
-    and @history.size >= earlier.history.size
+  @history.size + @trials_left == earlier.history.size + earlier.trials_left and @remembers(earlier)
+}
+
+// Whether its history begins with that of `earlier`.
+pub spec fn Lab.remembers(self, earlier: Lab) -> Bool {
+  @history.size >= earlier.history.size
     and every at in 0..earlier.history.size { @history[at] == earlier.history[at] }
 }
 
@@ -69,6 +73,7 @@ pub fn Lab.run(edit self, subsets: [Subset]) -> List<Outcome> {
   claim before Trials.run(batch) { batch.size <= old @trials_left }
 
   // The history gains the trials that were run, and nothing else.
+  claim @remembers(old self)
   claim if succeeds {
     @follows(old self)
       and last Trials.run(batch) returned :ok(outcomes)
@@ -105,7 +110,7 @@ pub fn Lab.run(edit self, subsets: [Subset]) -> List<Outcome> {
 }
 
 pub fn Lab.run_one(edit self, subset: [Size]) -> Outcome {
-  claim @has_paid_since(old self)
+  claim @has_paid_since(old self) and @remembers(old self)
   claim if succeeds {
     @follows(old self)
       and if result is :over_budget { old @trials_left == 0 } else { @saw(subset, result) }

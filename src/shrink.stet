@@ -1,11 +1,10 @@
 // Makes an example smaller, by cutting out runs of rows for as long as its effect survives.
-part proofs/shrink
+part records, proofs/shrink
 
 import ./effect { Effect }
 import ./example { Example, Minimality, all_but, is_judged }
 import ./headers { has_every, headed, rows_of, same_lines, with_headers }
 import ./lab { Lab }
-import ./records { Cut, cuts_at_ends, cuts_near_middle, has_stalled, record_widths }
 import ./sample { Subset, is_ascending, is_in_order }
 
 // `starts` has the position at which the input and each file begins.
@@ -61,140 +60,23 @@ pub fn cut_rows(
     has_judged_rows(lab, effect, headers, lines, doubtful)
   }
 
-  var rows = rows_of(replace(edit lines, []), headers)
-  spec first_rows = rows
+  rows = rows_of(replace(edit lines, []), headers)
   proof same_lines(headed(rows, headers), old lines)
-  cut_runs(edit lab, effect, headers, edit rows)
 
-  // Removing one row can make another unnecessary, so only a sweep that removes nothing shows that
-  // they're all needed.
-  loop {
-    invariant lab.has_paid_since(old lab)
-      and lab.follows(old lab)
-      and effect.has_known_sources(lab)
-      and effect.was_shown(lab, headed(rows, headers))
-
-    // Rows are only ever removed, so none of them is a header.
-    invariant is_ascending(rows) and has_every(first_rows, rows)
-
-    size_before = rows.size
-    undecided = sweep(edit lab, effect, headers, edit rows, 1)
-    spec swept = lab
-    if undecided is not none and rows.size == size_before {
-      _ = cut_records(edit lab, effect, headers, edit rows, cuts_at_ends(rows, starts))
-    }
-
-    if undecided is none or rows.size == size_before {
-      if undecided is some(doubtful) {
-        proof stays_swept(swept, lab, effect, headers, rows, doubtful)
-        proof swept_rows_are_judged(lab, effect, headers, rows, doubtful)
-      }
-
-      lines = with_headers(rows, headers)
-      return undecided
-    }
-  }
-}
-
-// Sweeps with ever shorter runs, down to two rows, and looks for records whenever that stalls.
-fn cut_runs(edit lab: Lab, effect: Effect, headers: [Size], edit rows: Subset) {
-  proved require is_ascending(rows)
-  proved require effect.has_known_sources(lab) and effect.was_shown(lab, headed(rows, headers))
-  claim lab.has_paid_since(old lab)
-  claim if succeeds {
-    lab.follows(old lab) and effect.was_shown(lab, headed(rows, headers))
+  // The trials come out of the caller's budget, even if one of them fails.
+  var cutter = Cutter { lab, effect, headers, rows }
+  undecided = cutter.cut_all(starts) catch e {
+    lab = cutter.lab
+    fail e
   }
 
-  claim if succeeds { is_ascending(rows) and has_every(old rows, rows) }
-
-  var probe_below = rows.size + 1
-  for width in reverse cut_widths(rows.size) {
-    // The rows always have the effect, so there's an example whenever the budget runs out.
-    invariant lab.has_paid_since(old lab)
-      and lab.follows(old lab)
-      and effect.has_known_sources(lab)
-      and effect.was_shown(lab, headed(rows, headers))
-
-    size_before = rows.size
-    if width < rows.size { _ = sweep(edit lab, effect, headers, edit rows, width) }
-    if has_stalled(width, size_before, rows.size) and rows.size < probe_below {
-      (first, second) = cuts_near_middle(rows.size)
-      stalled_size = rows.size
-      could_cut = cut_records(edit lab, effect, headers, edit rows, first)
-      if rows.size == stalled_size {
-        _ = cut_records(edit lab, effect, headers, edit rows, second)
-      }
-
-      // Where nothing can be cut, this takes many trials, so it isn't soon tried again.
-      probe_below = if could_cut { stalled_size } else { stalled_size / 2 }
-    }
-  }
-}
-
-// Takes the first of `cuts` that the effect survives to be a record, unless it's a single row, and
-// then removes as many records of that size as it can. Returns whether there was such a cut.
-fn cut_records(
-  edit lab: Lab,
-  effect: Effect,
-  headers: [Size],
-  edit rows: Subset,
-  cuts: [Cut],
-) -> Bool {
-  proved require is_ascending(rows)
-  proved require effect.has_known_sources(lab) and effect.was_shown(lab, headed(rows, headers))
-  claim lab.has_paid_since(old lab)
-  claim if succeeds {
-    lab.follows(old lab) and effect.was_shown(lab, headed(rows, headers))
+  lab = cutter.lab
+  if undecided is some(doubtful) {
+    proof swept_rows_are_judged(lab, effect, headers, cutter.rows, doubtful)
   }
 
-  claim if succeeds { is_ascending(rows) and has_every(old rows, rows) }
-  claim if succeeds { rows == old rows or rows.size < (old rows).size }
-
-  kept = first_good_cut(edit lab, effect, headers, rows, cuts) else return false
-  record_rows = rows.size - kept.size
-  if record_rows == 1 { return true }
-
-  rows = kept
-  for width in reverse record_widths(record_rows, rows.size) {
-    invariant lab.has_paid_since(old lab)
-      and lab.follows(old lab)
-      and effect.has_known_sources(lab)
-      and effect.was_shown(lab, headed(rows, headers))
-
-    if width < rows.size { _ = sweep(edit lab, effect, headers, edit rows, width) }
-  }
-
-  true
-}
-
-// Returns the rows that it leaves.
-fn first_good_cut(
-  edit lab: Lab,
-  effect: Effect,
-  headers: [Size],
-  rows: [Size],
-  cuts: [Cut],
-) -> Subset? {
-  proved require is_ascending(rows) and effect.has_known_sources(lab)
-  claim lab.has_paid_since(old lab)
-  claim if succeeds { lab.follows(old lab) }
-  claim if succeeds and result is some(kept) {
-    effect.was_shown(lab, headed(kept, headers))
-      and is_ascending(kept)
-      and has_every(rows, kept)
-      and kept.size < rows.size
-  }
-
-  for batch in cuts.chunks(lab.jobs) {
-    invariant lab.has_paid_since(old lab) and lab.follows(old lab)
-
-    candidates = batch.map(cut => with_headers(without(rows, cut.at, cut.width), headers))
-    if effect.judge(edit lab, candidates).find(:holds) is some(nth) {
-      return without(rows, batch[nth].at, batch[nth].width)
-    }
-  }
-
-  none
+  lines = with_headers(cutter.rows, headers)
+  undecided
 }
 
 // A header stays either way, but like any line it's only called needed after a trial without it.
@@ -234,80 +116,80 @@ fn judge_headers(
   :minimal_except(spare, undecided)
 }
 
-// Returns 2, 3, 4, 6, 8, 12 and so on. The multiples of 3 let it cut whole records from the input
-// of a stage such as `paste - - -`, where any other cut would misalign the rest.
-fn cut_widths(line_count: Size) -> List<Size> {
-  var widths = List<Size>(), width = 2
-  while width < line_count {
-    widths.extend([width, width + width / 2])
-    width *= 2
+// An example's rows while they're being cut. Each trial has the headers too.
+type Cutter { lab: Lab, effect: read Effect, headers: [Size], rows: Subset }
+  // The rows always have the effect, so there's an example whenever the budget runs out.
+  claim @effect.has_known_sources(@lab) and @effect.was_shown(@lab, headed(@rows, @headers))
+  claim is_ascending(@rows)
+  // Every trial is paid for and remembered, and rows are only ever removed.
+  claim every method { @lab.has_paid_since(old @lab) }
+  claim every method {
+    if succeeds {
+      @lab.follows(old @lab) and has_every(old @rows, @rows) and @rows.size <= (old @rows).size
+    }
   }
 
-  widths
+// Returns the rows whose trials gave no answer, or none if the budget ran out.
+fn Cutter.cut_all(edit self, starts: [Size]) -> Subset? {
+  claim if succeeds and result is none { @lab.trials_left == 0 }
+  claim if succeeds and result is some(doubtful) { @has_swept(@rows.size, doubtful) }
+
+  @cut_runs()
+
+  // Removing one row can make another unnecessary, so only a sweep that removes nothing shows that
+  // they're all needed.
+  loop {
+    size_before = @rows.size
+    undecided = try @sweep(1)
+    if @rows.size < size_before { continue }
+    if not @cut_spare_record(starts) { return undecided }
+  }
+}
+
+// Sweeps with ever shorter runs, down to two rows, and looks for records whenever that stalls.
+fn Cutter.cut_runs(edit self) {
+  var look_below = @rows.size + 1
+  for width in reverse run_widths(@rows.size) {
+    size_before = @rows.size
+    if width < @rows.size { _ = @sweep(width) }
+    if has_stalled(width, size_before, @rows.size) { @look_for_records(edit look_below) }
+  }
 }
 
 // Tries cutting each run of `width` rows in turn, and keeps every cut that the effect survives.
 // Returns the first row of each run whose trial gave no answer, or none if the budget ran out.
-fn sweep(
-  edit lab: Lab,
-  effect: Effect,
-  headers: [Size],
-  edit rows: Subset,
-  width: Size,
-) -> Subset? {
+fn Cutter.sweep(edit self, width: Size) -> Subset? {
   require width >= 1
-  proved require is_ascending(rows)
-  proved require effect.has_known_sources(lab) and effect.was_shown(lab, headed(rows, headers))
-  claim lab.has_paid_since(old lab)
-  claim if succeeds {
-    lab.follows(old lab) and effect.was_shown(lab, headed(rows, headers))
-  }
-
-  claim if succeeds {
-    is_ascending(rows) and has_every(old rows, rows) and rows.size <= (old rows).size
-  }
-
-  claim if succeeds and result is none { lab.trials_left == 0 }
-  claim if succeeds and result is some(doubtful) and width == 1 and rows.size == (old rows).size {
-    is_swept(lab, effect, headers, rows, rows.size, doubtful)
+  claim if succeeds and result is none { @lab.trials_left == 0 }
+  claim if succeeds and result is some(doubtful) and width == 1 and @rows.size == (old @rows).size {
+    @has_swept(@rows.size, doubtful)
   }
 
   var at = 0, undecided = Subset()
-  while at < rows.size {
-    // A cut is only kept once a trial has shown the effect without those rows.
-    invariant lab.has_paid_since(old lab)
-      and lab.follows(old lab)
-      and effect.has_known_sources(lab)
-      and effect.was_shown(lab, headed(rows, headers))
-    invariant 0 <= at and rows.size <= (old rows).size
-    invariant is_ascending(rows) and has_every(old rows, rows)
+  while at < @rows.size {
+    invariant 0 <= at
+    invariant if width == 1 and @rows.size == (old @rows).size { @has_swept(at, undecided) }
 
-    invariant if width == 1 and rows.size == (old rows).size {
-      is_swept(lab, effect, headers, rows, at, undecided)
-    }
-
-    spec (batch_start, batch_rows) = (at, rows)
-    batch_size = min(lab.jobs, (rows.size - at).ceil_div(width))
+    spec (batch_start, batch_rows) = (at, @rows)
+    batch_size = min(@lab.jobs, (@rows.size - at).ceil_div(width))
     candidates = List.filled_by(
       batch_size,
-      nth => with_headers(without(rows, at + nth * width, width), headers),
+      nth => with_headers(without(@rows, at + nth * width, width), @headers),
     )
-    for nth, verdict in effect.judge(edit lab, candidates) {
-      invariant at == batch_start + nth * width and rows == batch_rows
-      invariant if width == 1 and rows.size == (old rows).size {
-        is_swept(lab, effect, headers, rows, at, undecided)
-      }
+    for nth, verdict in @effect.judge(edit @lab, candidates) {
+      invariant at == batch_start + nth * width and @rows == batch_rows
+      invariant if width == 1 and @rows.size == (old @rows).size { @has_swept(at, undecided) }
 
       match verdict {
         :holds => {
           // The later candidates still have the rows that were just cut, so their verdicts no
           // longer apply. Dropping them also makes the example the same for any number of jobs.
-          rows = without(rows, at, width)
+          @rows = without(@rows, at, width)
           break
         }
         :lost => {}
-        :unknown if lab.trials_left == 0 => return none
-        :unknown => undecided.push(rows[at])
+        :unknown if @lab.trials_left == 0 => return none
+        :unknown => undecided.push(@rows[at])
       }
 
       at += width

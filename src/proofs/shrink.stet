@@ -21,6 +21,10 @@ spec fn is_swept(
     }
 }
 
+spec fn Cutter.has_swept(self, count: Int, doubtful: [Size]) -> Bool {
+  is_swept(@lab, @effect, @headers, @rows, count, doubtful)
+}
+
 // Whether every row of these lines is needed or in doubt, as `is_judged` would have it.
 spec fn has_judged_rows(
   lab: Lab,
@@ -38,19 +42,6 @@ spec fn has_judged_rows(
       }
     }
   }
-}
-
-// More trials take nothing away from what a sweep found.
-proof fn stays_swept(
-  earlier: Lab,
-  lab: Lab,
-  effect: Effect,
-  headers: [Size],
-  rows: [Size],
-  doubtful: [Size],
-) {
-  require lab.follows(earlier), is_swept(earlier, effect, headers, rows, rows.size, doubtful)
-  claim is_swept(lab, effect, headers, rows, rows.size, doubtful)
 }
 
 // What a sweep found of the rows holds of them in their places among the headers.
