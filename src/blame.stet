@@ -11,16 +11,16 @@ pub fn losing_stage(is_in_input: Bool, stages: [StageRun], droppers: [Size] = []
   // No later stage brought the line back, or was stopped before it could have.
   claim if result is some(at) {
     every later in stages[at..] {
-      not later.was_cut_off and later.status.signal() is none and not later.output.has_target()
+      not later.was_cut_off() and later.status.signal() is none and not later.output.has_target()
     }
   }
 
   at = try suspect_stage(is_in_input, stages)
-  if stages[at..].any(stage => stage.was_cut_off) { return none }
+  if stages[at..].any(stage => stage.was_cut_off()) { return none }
 
   // In `rev | sort | head | rev`, the last stage would restore a line that head never reads.
-  is_held_back =
-    at + 2 < stages.size and stages[at..stages.size - 2].any(stage => stage.outlasted_reader)
+  is_held_back = at + 2 < stages.size
+    and stages[at..stages.size - 2].any(stage => stage.flow is :outlasted_reader)
   if is_held_back and not droppers.has(at) { none } else { at }
 }
 
@@ -33,7 +33,7 @@ pub fn suspect_stage(is_in_input: Bool, stages: [StageRun]) -> Size? {
     none => if is_in_input { 0 } else { return none }
   }
 
-  if at < stages.size and not stages[at].was_cut_off { at } else { none }
+  if at < stages.size and not stages[at].was_cut_off() { at } else { none }
 }
 
 // The stages that are given the line and write nothing at all.
@@ -54,9 +54,9 @@ pub spec fn is_lost_at(is_in_input: Bool, stages: [StageRun], droppers: [Size], 
   at < stages.size
     and (if at == 0 { is_in_input } else { stages[at - 1].wrote_target() })
     and (every later in at..stages.size {
-      not stages[later].was_cut_off and not stages[later].wrote_target()
+      not stages[later].was_cut_off() and not stages[later].wrote_target()
     })
     and (droppers.has(at)
-      or every later in at..stages.size - 2 { not stages[later].outlasted_reader })
+      or every later in at..stages.size - 2 { stages[later].flow is not :outlasted_reader })
     and every stage in stages { not stage.was_killed() }
 }

@@ -1,12 +1,13 @@
 import ./recording { Recording }
 import ./launch { Status }
+import ./taps { Flow }
 import ./target { Target }
 
-fn wrote(text: Str, status: Status = :exited(0), was_cut_off: Bool = false) -> StageRun {
+fn wrote(text: Str, status: Status = :exited(0), flow: Flow = :passed_on) -> StageRun {
   errors = Recording(Target("x"), max_lines: 1)
   var output = errors
   output.add(text)
-  StageRun { command: "", output, errors, status, was_cut_off }
+  StageRun { command: "", output, errors, status, flow }
 }
 
 test "the last stage that loses the line is blamed" {
@@ -21,17 +22,17 @@ test "none is if the line is never seen, or comes out" {
 
 test "a stage that's cut off isn't blamed, but another can be" {
   status: Status = each(Status.exited(0), Status.killed(13), Status.exited(141))
-  expect losing_stage(true, [wrote("a\n", status, was_cut_off: true), wrote("")]) is none
-  expect losing_stage(true, [wrote("x\n", status, was_cut_off: true), wrote("")]) == 1
+  expect losing_stage(true, [wrote("a\n", status, flow: :cut_off), wrote("")]) is none
+  expect losing_stage(true, [wrote("x\n", status, flow: :cut_off), wrote("")]) == 1
 }
 
 test "none is blamed if a later one was cut off, though it's suspected" {
-  stages = [wrote("a\n"), wrote("a\n", was_cut_off: true), wrote("")]
+  stages = [wrote("a\n"), wrote("a\n", flow: :cut_off), wrote("")]
   expect suspect_stage(true, stages) == 0 and losing_stage(true, stages) is none
 }
 
 test "one that may only change the line isn't blamed if its output is kept from a later one" {
-  stages = [wrote("a\n"), StageRun { ..wrote("a\n"), outlasted_reader: true }, wrote(""), wrote("")]
+  stages = [wrote("a\n"), wrote("a\n", flow: :outlasted_reader), wrote(""), wrote("")]
   expect losing_stage(true, stages[..3]) == 0
   expect losing_stage(true, stages) is none
   expect losing_stage(true, stages, droppers: [0]) == 0
@@ -43,7 +44,7 @@ test "a stage only drops the line if it's given it and writes nothing" {
 }
 
 test "the start of a longer line isn't the line" {
-  expect losing_stage(true, [wrote("a\nx", :killed(13), was_cut_off: true), wrote("")]) is none
+  expect losing_stage(true, [wrote("a\nx", :killed(13), flow: :cut_off), wrote("")]) is none
 }
 
 test "none is blamed if any was killed, though one may fail" {
@@ -52,7 +53,7 @@ test "none is blamed if any was killed, though one may fail" {
     wrote("", :killed(13)),
     wrote("", :exited(137)),
     wrote("", :exited(141)),
-    wrote("", :killed(9), was_cut_off: true),
+    wrote("", :killed(9), flow: :cut_off),
   )
   expect losing_stage(true, [wrote(""), killed, wrote("")]) is none
   expect losing_stage(true, [wrote("", :exited(each(1, 2, 127, 128, 255)))]) == 0

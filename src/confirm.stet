@@ -172,7 +172,7 @@ fn Rig.find_loss(self, droppers: [Size]) -> Size? {
   // as `yes` has to be.
   if run is some(stages)
       and suspect_stage(is_in_input, stages) is some(suspect)
-      and stages[suspect..].any(stage => stage.was_cut_off) {
+      and stages[suspect..].any(stage => stage.was_cut_off()) {
     run = @tap(lines, finish_from: suspect)
   }
 

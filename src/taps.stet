@@ -11,33 +11,38 @@ import ./shell { Shell }
 
 const chunk_bytes = 64 << 10
 
-// `was_cut_off` means that the next stage stopped reading before this one had finished writing.
-// `outlasted_reader` means the same, except that this one was left to finish.
+// What became of a stage's output.
+pub type Flow =
+  | passed_on
+  | cut_off           // The next stage stopped reading before this one had finished writing.
+  | outlasted_reader  // The same, except that this one was left to finish.
+
 pub data StageRun {
   command: Text,
   output: Recording,
   errors: Recording,
   status: Status,
-  was_cut_off: Bool = false,
-  outlasted_reader: Bool = false,
+  flow: Flow = :passed_on,
 }
+
+pub fn StageRun.was_cut_off(self) -> Bool { @flow is :cut_off }
 
 // A stage that's cut off may be in the middle of a longer line, which begins like the target.
 pub fn StageRun.wrote_target(self) -> Bool {
   spec watcher = @output.watcher
   claim result
-    == if @was_cut_off {
+    == if @was_cut_off() {
       watcher.target.is_an_ended_line_of(watcher.stream)
     } else {
       watcher.target.is_a_line_of(watcher.stream)
     }
 
-  if @was_cut_off { @output.watcher.has_seen_ended_line() } else { @output.has_target() }
+  if @was_cut_off() { @output.watcher.has_seen_ended_line() } else { @output.has_target() }
 }
 
 // Whether it ended by the SIGPIPE that's usual in a stage that's cut off.
 pub fn StageRun.has_broken_pipe(self) -> Bool {
-  @was_cut_off and @status.signal() == unix.SignalKind.pipe.number
+  @was_cut_off() and @status.signal() == unix.SignalKind.pipe.number
 }
 
 // Whether it was killed other than by being cut off.
@@ -71,8 +76,7 @@ pub fn run(
       output,
       errors,
       status: exits[at].status,
-      was_cut_off: flow is :cut_off,
-      outlasted_reader: flow is :outlasted_reader,
+      flow,
     }
 
     stage.errors.add(exits[at].notice)
@@ -87,7 +91,6 @@ fn stop(launch: Launch) -> List<StageRun>? {
 
 // What one stage wrote.
 type Traffic { output: Recording, errors: Recording, flow: Flow }
-type Flow = passed_on | cut_off | outlasted_reader
 
 fn carry(
   stages: [Streams],

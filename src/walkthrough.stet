@@ -193,7 +193,7 @@ fn Page.add_stage(edit self, number: Int, stage: StageRun, had_target: Bool) {
 
   var summary = "It writes {amount(stage.output)}."
   if stage.output.has_target() and not had_target { summary.add(" **The line appears here.**") }
-  summary.add(losses(had_target and not stage.output.has_target(), stage.was_cut_off))
+  summary.add(losses(had_target and not stage.output.has_target(), stage.was_cut_off()))
   if odd_ending(stage) is some(sentence) { summary.add(" {sentence}") }
   @add(summary)
   @add_recording(stage.output)

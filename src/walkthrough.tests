@@ -117,13 +117,13 @@ test "whatever bytes it's about, a walkthrough has none that a forum would chang
 }
 
 test "a stage that's cut off, and too long to show" {
-  endless = StageRun { ..stage("yes", "y\ny\ny\n", status: :killed(13)), was_cut_off: true }
+  endless = StageRun { ..stage("yes", "y\ny\ny\n", status: :killed(13)), flow: :cut_off }
   expect page(appears([0], [endless, stage("head", "x\n")]))
     .contains("3 lines, of which only the start is shown. The next stage stops reading early.")
 }
 
 test "a stage that's cut off before it gets to the line isn't said to lose it" {
-  stopped = StageRun { ..stage("cat", "a\nb\n", status: :killed(13)), was_cut_off: true }
+  stopped = StageRun { ..stage("cat", "a\nb\n", status: :killed(13)), flow: :cut_off }
   text = page(:dropped(Demo { lines: [3], stages: [stopped, stage("head", "a\n")] }, 3, none))
   expect not text.contains("lost here")
   expect text.contains("**The next stage stops reading before this one has written the line.**")
