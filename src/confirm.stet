@@ -1,7 +1,7 @@
 // The last runs of an example, which confirm its effect and record what the walkthrough shows.
 import tasks
 import xxh { Xxh64 }
-import ./blame { dropping_stages, is_lost_at, losing_stage, suspect_stage }
+import ./blame { Trail, is_lost_at }
 import ./effect { among, sources_in }
 import ./example { Example, Minimality }
 import ./folder { with_folder, write_files }
@@ -107,8 +107,7 @@ pub fn Rig.confirm(self, finding: Finding) -> Story {
   match finding {
     :dropped(line) => {
       demo = @demonstrate(with_headers([line], @sample.headers), :absent)
-      is_in_input = @target.is_in(@sample.input().bytes_of(demo.lines))
-      lost_at = @find_loss(dropping_stages(is_in_input, demo.stages))
+      lost_at = @find_loss(demo)
       :dropped(demo, line, lost_at)
     }
     :example(Example { effect, lines, minimality }) => match effect {
@@ -148,15 +147,16 @@ fn Rig.demonstrate(self, lines: [Size], expected: Outcome) -> Demo {
   Demo { lines, stages, output_changed: output.checksum() != hash.digest() }
 }
 
-// Runs the whole input, to see which stage loses the line.
-fn Rig.find_loss(self, droppers: [Size]) -> Size? {
+// Runs the whole input, to see which stage loses the line. `demo` is the run of just the line that
+// should have produced it.
+fn Rig.find_loss(self, demo: Demo) -> Size? {
   // A stage is named exactly if the last run of all the lines finished, and lost it there.
   claim before Rig.tap(_, lines, _) { lines == all_lines(@sample.line_count()) }
   claim if succeeds {
     last Rig.tap returned run and match run {
-      some(stages) => every at: Size {
+      some(stages) => last Trail.filters returned filters and every at: Size {
         (result == at)
-          == is_lost_at(@target.is_a_line_of(@sample.input().bytes), stages, droppers, at)
+          == is_lost_at(@target.is_a_line_of(@sample.input().bytes), stages, filters, at)
       }
       none => result is none
     }
@@ -164,21 +164,24 @@ fn Rig.find_loss(self, droppers: [Size]) -> Size? {
 
   claim Runner.run_trial never called and taps.run.calls.size <= 2
 
-  lines = all_lines(@sample.line_count())
-  is_in_input = @target.is_in(@sample.input().bytes)
-  var run = @tap(lines)
+  input = @sample.input()
+  known_filters = Trail(@target, input.bytes_of(demo.lines), demo.stages).filters()
+  var trail = Trail(@target, input.bytes, try @tap_whole_input())
 
-  // A later stage that was cut off might yet have written the line. Earlier ones are still cut off,
-  // as `yes` has to be.
-  if run is some(stages)
-      and suspect_stage(is_in_input, stages) is some(suspect)
-      and stages[suspect..].any(stage => stage.was_cut_off()) {
-    run = @tap(lines, finish_from: suspect)
+  // The stages before the suspect are still cut off, as `yes` has to be.
+  if trail.unsettled_suspect() is some(suspect) {
+    trail.stages = try @tap_whole_input(finish_from: suspect)
   }
+
+  trail.losing_stage(known_filters)
+}
+
+fn Rig.tap_whole_input(self, finish_from: Size? = none) -> List<StageRun>? {
+  run = @tap(all_lines(@sample.line_count()), finish_from)
 
   // After a timeout there's still a walkthrough, but not after Ctrl-C.
   if tasks.is_canceled() { fail NoAnswer {} }
-  losing_stage(is_in_input, try run, droppers)
+  run
 }
 
 // The stages from `finish_from` on are never cut off. Returns none if the run doesn't finish.
