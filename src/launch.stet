@@ -8,7 +8,7 @@ import exec
 import net
 import ./lab { CannotRun }
 import ./pipeline { Pipeline }
-import ./shell { Shell, grace, system_shell }
+import ./shell { Shell, did_not_start, grace, not_a_program, system_shell }
 
 const last_signal = 64
 
@@ -60,20 +60,42 @@ fn Holder.new(piped: exec.Start) -> Holder {
   Holder { child: start(system_shell("read line"), options), input, report }
 }
 
-// `descriptors` has the folder of each holder's. The shell itself keeps the two ends of the
-// pipeline, and no line is added before a stage, since errors give line numbers.
+// `descriptors` has the folder of each holder's. If those are A and B, the script for `sort | uniq`
+// is this, but all on one line, since the shell's errors give line numbers:
+//
+//   exec <A/3 >B/1;
+//   (exec >A/4 2>&1; trap 'echo $? ${BASH_VERSION+bash}' EXIT;
+//     (trap - EXIT; echo >A/0; sort ) <A/3 >A/1 2>A/2) |
+//   (exec >B/4 2>&1; trap 'echo $? ${BASH_VERSION+bash}' EXIT;
+//     (trap - EXIT; echo >B/0;  uniq) <B/3 >B/1 2>B/2)
+//
+// The shell itself keeps the two ends of the pipeline, as it does in a trial. The `|` carries
+// nothing, but has the shell start the stages as it would in the real pipeline.
 fn script_for(pipeline: Pipeline, descriptors: [Text]) -> Text {
   last = descriptors.size - 1
   stages = List.filled_by(descriptors.size, at => {
-    (fd, piece) = (descriptors[at], pipeline.pieces[at])
-    report_exit = "exec >{fd}/4 2>&1; trap 'echo $? $\{BASH_VERSION+bash}' EXIT"
-    release_holder = "echo >{fd}/0"
-    end_comment = if at == last and piece.has('#') { "\n" } else { "" }
-    pipes = "<{fd}/3 >{fd}/1 2>{fd}/2"
-    "({report_exit}; (trap - EXIT; {release_holder}; {piece}{end_comment}) {pipes})"
+    command = pipeline.pieces[at]
+
+    // Only the last stage can end in a comment, which would swallow the rest of the script's line.
+    end_comment = if at == last and command.has('#') { "\n" } else { "" }
+    stage_script("{command}{end_comment}", descriptors[at])
   })
 
   "exec <{descriptors[0]}/3 >{descriptors[last]}/1; {stages.join(" | ")}"
+}
+
+// The inner subshell is the stage. It can't report how it ends, since it may `exec`, set a trap of
+// its own or be killed. So the outer one waits for it, and writes what `parse_exit` reads.
+fn stage_script(command: Str, fd: Str) -> Text {
+  report_exit = "exec >{fd}/4 2>&1; trap 'echo $? $\{BASH_VERSION+bash}' EXIT"
+  pipes = "<{fd}/3 >{fd}/1 2>{fd}/2"
+
+  // Bash would list the outer trap to a stage that runs `trap`.
+  hide_trap = "trap - EXIT"
+
+  // Once the stage has opened its pipes, the holder has to end, or they would never close.
+  release_holder = "echo >{fd}/0"
+  "({report_exit}; ({hide_trap}; {release_holder}; {command}) {pipes})"
 }
 
 // Returns each stage's exit. Fails with NoAnswer if the run is stopped first, or if the shell that
@@ -119,8 +141,8 @@ pub fn Launch.stop(self) { _ = as_cleanup(() => exec.stop(@shell, :term, grace))
 fn start(command: Command, options: exec.Start) -> exec.Child {
   match exec.start(command, options) {
     :started(child) => child
-    :not_runnable => fail CannotRun { reason: "the shell isn't a program" }
-    :failed(cause) => fail CannotRun { reason: "the shell didn't start: {cause}" }
+    :not_runnable => fail not_a_program()
+    :failed(cause) => fail did_not_start("{cause}")
   }
 }
 

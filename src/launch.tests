@@ -1,3 +1,14 @@
+test "the script is the one in script_for's comment" {
+  expect script_for(Pipeline.parse("sort | uniq"), ["A", "B"])
+    == [
+      `exec <A/3 >B/1;`,
+      `(exec >A/4 2>&1; trap 'echo $? ${BASH_VERSION+bash}' EXIT;`,
+      `(trap - EXIT; echo >A/0; sort ) <A/3 >A/1 2>A/2) |`,
+      `(exec >B/4 2>&1; trap 'echo $? ${BASH_VERSION+bash}' EXIT;`,
+      `(trap - EXIT; echo >B/0;  uniq) <B/3 >B/1 2>B/2)`,
+    ].join(" ")
+}
+
 test "a report ends with the exit code" {
   expect parse_exit(each("3\n", "3 bash\n")) == Exit { status: :exited(3) }
   expect parse_exit(each("141\n", "141 bash\n")) == Exit { status: :exited(141) }

@@ -4,7 +4,7 @@ import tasks
 import ./folder { with_folder, write_files }
 import ./lab { CannotRun, Outcome, Trials }
 import ./sample { Sample, Subset }
-import ./shell { Shell, grace }
+import ./shell { Shell, did_not_start, grace, not_a_program }
 import ./target { Target, Watcher }
 
 pub data Runner { shell: Shell, pipeline: Str, sample: read Sample, target: read Target }
@@ -97,8 +97,8 @@ fn why_unfinished(status: exec.ExitStatus) -> Outcome {
     :killed(signal) => :killed(signal)
     :canceled => fail CannotRun { reason: "it was interrupted" }
     :needs_terminal => fail CannotRun { reason: "it tried to use the terminal" }
-    :not_runnable => fail CannotRun { reason: "the shell isn't a program" }
-    :failed(cause) => fail CannotRun { reason: "the shell didn't start: {cause}" }
+    :not_runnable => fail not_a_program()
+    :failed(cause) => fail did_not_start("{cause}")
     :too_large => panic("a trial's output has no limit")
   }
 }

@@ -25,3 +25,10 @@ pub fn Shell.check_syntax(self, script: Str) {
 
   if run.code() != 0 { fail CannotRun { reason: run.error.utf8_lossy().trim() } }
 }
+
+// The two ways for a run to fail before it has begun.
+pub fn not_a_program() -> CannotRun { CannotRun { reason: "the shell isn't a program" } }
+
+pub fn did_not_start(cause: Str) -> CannotRun {
+  CannotRun { reason: "the shell didn't start: {cause}" }
+}
