@@ -38,12 +38,13 @@ pub fn Launch.new(shell: Shell, folder: Path?, pipeline: Pipeline) -> Launch {
   claim before exec.start(_, options) { options.folder == folder }
 
   piped = exec.Start { input: :pipe, output: :pipe, error: :pipe, folder }
-  if pipeline.stages is [command] {
+  commands = pipeline.stages()
+  if commands is [command] {
     child = start(shell.command(command), exec.Start { ..piped, group: shell.group() })
     return Launch { stages: [streams_of(child)], holders: [], shell: child }
   }
 
-  holders = pipeline.stages.map(_ => Holder(piped))
+  holders = commands.map(_ => Holder(piped))
   script = script_for(pipeline, holders.map(holder => "/proc/{Exec.pid(holder.child)}/fd"))
   Launch {
     shell: start(shell.command(script), exec.Start { folder, group: shell.group() }),
@@ -74,7 +75,7 @@ fn Holder.new(piped: exec.Start) -> Holder {
 fn script_for(pipeline: Pipeline, descriptors: [Text]) -> Text {
   last = descriptors.size - 1
   stages = List.filled_by(descriptors.size, at => {
-    command = pipeline.pieces[at]
+    command = pipeline.standalone_stage(at)
 
     // Only the last stage can end in a comment, which would swallow the rest of the script's line.
     end_comment = if at == last and command.has('#') { "\n" } else { "" }

@@ -101,7 +101,7 @@ fn explain(options: Options, sample: Sample) -> Ending {
   }
 
   shell = Shell { program: shell_program(options.shell, sample), timeout: options.timeout }
-  for script in Set.of([pipeline.text] + pipeline.stages) { shell.check_syntax(script) }
+  for script in Set.of([pipeline.text] + pipeline.stages()) { shell.check_syntax(script) }
 
   target = Target(system.raw_name_bytes(line.text()), ignores_padding: options.trim)
   rig = Rig { shell, pipeline, sample, target, blank: Recording(target, options.show) }

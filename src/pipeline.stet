@@ -10,36 +10,38 @@ pub table Problem | message: Str {
   negated         | "it can't begin with !"
 }
 
-// `stages` are the commands between the pipes of `text`, without the space around them. `pieces`
-// are the same with that space, spelled so that they mean the same when they don't follow a pipe.
+// `typed_stages` are all that's between the pipes of `text`, with any space around them.
 pub type Pipeline {
   pub readonly text: Text,
-  pub readonly stages: List<Text>,
-  pub readonly pieces: List<Text>,
+  typed_stages: List<Text>,
   quoted_lines: Map<Size, Quoting>,
 }
 
 pub fn Pipeline.parse(typed: Str) -> Pipeline {
   text = trim_stage(typed)
-  var scanner = Scanner { bytes: text.bytes }, stages = List<Text>(), pieces = List<Text>()
+  var scanner = Scanner { bytes: text.bytes }, typed_stages = List<Text>()
   loop {
     start = scanner.at
     scanner.skip_stage()
-    piece = text[start..scanner.at]
-    stages.push(trim_stage(piece))
-    pieces.push(
-      if start > 0 and find_leading_time(piece) is some(at) {
-        "{piece[..at]}\\{piece[at..]}"
-      } else {
-        piece
-      }
-    )
+    typed_stages.push(text[start..scanner.at])
     if scanner.at == text.size {
-      return Pipeline { text, stages, pieces, quoted_lines: scanner.quoted_lines }
+      return Pipeline { text, typed_stages, quoted_lines: scanner.quoted_lines }
     }
 
     scanner.at += 1
   }
+}
+
+// Each stage's command, without the space around it.
+pub fn Pipeline.stages(self) -> List<Text> { @typed_stages.map(stage => copy trim_stage(stage)) }
+
+// That stage as it was typed, but spelled to mean the same with no pipe before it. After a pipe,
+// `time` is an ordinary command, and a backslash keeps it one.
+pub fn Pipeline.standalone_stage(self, at: Size) -> Text {
+  stage = @typed_stages[at]
+  if at > 0 and find_leading_time(stage) is some(time) { return "{stage[..time]}\\{stage[time..]}" }
+
+  stage
 }
 
 pub fn Pipeline.can_follow_a_pipe(self) -> Bool { find_leading_time(@text) is none }
@@ -94,7 +96,7 @@ table Nesting   | opener: Str | closer: Str {
 }
 
 // The shell only treats a word such as `done` specially at the start of a command.
-type Place = command_start | between_words | in_word
+type WordState = command_start | between_words | in_word
 
 const word_ends = ascii_set(" \t\n;&|()<>")
 
@@ -105,14 +107,14 @@ type Scanner {
   bytes: [u8],
   at: Size = 0,
   open: List<Nesting> = [],
-  place: Place = :command_start,
+  word_state: WordState = :command_start,
   here_documents: List<HereDocument> = [],   // those that were opened on this line of the stage
   quoted_lines: Map<Size, Quoting> = Map(),  // those that begin inside something, by their offsets
 }
 
 // Moves to the pipe that ends this stage, or to the end of the text.
 fn Scanner.skip_stage(edit self) {
-  @place = :command_start
+  @word_state = :command_start
   @here_documents.clear()
   @skip_blank_lines()
   start = @at
@@ -148,34 +150,34 @@ fn Scanner.skip_comment(edit self) { @at += @bytes[@at..].find_or_end('\n') }
 // Moves past one piece of a command.
 fn Scanner.step(edit self) {
   if @skip("\\\n") {
-    @note_unquoted_line()
+    @note_line_if_quoted()
   } else if @skip(" ") or @skip("\t") {
-    if @place is :in_word { @place = :between_words }
-  } else if @is_at("#") and @place is not :in_word {
+    if @word_state is :in_word { @word_state = :between_words }
+  } else if @is_at("#") and @word_state is not :in_word {
     @skip_comment()
   } else if @is_at("<<") and not @is_at("<<<") {
     @open_here_document()
   } else if ["<<<", ">|", ">&", "<&", "<", ">"].any(redirection => @skip(redirection)) {
-    @place = :between_words
+    @word_state = :between_words
   } else if @skip("\n") {
     for document in replace(edit @here_documents, []) { @skip_here_document(document) }
-    @note_unquoted_line()
-    @place = :command_start
+    @note_line_if_quoted()
+    @word_state = :command_start
   } else if [";", "&", "|"].any(separator => @skip(separator)) {
-    @place = :command_start
+    @word_state = :command_start
   } else if @skip("(") {
     @open.push(:subshell)
-    @place = :command_start
+    @word_state = :command_start
   } else if @skip(")") {
     @close_parenthesis()
-  } else if not (@place is :command_start and @skip_reserved_word()) {
-    @place = :in_word
+  } else if not (@word_state is :command_start and @skip_reserved_word()) {
+    @word_state = :in_word
     @step_in_word()
   }
 }
 
 // A line of a command may still be inside quotes, as in "$(…)".
-fn Scanner.note_unquoted_line(edit self) {
+fn Scanner.note_line_if_quoted(edit self) {
   if @open.has(:double_quotes) { @quoted_lines[@at] = :nested }
 }
 
@@ -188,7 +190,7 @@ fn Scanner.open_here_document(edit self) {
     @here_documents.push(HereDocument { delimiter, strips_tabs })
   }
 
-  @place = :between_words
+  @word_state = :between_words
 }
 
 // The word that `text` begins with, without its quotes and backslashes.
@@ -226,7 +228,7 @@ fn Scanner.skip_here_document(edit self, document: HereDocument) {
 
 fn Scanner.close_parenthesis(edit self) {
   innermost = @open.last() else fail Problem.unbalanced
-  @place = if innermost is :substitution { :in_word } else { :command_start }
+  @word_state = if innermost is :substitution { :in_word } else { :command_start }
   if innermost is :case_command { return }  // It ends a pattern.
   if innermost.closer != ")" { fail Problem.unbalanced }
   _ = @open.pop()
@@ -239,7 +241,7 @@ fn Scanner.skip_reserved_word(edit self) -> Bool {
     _ = @open.pop()
   } else if compound_opened_by(word) is some(compound) and not is_pattern(rest[word.size..]) {
     @open.push(compound)
-    if compound is :for_loop | :case_command { @place = :between_words }
+    if compound is :for_loop | :case_command { @word_state = :between_words }
   } else if not ["then", "else", "elif", "do", "!"].any(other => other.bytes == word) {
     return false
   }
@@ -269,10 +271,10 @@ fn Scanner.step_in_word(edit self) {
       and innermost is :double_quotes | :parameter
       and @skip(innermost.closer) {
     _ = @open.pop()
-    @place = :in_word
+    @word_state = :in_word
   } else if @skip("$(") {
     @open.push(:substitution)
-    @place = :command_start
+    @word_state = :command_start
   } else if @skip("$\{") {
     @open.push(:parameter)
   } else if @skip("\"") {

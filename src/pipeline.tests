@@ -28,27 +28,27 @@ test "any two stages are split at the pipe between them" {
   first = stages[each(0..stages.size)]
   for second in stages {
     for pipe in ["|", " | ", " |\n  "] {
-      expect Pipeline.parse("{first}{pipe}{second}").stages == [first, second]
+      expect Pipeline.parse("{first}{pipe}{second}").stages() == [first, second]
     }
   }
 }
 
 test "comments and continued lines stay with their stages" {
-  expect Pipeline.parse("a # b | c\n\n# d\n").stages == ["a # b | c\n\n# d"]
-  expect Pipeline.parse("a \\\n| b | \\\n c").stages == ["a \\\n", "b", "\\\n c"]
-  expect Pipeline.parse("cut -d\\ | b").stages == ["cut -d\\ ", "b"]
+  expect Pipeline.parse("a # b | c\n\n# d\n").stages() == ["a # b | c\n\n# d"]
+  expect Pipeline.parse("a \\\n| b | \\\n c").stages() == ["a \\\n", "b", "\\\n c"]
+  expect Pipeline.parse("cut -d\\ | b").stages() == ["cut -d\\ ", "b"]
 }
 
 test "a carriage return or a form feed is part of a word, even at the end of a stage" {
   word = each("\r", "\u{c}")
   pipeline = Pipeline.parse(" tr -d {word} | grep {word}\n")
-  expect pipeline.stages == ["tr -d {word}", "grep {word}"]
+  expect pipeline.stages() == ["tr -d {word}", "grep {word}"]
   expect pipeline.text == "tr -d {word} | grep {word}"
 }
 
 test "a script in a here-document isn't read as shell" {
   stage = "\{ python3 /dev/fd/3 3<<'EOF'\nfor line in open(0): print(line)  # it's Python\nEOF\n}"
-  expect Pipeline.parse("{stage} | sort").stages == [stage, "sort"]
+  expect Pipeline.parse("{stage} | sort").stages() == [stage, "sort"]
 }
 
 test "anything but one whole pipeline is refused" {
@@ -65,7 +65,7 @@ test "anything but one whole pipeline is refused" {
   }
 
   expect Pipeline.parse(each("! a | b", "!\ta", "!(a)", "!\\\n a")) fails :negated
-  expect Pipeline.parse("!a | b").stages == ["!a", "b"]
+  expect Pipeline.parse("!a | b").stages() == ["!a", "b"]
 }
 
 const pieces: List<Text> = [
@@ -99,13 +99,13 @@ test "any text at all can be in a here-document" (choices: List<u8>) {
   )
   (before, after) = each(("\{ a ", "}"), ("a \"$(cat ", ")\""), ("while a; do b ", "done"))
   stage = "{before}{opening}\n{body}\n{closing}\n{after}"
-  expect Pipeline.parse("{stage} | {stage}").stages == [stage, stage]
+  expect Pipeline.parse("{stage} | {stage}").stages() == [stage, stage]
 }
 
 test "any text is refused, or split with nothing lost" (choices: List<u8>) {
   text = choices.map(choice => pieces[Int(choice) % pieces.size]).join("")
   pipeline = Pipeline.parse(text) catch _ { return }
-  expect pipeline.stages.join("|").words().list().join("") == text.words().list().join("")
+  expect pipeline.stages().join("|").words().list().join("") == text.words().list().join("")
 }
 
 test "a variable is only expanded by its whole name" {

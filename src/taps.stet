@@ -69,15 +69,10 @@ pub fn run(
   }
 
   :whole((exits, traffic)) = ending else return stop(launch)
-  List.filled_by(pipeline.stages.size, at => {
+  commands = pipeline.stages()
+  List.filled_by(commands.size, at => {
     Traffic { output, errors, flow } = traffic[at]
-    var stage = StageRun {
-      command: pipeline.stages[at],
-      output,
-      errors,
-      status: exits[at].status,
-      flow,
-    }
+    var stage = StageRun { command: commands[at], output, errors, status: exits[at].status, flow }
 
     stage.errors.add(exits[at].notice)
     stage
