@@ -7,53 +7,16 @@ import system
 import tasks
 import ./advice
 import ./confirm { NotConfirmed, Rig, Story }
-import ./lab { CannotRun, Jobs, Lab, Trials, trials_run }
-import ./pipeline { Pipeline, Problem }
-import ./place { Place }
+import ./lab { CannotRun, Lab, Trials, trials_run }
+import ./options { BadArgument, Options, Question }
+import ./pipeline { Pipeline }
 import ./recording { Recording }
 import ./runner { Runner }
 import ./sample { NamedFile, Sample, all_lines }
 import ./search { Finding, NoExample }
 import ./shell { Shell }
-import ./spelling
 import ./target { Target }
 import ./walkthrough { Subject }
-
-// Explains one output line of a shell pipeline, by rerunning the pipeline on fewer and fewer lines
-// of FILE, or of standard input, and of any files that --file names. It runs many times, so give it
-// only commands that you trust.
-data Options {
-  pipeline: Text,
-  file: cli.FileOrDash?,
-  names: List<cli.Setting>,  // a file in this folder that the pipeline reads, to shrink and post
-  header: Bool,  // the input and each named file begin with a header, which every example keeps
-  line: cli.AnyText?,  // explain why this line came out
-  missing: cli.AnyText?,  // explain why this line didn't
-  from: Place?,  // with --missing, the line of the input or of a file that should have produced it
-  trim: Bool,  // ignore spaces, tabs and CRs at the ends of that line
-  trials: Count = 2000,  // the most trials that the search may run
-  timeout: TimeLimit = 10s,  // the time limit for each trial
-  jobs: Jobs = 4,  // how many trials to run at once
-  show: Count = 40,  // the most lines to show from each pipe
-  shell: Text = "sh",  // the shell that runs the pipeline
-}
-  where (line is none) != (missing is none), "give either --line or --missing",
-    from is none or missing is not none, "--from only goes with --missing",
-    (from?.number else 1) >= 1, "--from must be at least 1"
-
-type Count = Int where 1 <= it
-type TimeLimit = Duration where it > 0s, "has to be more than 0s"
-
-Options is cli.Cli {
-  pipeline as "PIPELINE",
-  file as "FILE",
-  names as "--file NAME",
-  line as "-l --line LINE",
-  missing as "-m --missing LINE",
-  from as "--from [NAME:]N",
-  jobs as "-j --jobs",
-  shell as "--shell PROGRAM"
-}
 
 table Ending  | code: u8 {
   minimal     | 0
@@ -90,42 +53,31 @@ fn explain(options: Options, sample: Sample) -> Ending {
       and (result.code == 4) == (finding is :dropped(_))
   }
 
-  pipeline = Pipeline.parse(options.pipeline)
-  line = options.line else options.missing else panic("Options has one of the two")
-  if line.text().has('\n') {
-    return complain(:trouble, "the line to explain can't contain a newline")
-  }
-
-  from = options.from.map(place => place.position_in(sample)) catch e {
-    return complain(:trouble, e.message)
-  }
-
-  shell = Shell { program: shell_program(options.shell, sample), timeout: options.timeout }
-  for script in Set.of([pipeline.text] + pipeline.stages()) { shell.check_syntax(script) }
-
-  target = Target(system.raw_name_bytes(line.text()), ignores_padding: options.trim)
+  Question { pipeline, target, from } = options.question(sample)
+  shell = checked_shell(options, sample, pipeline)
   rig = Rig { shell, pipeline, sample, target, blank: Recording(target, options.show) }
   with Trials = rig.runner() {
     finding = find(options, sample, target, from) catch NoExample(cause) {
       return report_no_example(rig, cause)
     }
 
-    story = rig.confirm(finding)
-    if needs_no_input(story) {
-      io.print_error(
-        "whyline: no input is needed. If the first stage names a file, pass that as FILE instead, or use --file"
-      )
-    }
-
-    subject = Subject { pipeline, sample, target, shell: options.shell, locale: locale() }
-
-    // The shell and the locale are named as they were typed, even if that isn't UTF-8.
-    io.write_stdout(system.raw_name_bytes(walkthrough.render(subject, story)))
-    match finding {
-      :example(example) => if example.minimality is :minimal { :minimal } else { :not_minimal }
-      :dropped(_) => :one_line
-    }
+    tell(rig, rig.confirm(finding), options.shell)
+    ending_of(finding)
   }
+}
+
+// Returns the user's shell, once it has accepted the syntax of the pipeline and of each stage.
+fn checked_shell(options: Options, sample: Sample, pipeline: Pipeline) -> Shell {
+  shell = Shell { program: shell_program(options.shell, sample), timeout: options.timeout }
+  for script in Set.of([pipeline.text] + pipeline.stages()) { shell.check_syntax(script) }
+  shell
+}
+
+// With files, runs start in other folders, where a relative path would lead nowhere.
+fn shell_program(typed: Str, sample: Sample) -> Text {
+  if not sample.has_files() or not typed.has('/') or typed.starts_with("/") { return typed }
+  here = io.real_path(".") catch e { fail CannotRun { reason: "{e}" } }
+  "{here}/{typed}"
 }
 
 fn find(options: Options, sample: Sample, target: Target, from: Size?) -> Finding {
@@ -144,19 +96,34 @@ fn find(options: Options, sample: Sample, target: Target, from: Size?) -> Findin
   search.explain_absence(edit lab, sample, target, from)
 }
 
+// Prints the walkthrough, after any warning about it.
+fn tell(rig: Rig, story: Story, typed_shell: Str) {
+  proved require story.keeps(rig.sample.headers)
+
+  if needs_no_input(story) {
+    io.print_error(
+      "whyline: no input is needed. If the first stage names a file, pass that as FILE instead, or use --file"
+    )
+  }
+
+  subject = Subject {
+    pipeline: rig.pipeline,
+    sample: rig.sample,
+    target: rig.target,
+    shell: typed_shell,
+    locale: locale(),
+  }
+
+  // The shell and the locale are named as they were typed, even if that isn't UTF-8.
+  io.write_stdout(system.raw_name_bytes(walkthrough.render(subject, story)))
+}
+
 // Whether a trial with no lines at all gave the line. The example is then empty, unless it has to
 // keep a header. If that's its only line, the trial that showed it to be spare had no lines.
 fn needs_no_input(story: Story) -> Bool {
   :appears(demo, minimality) = story else return false
   has_spare_header = minimality is :minimal_except(spare, _) and not spare.is_empty()
   demo.lines.is_empty() or (demo.lines.size == 1 and has_spare_header)
-}
-
-// With files, runs start in other folders, where a relative path would lead nowhere.
-fn shell_program(typed: Str, sample: Sample) -> Text {
-  if not sample.has_files() or not typed.has('/') or typed.starts_with("/") { return typed }
-  here = io.real_path(".") catch e { fail CannotRun { reason: "{e}" } }
-  "{here}/{typed}"
 }
 
 // A reader in another locale may see sort and ranges such as [a-z] act differently.
@@ -171,6 +138,13 @@ fn locale() -> Text? {
   }
 
   none
+}
+
+fn ending_of(finding: Finding) -> Ending {
+  match finding {
+    :example(example) => if example.minimality is :minimal { :minimal } else { :not_minimal }
+    :dropped(_) => :one_line
+  }
 }
 
 fn report_no_example(rig: Rig, cause: NoExample) -> Ending {
@@ -192,7 +166,7 @@ fn explain_or_complain(options: Options, sample: Sample) -> Ending {
     // After a signal, any failure is only a sign of that.
     if tasks.is_canceled() { return complain(:trouble, "interrupted") }
     match e {
-      Problem(problem) => complain(:trouble, "can't read the pipeline: {problem.message}")
+      BadArgument(cause) => complain(:trouble, cause.message)
       NotConfirmed(cause) =>
         complain(:no_example, "when the example was run again, {cause.message}")
       CannotRun(cause) => complain(:trouble, "can't run the pipeline: {cause.reason}")
@@ -200,19 +174,6 @@ fn explain_or_complain(options: Options, sample: Sample) -> Ending {
       io.Error(cause) => complain(:trouble, "the output is incomplete: {cause}")
     }
   }
-}
-
-// A name has to mean the same in each run's folder, and survive being posted.
-fn name_problem(name: Str, is_repeated: Bool) -> Str? {
-  if name.has('/') {
-    return "has a slash, but has to be a file in the current folder"
-  }
-
-  if not spelling.is_printable(system.raw_name_bytes(name)) {
-    return "has a character that can't be seen"
-  }
-
-  if is_repeated { "is given twice" } else { none }
 }
 
 fn read_sample(options: Options) -> Sample {
@@ -270,14 +231,7 @@ fn main() -> u8 {
   claim before explain(_, sample) { last read_sample returned whole and sample == whole }
 
   options = cli.read<Options>("whyline") catch e { return cli.report(e) }
-  for at, name in options.names {
-    is_repeated = options.names[..at].any(earlier => earlier.text() == name.text())
-    if name_problem(name.text(), is_repeated) is some(problem) {
-      shown = spelling.escaped(system.raw_name_bytes(name.text()))
-      return complain(:trouble, "--file \"{shown}\" {problem}").code
-    }
-  }
-
+  options.check_names() catch e { return complain(:trouble, e.message).code }
   sample = read_sample(options) catch e { return complain(:trouble, "{e}").code }
 
   // Trials have process groups of their own, so the terminal's Ctrl-C doesn't reach them.
