@@ -25,9 +25,29 @@ type Row { line: Size, first: Size, words: List<u64> }
 // many fields come before its first.
 type Key { order: Size, rows: List<Size> = [], line_count: Size = 0, last_row: Size? = none }
 
-// The lowest rank is best. It goes by the words that the two rows have, then by whether their key
-// is in the missing line, then by how rare it is, and then by its order.
-type Pair { left: Size, right: Size, rank: (Int, Bool, Size, Size) }
+// Two rows that share a key. `word_weight` is that of the missing line's words that either has.
+type Pair {
+  left: Size,
+  right: Size,
+  word_weight: Int,
+  is_key_in_missing_line: Bool,
+  key_line_count: Size,
+  key_order: Size,
+}
+
+// The lowest is best.
+fn Pair.rank(self) -> (Int, Bool, Size, Size) {
+  (-@word_weight, not @is_key_in_missing_line, @key_line_count, @key_order)
+}
+
+// A way to split a line into fields.
+type Split =
+  // Every line has the empty key, so the closest lines are paired even if they share no field.
+  | empty_key
+  | into_words
+  | at_blanks
+  | whole_line
+  | at_separator(u8)
 
 // Returns at most `limit` guesses, with the best first. `pools` has the lines for each of the
 // missing line's words.
@@ -46,8 +66,8 @@ pub fn guess_joins(
   weights = mark_words(edit rows, pools, word_weights)
 
   var missing_fields = Set<u64>()
-  each_field(missing, (way, _, field) => {
-    if way != no_field { missing_fields.add(xxh64(field)) }
+  each_field(missing, (split, _, field) => {
+    if split is not :empty_key { missing_fields.add(xxh64(field)) }
   })
 
   shares = rows.sum(row => sample.line(row.line).size).ceil_div(share_bytes).clamp(1, max_shares)
@@ -110,10 +130,10 @@ fn mark_words(edit rows: List<Row>, pools: [Subset], word_weights: [Int]) -> Lis
 
 // Returns one share of the keys, by their hashes.
 fn find_keys(sample: Sample, rows: [Row], share: Int, shares: Int) -> Map<u64, Key> {
-  var keys = Map<u64, Key>(), seen = Set<(u64, u8, Size)>(), order = 0
+  var keys = Map<u64, Key>(), seen = Set<(u64, Split, Size)>(), order = 0
   for at, row in rows {
     if at > 0 and rows[at - 1].first != row.first { seen.clear() }
-    each_field(sample.line(row.line), (way, column, field) => {
+    each_field(sample.line(row.line), (split, column, field) => {
       hash = xxh64(field)
       if hash.mul_high(u64(shares)) == u64(share) {
         edit key = keys.get_or_insert(hash, Key { order })
@@ -121,7 +141,7 @@ fn find_keys(sample: Sample, rows: [Row], share: Int, shares: Int) -> Map<u64, K
         key.last_row = at
 
         // A key of 5 mustn't be crowded out by all the lines that have 5 in another column.
-        if key.has_room_for(rows, at) and (way == no_field or seen.add((hash, way, column))) {
+        if key.has_room_for(rows, at) and (split is :empty_key or seen.add((hash, split, column))) {
           key.rows.push_unique(at)
         }
       }
@@ -137,22 +157,20 @@ fn Key.has_room_for(self, rows: [Row], at: Size) -> Bool {
   @rows.size < max_per_key or rows[@rows[@rows.size - max_per_key]].first != rows[at].first
 }
 
-// Every line has the empty key, so the closest lines are paired even if they share no field.
-const no_field: u8 = 'e'
-
-// Splits the line into words, at blanks, not at all, and at each separator that it has. `handle`
-// gets a byte that stands for the way, the field's column and the field.
-fn each_field(untrimmed: [u8], handle: fn(u8, Size, [u8])) {
+// Splits the line in every way, and gives `handle` each field with its column.
+fn each_field(untrimmed: [u8], handle: fn(Split, Size, [u8])) {
   line = untrimmed.trim()
-  handle(no_field, 0, [])
-  each_word(line, (column, word) => handle('w', column, word))
-  for column, field in line.words() { handle('b', column, field) }
-  handle('n', 0, line)
+  handle(:empty_key, 0, [])
+  each_word(line, (column, word) => handle(:into_words, column, word))
+  for column, field in line.words() { handle(:at_blanks, column, field) }
+  handle(:whole_line, 0, line)
 
   var is_done = [false; 128]
   for separator in line {
     if is_separator(separator) and not replace(edit is_done[separator], true) {
-      for column, field in line.split(separator) { handle(separator, column, field.trim()) }
+      for column, field in line.split(separator) {
+        handle(:at_separator(separator), column, field.trim())
+      }
     }
   }
 }
@@ -162,23 +180,29 @@ fn best_pairs(rows: [Row], key: Key, is_in_missing_line: Bool, weights: [Int]) -
   for nth, right in key.rows {
     for left in key.rows[..nth] {
       if rows[left].first == rows[right].first { continue }
-      var total = 0
+      var word_weight = 0
       for at, weight in weights {
-        total += weight * (rows[left].words[at] | rows[right].words[at]).count_ones()
+        word_weight += weight * (rows[left].words[at] | rows[right].words[at]).count_ones()
       }
 
-      rank = (-total, not is_in_missing_line, key.line_count, key.order)
-      pairs.push(Pair { left, right, rank })
+      pairs.push(Pair {
+        left,
+        right,
+        word_weight,
+        is_key_in_missing_line: is_in_missing_line,
+        key_line_count: key.line_count,
+        key_order: key.order,
+      })
     }
   }
 
-  pairs.sort_by_int(pair => pair.rank.0)
+  pairs.sort_by_int(pair => -pair.word_weight)
   pairs.first_items(max_per_key)
 }
 
 // Leaves at most `limit` pairs, best first, and no two of the same rows.
 fn keep_best(edit pairs: List<Pair>, limit: Int) {
-  pairs.sort_by(pair => pair.rank)
+  pairs.sort_by(pair => pair.rank())
   var kept = Set<(Size, Size)>()
   pairs.retain(pair => kept.size < limit and kept.add((pair.left, pair.right)))
 }
