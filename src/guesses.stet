@@ -12,6 +12,9 @@ const max_early_joins = 8  // those that are tried before any close line alone
 const max_word_pools = 3
 const max_neighbors = 2  // on each side of a close line
 
+// Joins get at most one in this many guesses, since the line may not come from a join at all.
+const guesses_per_join = 4
+
 // Every subset of a pool of this size is tried.
 const max_small_pool = 8
 
@@ -44,33 +47,14 @@ pub fn Guesses.new(sample: Sample, target: Target, limit: Int) -> Guesses {
 
   words = Set.of(words_of(target.line)).keys()
   (matches, word_pools) = find_matches(sample, target, words)
-  closest = matches.first_items(max_close_lines + sample.headers.size).map(found => found.line)
-  close = places_of(rows_of(closest, sample.headers).first_items(max_close_lines), sample.headers)
-  pools = [rows_of(all_lines(sample.line_count()), sample.headers)]
-    + rarest(word_pools, sample.row_count())
+  pools = choose_pools(sample, word_pools)
+  close = close_places(matches, sample.headers)
+  joins = join_picks(sample, target, word_pools, limit)
+  likeliest = joins.first_items(max_early_joins) + picks_around(close, sample.row_count()) + joins
   counts = words.filter_map(word => Size.of(try word.to_int()))
-
-  joins = guess_joins(sample, target.line, word_pools, limit: max(limit, 0).ceil_div(4))
-    .map(lines => Pick.listed(places_of(lines, sample.headers)))
-
-  var guesses = Set<Guess>()
-  for pick in joins.first_items(max_early_joins) + picks_around(close, sample.row_count()) + joins {
-    guesses.add(Guess { pool: 0, pick })
-  }
-
-  for pool, lines in reverse pools {
-    // Each pool that's left gets an equal share.
-    share = max(limit - guesses.size, 0) / (pool + 1)
-    for pick in picks_from(lines.size, counts, share) { guesses.add(Guess { pool, pick }) }
-  }
-
+  guesses = share_out(limit, likeliest, pools, counts)
   likely_source = matches.first_where(found => found.shared_words == words.size)?.line
-  Guesses {
-    pools,
-    guesses: guesses.keys().first_items(limit),
-    line_count: sample.line_count(),
-    likely_source,
-  }
+  Guesses { pools, guesses, line_count: sample.line_count(), likely_source }
 }
 
 pub fn Guesses.count(self) -> Size { @guesses.size }
@@ -128,11 +112,42 @@ fn find_matches(sample: Sample, target: Target, words: [List<u8>]) -> (List<Matc
   (matches, pools)
 }
 
+// Where the closest rows are in the first pool.
+fn close_places(matches: [Match], headers: [Size]) -> List<Size> {
+  closest = matches.first_items(max_close_lines + headers.size).map(found => found.line)
+  places_of(rows_of(closest, headers).first_items(max_close_lines), headers)
+}
+
+fn choose_pools(sample: Sample, word_pools: [Subset]) -> List<Subset> {
+  [rows_of(all_lines(sample.line_count()), sample.headers)] + rarest(word_pools, sample.row_count())
+}
+
 // Returns the pools of the rarest words, rarest last.
 fn rarest(take pools: List<Subset>, row_count: Size) -> List<Subset> {
   pools.retain(pool => 0 < pool.size < row_count)
   pools.sort_by(pool => -pool.size)
   pools.last_items(max_word_pools)
+}
+
+// Returns at most `limit` guesses. The `likeliest` picks, which are from the first pool, come
+// first, and the pools share what's left of the limit.
+fn share_out(limit: Int, likeliest: [Pick], pools: [Subset], counts: [Size]) -> List<Guess> {
+  var guesses = Set<Guess>()
+  for pick in likeliest { guesses.add(Guess { pool: 0, pick }) }
+
+  for pool, lines in reverse pools {
+    // Each pool that's left gets an equal share.
+    share = max(limit - guesses.size, 0) / (pool + 1)
+    for pick in picks_from(lines.size, counts, share) { guesses.add(Guess { pool, pick }) }
+  }
+
+  guesses.keys().first_items(limit)
+}
+
+// The joins' share of `limit` guesses, as picks from the first pool.
+fn join_picks(sample: Sample, target: Target, word_pools: [Subset], limit: Int) -> List<Pick> {
+  guess_joins(sample, target.line, word_pools, limit: max(limit, 0).ceil_div(guesses_per_join))
+    .map(lines => Pick.listed(places_of(lines, sample.headers)))
 }
 
 // No lines at all, each close line alone, and then each with its neighbors, for a stage that joins
