@@ -113,7 +113,7 @@ A *trial* is one run of the pipeline on some of the lines.
 
 ## Limits
 - The pipeline has to be a single one, and some valid syntax is refused, such as bash's `&>` outside braces. Putting a stage in `{ …; }` often helps.
-- An example from which no single line can be removed isn't always the smallest there is.
+- An example from which no single line can be removed isn't always the smallest there is. For a suppressed line, it doesn't try other ways to divide the lines into those that produce it and those that suppress it.
 - If the pipeline reads records of a fixed size, as `xargs -n5` does, a line that comes from one record gets one record's worth, and any headers. That goes for records of up to 16 consecutive lines, in 5,000 lines of the input or a named file, within the default budget. With longer records, or lines that `sort` has mixed first, the example may keep many more.
 - `--missing` has to guess which lines would produce the line, and may find none though some exist. It may miss a line that's joined from two files if the key isn't printed or is spelled differently in each, or if the line is computed.
 - The stage that's named for losing a line isn't always the one at fault. A stage that only changes the line may be named if a later one drops what it became, as stage 1 is in `rev | uniq -d | sed -n 1p | rev`.
@@ -125,9 +125,9 @@ A *trial* is one run of the pipeline on some of the lines.
 The compiler has **proved** these rules for any pipeline, even one that acts at random. They cover named files as they do the input. They don't promise that whyline finds an example, or that it never crashes.
 
 - The lines that are chosen for an example are your own, unchanged and in their original order. With `--header`, they include every header.
-- A trial of just those lines showed the effect. For a suppressed line, one trial showed it coming out, and another showed it gone.
+- A trial of just those lines showed the *effect,* which is that your line comes out. For a suppressed line, the effect is that one trial shows it coming out, and another shows it gone.
 - A trial that times out, or whose shell is killed, counts neither for an effect nor against it.
-- You're only told that every line is needed, by the walkthrough or its exit code, if the example was tried without each line and lost the effect. Unless the budget ran out, each line was tried.
+- You're only told that every line is needed, by the walkthrough or its exit code, if the example was tried without each line and lost the effect. Each line is tried, unless the walkthrough says that the budget ran out or that it only follows one lost line.
 - The search never runs more trials than `--trials`, and confirming its example takes at most four more runs.
 - A stage is only named for losing the line with the whole input if the record of such a run shows that it was given the line, and that it and every later stage finished without writing it. Making that record is only tested.
 
