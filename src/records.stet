@@ -72,6 +72,8 @@ fn Cutter.cut_records(edit self, cuts: [Cut]) -> Removable {
 
   @rows = kept
   for width in reverse record_widths(record_rows, @rows.size) {
+    invariant @lab.has_paid_since(old @lab) and @is_cut_from(old self)
+
     if width < @rows.size { _ = @sweep(width) }
   }
 
@@ -88,6 +90,8 @@ fn Cutter.first_good_cut(edit self, cuts: [Cut]) -> Subset? {
   }
 
   for batch in cuts.chunks(@lab.jobs) {
+    invariant @lab.has_paid_since(old @lab) and @is_cut_from(old self)
+
     candidates = batch.map(cut => with_headers(without(@rows, cut.at, cut.width), @headers))
     if @effect.judge(edit @lab, candidates).find(:holds) is some(nth) {
       return without(@rows, batch[nth].at, batch[nth].width)

@@ -121,13 +121,19 @@ type Cutter { lab: Lab, effect: read Effect, headers: [Size], rows: Subset }
   // The rows always have the effect, so there's an example whenever the budget runs out.
   claim @effect.has_known_sources(@lab) and @effect.was_shown(@lab, headed(@rows, @headers))
   claim is_ascending(@rows)
-  // Every trial is paid for and remembered, and rows are only ever removed.
-  claim every method { @lab.has_paid_since(old @lab) }
   claim every method {
-    if succeeds {
-      @lab.follows(old @lab) and has_every(old @rows, @rows) and @rows.size <= (old @rows).size
-    }
+    @lab.has_paid_since(old @lab) and if succeeds { @is_cut_from(old self) }
   }
+
+// Whether this is `earlier` after some more trials, with nothing changed but rows removed. The
+// loops below say so, since the prover takes a minute to find that out for itself.
+spec fn Cutter.is_cut_from(self, earlier: Cutter) -> Bool {
+  @lab.follows(earlier.lab)
+    and @effect == earlier.effect
+    and @headers == earlier.headers
+    and has_every(earlier.rows, @rows)
+    and @rows.size <= earlier.rows.size
+}
 
 // Returns the rows whose trials gave no answer, or none if the budget ran out.
 fn Cutter.cut_all(edit self, starts: [Size]) -> Subset? {
@@ -139,6 +145,8 @@ fn Cutter.cut_all(edit self, starts: [Size]) -> Subset? {
   // Removing one row can make another unnecessary, so only a sweep that removes nothing shows that
   // they're all needed.
   loop {
+    invariant @lab.has_paid_since(old @lab) and @is_cut_from(old self)
+
     size_before = @rows.size
     undecided = try @sweep(1)
     if @rows.size < size_before { continue }
@@ -150,6 +158,8 @@ fn Cutter.cut_all(edit self, starts: [Size]) -> Subset? {
 fn Cutter.cut_runs(edit self) {
   var look_below = @rows.size + 1
   for width in reverse run_widths(@rows.size) {
+    invariant @lab.has_paid_since(old @lab) and @is_cut_from(old self)
+
     size_before = @rows.size
     if width < @rows.size { _ = @sweep(width) }
     if has_stalled(width, size_before, @rows.size) { @look_for_records(edit look_below) }
@@ -167,7 +177,7 @@ fn Cutter.sweep(edit self, width: Size) -> Subset? {
 
   var at = 0, undecided = Subset()
   while at < @rows.size {
-    invariant 0 <= at
+    invariant @lab.has_paid_since(old @lab) and @is_cut_from(old self) and 0 <= at
     invariant if width == 1 and @rows.size == (old @rows).size { @has_swept(at, undecided) }
 
     spec (batch_start, batch_rows) = (at, @rows)
