@@ -25,20 +25,18 @@ type Row { line: Size, first: Size, words: List<u64> }
 // many fields come before its first.
 type Key { order: Size, rows: List<Size> = [], line_count: Size = 0, last_row: Size? = none }
 
-// Two rows that share a key. `word_weight` is that of the missing line's words that either has.
-type Pair {
-  left: Size,
-  right: Size,
-  word_weight: Int,
-  is_key_in_missing_line: Bool,
+// Two rows that share a key.
+type Pair { left: Size, right: Size, rank: Rank }
+
+// The lowest is best, and the fields count in this order.
+type Rank {
+  minus_word_weight: Int,  // for the missing line's words that either row has
+  is_key_unprinted: Bool,  // whether the missing line lacks the key
   key_line_count: Size,
   key_order: Size,
 }
 
-// The lowest is best.
-fn Pair.rank(self) -> (Int, Bool, Size, Size) {
-  (-@word_weight, not @is_key_in_missing_line, @key_line_count, @key_order)
-}
+Rank is Ordered
 
 // A way to split a line into fields.
 type Split =
@@ -185,24 +183,24 @@ fn best_pairs(rows: [Row], key: Key, is_in_missing_line: Bool, weights: [Int]) -
         word_weight += weight * (rows[left].words[at] | rows[right].words[at]).count_ones()
       }
 
-      pairs.push(Pair {
-        left,
-        right,
-        word_weight,
-        is_key_in_missing_line: is_in_missing_line,
+      rank = Rank {
+        minus_word_weight: -word_weight,
+        is_key_unprinted: not is_in_missing_line,
         key_line_count: key.line_count,
         key_order: key.order,
-      })
+      }
+
+      pairs.push(Pair { left, right, rank })
     }
   }
 
-  pairs.sort_by_int(pair => -pair.word_weight)
+  pairs.sort_by_int(pair => pair.rank.minus_word_weight)
   pairs.first_items(max_per_key)
 }
 
 // Leaves at most `limit` pairs, best first, and no two of the same rows.
 fn keep_best(edit pairs: List<Pair>, limit: Int) {
-  pairs.sort_by(pair => pair.rank())
+  pairs.sort_by(pair => pair.rank)
   var kept = Set<(Size, Size)>()
   pairs.retain(pair => kept.size < limit and kept.add((pair.left, pair.right)))
 }
